@@ -1,0 +1,13 @@
+# Notes
+
+## Open questions
+- **Where may a ball be centered?** SPEC.md doesn't say. Balls at the cubes' centers alone can't tell a wall of 3 cubes from one of 4. So a ball may be centered at any whole or half cube, and a flat wall of n cubes measures exactly n. A slanted or curved wall is measured between the inner corners of its steps, and reads thinner than the smooth shape that it stands for.
+
+## Rules that must always hold
+1. A distance to the outside is exact, and never an estimate.
+2. Each cube gets the largest ball that fits in the part and covers it.
+3. Turning the part by a quarter turn changes no verdict.
+4. A wall that's exactly at a limit passes, and one that's past it by any amount doesn't.
+5. Every cube in trouble is in exactly one reported spot of that kind.
+6. A hollow that I'm offered never leaves a new wall below my minimum.
+7. A hollow can be reached straight from the side that I chose, and never breaks the part in two.
