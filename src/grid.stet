@@ -4,6 +4,10 @@ pub data Point { x: Int, y: Int, z: Int }
 
 pub fn Point.new(x: Int, y: Int, z: Int) -> Point { Point { x, y, z } }
 
+pub fn Point.map(self, change: fn(Int) -> Int) -> Point {
+  Point(change(@x), change(@y), change(@z))
+}
+
 // The cells are in order of z, then y, then x.
 pub data Grid<T> { size: Point, cells: List<T> }
 
@@ -13,6 +17,8 @@ pub fn Grid.point(self, index: Int) -> Point {
   row = index / @size.x
   Point(index % @size.x, row % @size.y, row / @size.y)
 }
+
+pub fn Grid.at<T: Plain>(self, point: Point) -> T { @cells[@index(point)] }
 
 test "each cell has its own point" {
   grid = Grid { size: Point(2, 3, 4), cells: List.filled(24, false) }

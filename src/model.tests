@@ -1,0 +1,24 @@
+// Slow versions of the measurements, written from their definitions. Positions are in half cubes.
+import ./grid { Grid, Point }
+
+fn gap_to_cube(position: Int, cube: Int) -> Int {
+  max(0, max(2 * cube - position, position - 2 * cube - 2))
+}
+
+// The squared distance to the nearest face, edge or corner of any empty cube.
+pub fn distance(solid: Grid<Bool>, from: Point) -> Int {
+  size = solid.size
+  var least = Int.max_value()
+  for z in -1..=size.z {
+    for y in -1..=size.y {
+      for x in -1..=size.x {
+        is_in_grid = 0 <= x < size.x and 0 <= y < size.y and 0 <= z < size.z
+        if is_in_grid and solid.cells[x + size.x * (y + size.y * z)] { continue }
+        (a, b, c) = (gap_to_cube(from.x, x), gap_to_cube(from.y, y), gap_to_cube(from.z, z))
+        least = min(least, a * a + b * b + c * c)
+      }
+    }
+  }
+
+  least
+}
