@@ -1,4 +1,5 @@
 // Whole-number points, boxes of them, and a value for each point of a box.
+import parallel
 
 pub data Point { x: Int, y: Int, z: Int }
 
@@ -8,15 +9,47 @@ pub fn Point.map(self, change: fn(Int) -> Int) -> Point {
   Point(change(@x), change(@y), change(@z))
 }
 
+pub fn Point.combine(self, other: Point, join: fn(Int, Int) -> Int) -> Point {
+  Point(join(@x, other.x), join(@y, other.y), join(@z, other.z))
+}
+
+pub fn Point.plus(self, other: Point) -> Point { @combine(other, (a, b) => a + b) }
+
+pub fn Point.squared_distance(self, other: Point) -> Int {
+  gap = @combine(other, (a, b) => a - b)
+  gap.x * gap.x + gap.y * gap.y + gap.z * gap.z
+}
+
+// A box of points, with both corners included.
+pub data Bounds { low: Point, high: Point }
+
+pub fn Bounds.nearest(self, point: Point) -> Point {
+  point.combine(@low, (a, b) => max(a, b)).combine(@high, (a, b) => min(a, b))
+}
+
 // The cells are in order of z, then y, then x.
 pub data Grid<T> { size: Point, cells: List<T> }
 
+// Works out the cells on all cores.
+pub fn Grid.of<T: Plain>(size: Point, value: pure fn(Point) -> T) -> Grid<T> {
+  Grid {
+    size,
+    cells: parallel.filled_by(size.x * size.y * size.z, index => value(point_in(size, index))),
+  }
+}
+
+fn point_in(size: Point, index: Int) -> Point {
+  row = index / size.x
+  Point(index % size.x, row % size.y, row / size.y)
+}
+
+pub fn Grid.has(self, point: Point) -> Bool {
+  0 <= point.x < @size.x and 0 <= point.y < @size.y and 0 <= point.z < @size.z
+}
+
 pub fn Grid.index(self, point: Point) -> Int { (point.z * @size.y + point.y) * @size.x + point.x }
 
-pub fn Grid.point(self, index: Int) -> Point {
-  row = index / @size.x
-  Point(index % @size.x, row % @size.y, row / @size.y)
-}
+pub fn Grid.point(self, index: Int) -> Point { point_in(@size, index) }
 
 pub fn Grid.at<T: Plain>(self, point: Point) -> T { @cells[@index(point)] }
 

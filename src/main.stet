@@ -1,6 +1,8 @@
 // The command line. This is the only module that reads or writes anything.
 import cli
 import io
+import ./balls
+import ./distance
 import ./grid { Grid }
 import ./part_file
 
@@ -16,12 +18,13 @@ fn read_part(path: Path?) -> Grid<Bool> { part_file.parse(io.reader_or_stdin(pat
 
 fn run_measure(path: Path?) -> u8 {
   solid = read_part(path)
+  largest = balls.largest_covering(solid, distance.to_outside(solid))
   io.with_stdout(add => {
-    add("x,y,z\n")
+    add("x,y,z,ball_squared\n")
     for index, filled in solid.cells {
       if not filled { continue }
       cube = solid.point(index)
-      add("{cube.x},{cube.y},{cube.z}\n")
+      add("{cube.x},{cube.y},{cube.z},{largest.at(cube)}\n")
     }
   })
 

@@ -6,7 +6,7 @@ fn with_tool(scene: fn()) {
 }
 
 test "measure lists the cubes of a file or of standard input" with scenarios {
-  listing = CommandResult { stdout: "x,y,z\n0,0,0\n1,0,1\n" }
+  listing = CommandResult { stdout: "x,y,z,ball_squared\n0,0,0,1\n1,0,1,1\n" }
   with_tool(() => {
     expect run_command("measure pair") == listing
     expect run_command("measure -", input: "#.\n\n.#\n") == listing

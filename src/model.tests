@@ -22,3 +22,24 @@ pub fn distance(solid: Grid<Bool>, from: Point) -> Int {
 
   least
 }
+
+// Tries every ball on every cube, and returns the cubes' squared diameters in the grid's order.
+pub fn balls(solid: Grid<Bool>) -> List<Int> {
+  size = solid.size
+  var largest = List.filled(solid.cells.size, 0)
+  for z in 0..=2 * size.z {
+    for y in 0..=2 * size.y {
+      for x in 0..=2 * size.x {
+        ball = distance(solid, Point(x, y, z))
+        for index in 0..largest.size {
+          a = 2 * (index % size.x) + 1 - x
+          b = 2 * (index / size.x % size.y) + 1 - y
+          c = 2 * (index / size.x / size.y) + 1 - z
+          if a * a + b * b + c * c <= ball { largest[index] = max(largest[index], ball) }
+        }
+      }
+    }
+  }
+
+  largest
+}
