@@ -2,6 +2,7 @@
 
 ## Open questions
 - **Where may a ball be centered?** SPEC.md doesn't say. Balls at the cubes' centers alone can't tell a wall of 3 cubes from one of 4. So a ball may be centered at any whole or half cube, and a flat wall of n cubes measures exactly n. A slanted or curved wall is measured between the inner corners of its steps, and reads thinner than the smooth shape that it stands for.
+- **Is a square edge a thin wall?** No large ball reaches into one, so by balls alone the edges of every block, the steps of every curve and the rim of every hollow would be thin. So each cube gets its ball, as SPEC.md says, but is judged by its *wall*: the largest of its own ball and the walls of the neighbors that lie at least a whole cube deeper. The middle of a thin web has no such neighbor, so it's still found.
 
 ## Rules that must always hold
 1. A distance to the outside is exact, and never an estimate.

@@ -1,4 +1,4 @@
-// Finds the largest inscribed ball that covers each cube's center.
+// Finds the largest inscribed ball that covers each cube, by having the cube's center inside it.
 //
 // Painting every ball would take time that grows with the cube of the thickness. So each cube
 // searches an octree of the balls instead, and skips any block whose largest ball is too small to
@@ -38,7 +38,7 @@ fn Octree.ceiling(self, level: Int, block: Point, target: Point) -> u32 {
   if not @levels[level].has(block) { return 0 }
   largest = @levels[level].at(block)
   centers = Bounds { low: block.map(n => n << level), high: block.map(n => ((n + 1) << level) - 1) }
-  if target.squared_distance(centers.nearest(target)) <= largest { largest } else { 0 }
+  if target.squared_distance(centers.nearest(target)) < largest { largest } else { 0 }
 }
 
 // Raises `best` to the largest ball that's centered in this block and covers `target`.

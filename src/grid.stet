@@ -20,6 +20,11 @@ pub fn Point.squared_distance(self, other: Point) -> Int {
   gap.x * gap.x + gap.y * gap.y + gap.z * gap.z
 }
 
+// The steps to the 26 cubes that share a face, an edge or a corner with a cube.
+pub const neighbor_steps: List<Point> = List
+  .filled_by(27, n => Point(n % 3 - 1, n / 3 % 3 - 1, n / 9 - 1))
+  .filter(step => step != Point(0, 0, 0))
+
 // A box of points, with both corners included.
 pub data Bounds { low: Point, high: Point }
 

@@ -1,10 +1,9 @@
 // The command line. This is the only module that reads or writes anything.
 import cli
 import io
-import ./balls
-import ./distance
 import ./grid { Grid }
 import ./part_file
+import ./thickness
 
 // Measures the walls of a part that's built of cubes.
 type Command =
@@ -18,13 +17,15 @@ fn read_part(path: Path?) -> Grid<Bool> { part_file.parse(io.reader_or_stdin(pat
 
 fn run_measure(path: Path?) -> u8 {
   solid = read_part(path)
-  largest = balls.largest_covering(solid, distance.to_outside(solid))
+  measured = thickness.measure(solid)
   io.with_stdout(add => {
-    add("x,y,z,ball_squared\n")
+    add("x,y,z,depth_squared,ball_squared,wall_squared\n")
     for index, filled in solid.cells {
       if not filled { continue }
       cube = solid.point(index)
-      add("{cube.x},{cube.y},{cube.z},{largest.at(cube)}\n")
+      (depth, ball, wall) =
+        (measured.depth.at(cube), measured.ball.at(cube), measured.wall.at(cube))
+      add("{cube.x},{cube.y},{cube.z},{depth},{ball},{wall}\n")
     }
   })
 

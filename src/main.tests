@@ -6,10 +6,20 @@ fn with_tool(scene: fn()) {
 }
 
 test "measure lists the cubes of a file or of standard input" with scenarios {
-  listing = CommandResult { stdout: "x,y,z,ball_squared\n0,0,0,1\n1,0,1,1\n" }
+  listing = CommandResult {
+    stdout: "x,y,z,depth_squared,ball_squared,wall_squared\n0,0,0,1,1,1\n1,0,1,1,1,1\n",
+  }
+
   with_tool(() => {
     expect run_command("measure pair") == listing
     expect run_command("measure -", input: "#.\n\n.#\n") == listing
+  })
+}
+
+test "measure tells a corner's depth, ball and wall apart" with scenarios {
+  block = ("###\n".repeat(3) + "\n").repeat(3)
+  with_tool(() => {
+    expect run_command("measure -", input: block).stdout.contains("\n2,0,0,1,4,9\n")
   })
 }
 

@@ -35,11 +35,33 @@ pub fn balls(solid: Grid<Bool>) -> List<Int> {
           a = 2 * (index % size.x) + 1 - x
           b = 2 * (index / size.x % size.y) + 1 - y
           c = 2 * (index / size.x / size.y) + 1 - z
-          if a * a + b * b + c * c <= ball { largest[index] = max(largest[index], ball) }
+          if a * a + b * b + c * c < ball { largest[index] = max(largest[index], ball) }
         }
       }
     }
   }
 
   largest
+}
+
+// Passes each ball outward to the neighbors that are a cube shallower, until nothing changes.
+pub fn walls(solid: Grid<Bool>) -> List<Int> {
+  cubes = List.filled_by(solid.cells.size, index => solid.point(index))
+  depths = cubes.map(cube => F64(distance(solid, cube.map(n => 2 * n + 1))).sqrt() / 2.0)
+  var links = List<(Int, Int)>()
+  for outer, a in cubes {
+    for inner, b in cubes {
+      touches = (a.x - b.x).abs() <= 1 and (a.y - b.y).abs() <= 1 and (a.z - b.z).abs() <= 1
+      if solid.cells[outer] and touches and depths[inner] >= depths[outer] + 1.0 {
+        links.push((outer, inner))
+      }
+    }
+  }
+
+  var found = balls(solid)
+  while links.first_where(((outer, inner)) => found[outer] < found[inner]) is some((outer, inner)) {
+    found[outer] = found[inner]
+  }
+
+  found
 }

@@ -40,3 +40,16 @@ pub fn carved(seed: u64, longest: Int) -> Grid<Bool> {
 
   solid
 }
+
+// These two quarter turns, repeated, give all 24 ways to stand a part.
+pub type Turn = about_x | about_z
+
+pub fn turned<T: Plain>(grid: Grid<T>, turn: Turn) -> Grid<T> {
+  size = grid.size
+  match turn {
+    :about_x =>
+      Grid.of(Point(size.x, size.z, size.y), to => grid.at(Point(to.x, to.z, size.z - 1 - to.y)))
+    :about_z =>
+      Grid.of(Point(size.y, size.x, size.z), to => grid.at(Point(to.y, size.y - 1 - to.x, to.z)))
+  }
+}
