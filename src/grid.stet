@@ -25,6 +25,9 @@ pub const neighbor_steps: List<Point> = List
   .filled_by(27, n => Point(n % 3 - 1, n / 3 % 3 - 1, n / 9 - 1))
   .filter(step => step != Point(0, 0, 0))
 
+pub const face_steps: List<Point> =
+  neighbor_steps.filter(step => step.squared_distance(Point(0, 0, 0)) == 1)
+
 // A box of points, with both corners included.
 pub data Bounds { low: Point, high: Point }
 
@@ -57,6 +60,10 @@ pub fn Grid.index(self, point: Point) -> Int { (point.z * @size.y + point.y) * @
 pub fn Grid.point(self, index: Int) -> Point { point_in(@size, index) }
 
 pub fn Grid.at<T: Plain>(self, point: Point) -> T { @cells[@index(point)] }
+
+pub fn Grid.map<T: Plain, U: Plain>(self, change: pure fn(T) -> U) -> Grid<U> {
+  Grid { size: @size, cells: parallel.map(@cells, change) }
+}
 
 test "each cell has its own point" {
   grid = Grid { size: Point(2, 3, 4), cells: List.filled(24, false) }

@@ -1,0 +1,42 @@
+// Decides which cubes break the limits.
+import ./grid { Grid, Point, face_steps }
+import ./limits { Limits }
+
+pub type Trouble = heavy | thin | abrupt
+
+// Marks the cubes that have this kind of trouble.
+pub fn Trouble.cubes(self, wall: Grid<u32>, limits: Limits) -> Grid<Bool> {
+  match self {
+    :heavy => wall.map(own => limits.is_heavy(own))
+    :thin => wall.map(own => own > 0 and limits.is_thin(own))
+    :abrupt => {
+      thickest = wall.cells.max() else panic("a part has at least one cell")
+      Grid.of(wall.size, cube => {
+        own = wall.at(cube)
+
+        // Trying the whole part's thickest wall first spares most cubes the search.
+        own > 0
+          and limits.is_abrupt(own, thickest)
+          and limits.is_abrupt(own, thickest_nearby(wall, cube))
+      })
+    }
+  }
+}
+
+// Looks through the plastic along each axis, for as far as the cube's own wall is thick. Looking
+// only at the next cube would miss a step in a finely built part, since the balls bulge into the
+// thinner wall and spread the change over several cubes.
+pub fn thickest_nearby(wall: Grid<u32>, cube: Point) -> u32 {
+  reach = Int(wall.at(cube)).isqrt()
+  var thickest = wall.at(cube)
+  for step in face_steps {
+    var other = cube
+    for _ in 0..reach {
+      other = other.plus(step)
+      if not wall.has(other) or wall.at(other) == 0 { break }
+      thickest = max(thickest, wall.at(other))
+    }
+  }
+
+  thickest
+}
