@@ -15,9 +15,17 @@ pub fn Point.combine(self, other: Point, join: fn(Int, Int) -> Int) -> Point {
 
 pub fn Point.plus(self, other: Point) -> Point { @combine(other, (a, b) => a + b) }
 
+pub fn Point.least(self, other: Point) -> Point { @combine(other, (a, b) => min(a, b)) }
+
+pub fn Point.greatest(self, other: Point) -> Point { @combine(other, (a, b) => max(a, b)) }
+
 pub fn Point.squared_distance(self, other: Point) -> Int {
   gap = @combine(other, (a, b) => a - b)
   gap.x * gap.x + gap.y * gap.y + gap.z * gap.z
+}
+
+pub Point is Shown {
+  fn text(self) -> Text { "({@x}, {@y}, {@z})" }
 }
 
 // The steps to the 26 cubes that share a face, an edge or a corner with a cube.
@@ -31,8 +39,20 @@ pub const face_steps: List<Point> =
 // A box of points, with both corners included.
 pub data Bounds { low: Point, high: Point }
 
-pub fn Bounds.nearest(self, point: Point) -> Point {
-  point.combine(@low, (a, b) => max(a, b)).combine(@high, (a, b) => min(a, b))
+pub fn Bounds.around(points: [Point]) -> Bounds {
+  require points.size > 0
+
+  var low = points[0], high = points[0]
+  for point in points { (low, high) = (low.least(point), high.greatest(point)) }
+  Bounds { low, high }
+}
+
+pub fn Bounds.nearest(self, point: Point) -> Point { point.greatest(@low).least(@high) }
+
+pub fn Bounds.middle(self) -> Point { @low.combine(@high, (a, b) => (a + b) / 2) }
+
+pub Bounds is Shown {
+  fn text(self) -> Text { "{@low} to {@high}" }
 }
 
 // The cells are in order of z, then y, then x.
