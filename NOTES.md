@@ -12,3 +12,7 @@
 5. Every cube in trouble is in exactly one reported spot of that kind.
 6. A hollow that I'm offered never leaves a new wall below my minimum.
 7. A hollow can be reached straight from the side that I chose, and never breaks the part in two.
+
+## Other rules
+- Spots of one kind are listed worst first, and then largest first. Of a spot's equally bad cubes, the deepest is named, and then the most central. A tie after that goes by position, so a quarter turn can change which of two equal spots or cubes is named first.
+- A thickness is shown with two more decimal places than `--cube` has, so one that just misses a limit can print the same as the limit.

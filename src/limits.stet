@@ -1,4 +1,5 @@
 // The engineer's limits, and exact comparisons of squared thicknesses with them.
+import cli
 
 pub type Number = Decimal(6)
 pub type Length = Number where it > 0, "has to be more than 0"
@@ -7,7 +8,16 @@ pub type Ratio = Number where it >= 1, "has to be at least 1"
 const millionths = 1_000_000
 
 // The lengths are in any one unit, such as millimeters.
-pub data Limits { min: Length, max: Length, ratio: Ratio = 2, cube: Length = 1 }
+pub data Limits {
+  min: Length,       // the thinnest wall that's allowed
+  max: Length,       // the thickest wall that's allowed
+  ratio: Ratio = 2,  // how many times thicker a nearby wall may be
+  cube: Length = 1,  // the edge of one cube, in the same unit as --min and --max
+} where min <= max, "--min is above --max"
+
+pub Limits is cli.Cli {
+  min as "--min LENGTH", max as "--max LENGTH", cube as "--cube LENGTH"
+}
 
 fn squared(number: Number) -> i128 { i128(number.units) * i128(number.units) }
 
@@ -35,7 +45,6 @@ pub fn Limits.is_abrupt(self, wall: u32, nearby: u32) -> Bool {
 
 // Nobody is told both to thicken a wall and to thin it.
 pub proof fn never_both_thin_and_heavy(limits: Limits, wall: u32) {
-  require limits.min <= limits.max
   claim not (limits.is_thin(wall) and limits.is_heavy(wall))
 }
 
@@ -49,8 +58,8 @@ pub proof fn worse_walls_fail_too(limits: Limits, thinner: u32, thicker: u32) {
 test "a wall at a limit passes, and one past it by a millionth doesn't" {
   exact = Limits { min: 0.3, max: 0.3, ratio: 1.5, cube: 0.1 }
   expect not exact.is_thin(9) and not exact.is_heavy(9) and not exact.is_abrupt(4, 9)
-  expect Limits { ..exact, min: 0.300001 }.is_thin(9)
-  expect Limits { ..exact, max: 0.299999 }.is_heavy(9)
+  expect Limits { ..exact, min: 0.300001, max: 1 }.is_thin(9)
+  expect Limits { ..exact, min: 0.1, max: 0.299999 }.is_heavy(9)
   expect Limits { ..exact, ratio: 1.499999 }.is_abrupt(4, 9)
 }
 

@@ -2,18 +2,29 @@
 import cli
 import io
 import ./grid { Grid }
+import ./limits { Limits }
 import ./part_file
+import ./report
+import ./survey { Survey }
 import ./thickness
 
 // Measures the walls of a part that's built of cubes.
 type Command =
-  | measure(part: cli.FileOrDash)  // list every cube's measurements as CSV
+  | check(part: cli.FileOrDash, Limits)  // find heavy lumps, thin webs and abrupt changes
+  | measure(part: cli.FileOrDash)        // list every cube's measurements as CSV
 
 Command is cli.Cli
 
+const exit_trouble: u8 = 1
 const exit_failure: u8 = 2
 
 fn read_part(path: Path?) -> Grid<Bool> { part_file.parse(io.reader_or_stdin(path).read_all()) }
+
+fn run_check(path: Path?, limits: Limits) -> u8 {
+  found = Survey(thickness.measure(read_part(path)), limits)
+  io.write_stdout(report.check_report(found))
+  if found.is_sound() { 0 } else { exit_trouble }
+}
 
 fn run_measure(path: Path?) -> u8 {
   solid = read_part(path)
@@ -34,6 +45,7 @@ fn run_measure(path: Path?) -> u8 {
 
 fn run(command: Command) -> u8 {
   match command {
+    :check(file, limits) => run_check(file.path(), limits)
     :measure(file) => run_measure(file.path())
   }
 }

@@ -1,8 +1,16 @@
 // These tests run the real main on a simulated machine.
 import server/scenarios { CommandResult, run_command }
 
+const bracket: Str = embed "../samples/bracket.txt"
+const checked: Str = embed "../test/golden/check.txt"
+
 fn with_tool(scene: fn()) {
-  scenarios.run(main, autostart: false, files: [("pair", "#.\n\n.#\n")], scene)
+  scenarios.run(
+    main,
+    autostart: false,
+    files: [("bracket", bracket), ("pair", "#.\n\n.#\n")],
+    scene,
+  )
 }
 
 test "measure lists the cubes of a file or of standard input" with scenarios {
@@ -36,5 +44,38 @@ test "a part that can't be read is refused" with scenarios {
     expect run_command("measure -", input: "#\n\n#\n#")
       == refusal("line 3: this layer's row count is 2, but the first layer's is 1")
     expect run_command("measure -", input: ".") == refusal("the part has no filled cubes")
+  })
+}
+
+test "check lists each kind of trouble, and exits with 1" with scenarios {
+  with_tool(() => {
+    expect run_command("check bracket --min 2 --max 4")
+      == CommandResult { exit_code: 1, stdout: checked }
+  })
+}
+
+test "check passes a part that's exactly at its limits, in the cube's unit" with scenarios {
+  expected = """
+    784 cubes in a grid of 22 x 10 x 8, with walls from 0.1 to 0.8 thick.
+    0 heavy lumps, 0 thin webs, 0 abrupt changes.
+
+    """
+  with_tool(() => {
+    expect run_command("check bracket --cube 0.1 --min 0.1 --max 0.8 --ratio 4")
+      == CommandResult { stdout: expected }
+  })
+}
+
+test "limits that make no sense are refused" with scenarios {
+  (options, message) = each(
+    ("--min 3 --max 2", "--min is above --max"),
+    ("--min 0 --max 2", "has to be more than 0"),
+    ("--min 1 --max 2 --cube 0", "has to be more than 0"),
+    ("--min 1 --max 2 --ratio 0.5", "has to be at least 1"),
+    ("--min 1", "--max is needed"),
+  )
+  with_tool(() => {
+    refused = run_command("check bracket {options}")
+    expect refused.exit_code == 2 and refused.stdout == "" and refused.stderr.contains(message)
   })
 }
