@@ -16,3 +16,4 @@
 ## Other rules
 - Spots of one kind are listed worst first, and then largest first. Of a spot's equally bad cubes, the deepest is named, and then the most central. A tie after that goes by position, so a quarter turn can change which of two equal spots or cubes is named first.
 - A thickness is shown with two more decimal places than `--cube` has, so one that just misses a limit can print the same as the limit.
+- Slices show the whole spot and 3 cubes around it. They stand side by side if they fit in 100 columns. A cube with two kinds of trouble shows the spot's own kind, or else heavy or thin before abrupt.

@@ -75,6 +75,15 @@ pub fn Grid.has(self, point: Point) -> Bool {
   0 <= point.x < @size.x and 0 <= point.y < @size.y and 0 <= point.z < @size.z
 }
 
+// Widens a box on every side, as far as the grid goes.
+pub fn Grid.window(self, bounds: Bounds, margin: Int) -> Bounds {
+  whole = Bounds { low: Point(0, 0, 0), high: @size.map(side => side - 1) }
+  Bounds {
+    low: whole.nearest(bounds.low.map(n => n - margin)),
+    high: whole.nearest(bounds.high.map(n => n + margin)),
+  }
+}
+
 pub fn Grid.index(self, point: Point) -> Int { (point.z * @size.y + point.y) * @size.x + point.x }
 
 pub fn Grid.point(self, index: Int) -> Point { point_in(@size, index) }

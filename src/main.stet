@@ -10,19 +10,26 @@ import ./thickness
 
 // Measures the walls of a part that's built of cubes.
 type Command =
-  | check(part: cli.FileOrDash, Limits)  // find heavy lumps, thin webs and abrupt changes
-  | measure(part: cli.FileOrDash)        // list every cube's measurements as CSV
+  | check(part: cli.FileOrDash, Limits, Drawing)  // find heavy lumps, thin webs and abrupt changes
+  | measure(part: cli.FileOrDash)                 // list every cube's measurements as CSV
+
+data Drawing {
+  slices: Count = 3,  // draw slices through the worst N of each kind
+}
+
+type Count = Int where it >= 0, "can't be negative"
 
 Command is cli.Cli
+Drawing is cli.Cli
 
 const exit_trouble: u8 = 1
 const exit_failure: u8 = 2
 
 fn read_part(path: Path?) -> Grid<Bool> { part_file.parse(io.reader_or_stdin(path).read_all()) }
 
-fn run_check(path: Path?, limits: Limits) -> u8 {
+fn run_check(path: Path?, limits: Limits, drawing: Drawing) -> u8 {
   found = Survey(thickness.measure(read_part(path)), limits)
-  io.write_stdout(report.check_report(found))
+  io.write_stdout(report.check_report(found, drawing.slices))
   if found.is_sound() { 0 } else { exit_trouble }
 }
 
@@ -45,7 +52,7 @@ fn run_measure(path: Path?) -> u8 {
 
 fn run(command: Command) -> u8 {
   match command {
-    :check(file, limits) => run_check(file.path(), limits)
+    :check(file, limits, drawing) => run_check(file.path(), limits, drawing)
     :measure(file) => run_measure(file.path())
   }
 }

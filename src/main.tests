@@ -79,3 +79,11 @@ test "limits that make no sense are refused" with scenarios {
     expect refused.exit_code == 2 and refused.stdout == "" and refused.stderr.contains(message)
   })
 }
+
+test "--slices limits the pictures, but every spot is still listed" with scenarios {
+  count = each(0, 1, 2)
+  with_tool(() => {
+    printed = run_command("check - --min 2 --max 4 --slices {count}", input: "#.#.#").stdout
+    expect printed.count("below the minimum") == 3 and printed.count("z = 0") == count
+  })
+}

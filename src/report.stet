@@ -1,9 +1,13 @@
 // The reports' wording. Roots are taken and rounded only here, after every verdict is in.
-import ./grid { Bounds, Grid }
+import ./grid { Bounds, Grid, Point }
 import ./limits { Length, Limits, Number }
+import ./slices
 import ./spots { Spot }
 import ./survey { Survey }
 import ./trouble { Trouble, thickest_nearby }
+
+// How many cubes of the surroundings a slice shows.
+const margin = 3
 
 table noun(trouble: Trouble) -> Str {
   :heavy  => "heavy lump"
@@ -55,14 +59,37 @@ fn complaint(spot: Spot, walls: Grid<u32>, limits: Limits) -> Text {
   "{own} thick at {spot.worst}, {breach}"
 }
 
-pub fn check_report(survey: Survey) -> Text {
+table mark(trouble: Trouble) -> Char {
+  :heavy  => 'H'
+  :thin   => 't'
+  :abrupt => '!'
+}
+
+const key = "In the slices: . air, # sound, H heavy, t thin, ! abrupt"
+
+// A cube that has two kinds of trouble shows `preferred`, if that's one of them.
+fn symbol(survey: Survey, cube: Point, preferred: Trouble) -> Char {
+  wall = survey.measured.wall
+  if wall.at(cube) == 0 { return '.' }
+  if preferred.is_at(cube, wall, survey.limits) { return mark(preferred) }
+  trouble = Trouble.all.first_where(kind => kind.is_at(cube, wall, survey.limits)) else return '#'
+  mark(trouble)
+}
+
+// Lists every spot, and draws the worst `drawn` of each kind.
+pub fn check_report(survey: Survey, drawn: Int) -> Text {
+  wall = survey.measured.wall
   var text = summary(survey)
+  if drawn > 0 and not survey.is_sound() { text.add("{key}, @ the spot's worst cube.\n") }
   for trouble in Trouble.all {
     for rank, spot in survey.spots(trouble) {
-      text.add(
-        "\n{noun(trouble)} {rank + 1}: {complaint(spot, survey.measured.wall, survey.limits)}\n"
-      )
-      text.add("  {counted(spot.cubes.size, "cube")} in {Bounds.around(spot.cubes)}\n")
+      bounds = Bounds.around(spot.cubes)
+      text.add("\n{noun(trouble)} {rank + 1}: {complaint(spot, wall, survey.limits)}\n")
+      text.add("  {counted(spot.cubes.size, "cube")} in {bounds}\n")
+      if rank >= drawn { continue }
+      text.add(slices.draw(wall.window(bounds, margin), spot.worst, cube => {
+        if cube == spot.worst { '@' } else { symbol(survey, cube, preferred: trouble) }
+      }))
     }
   }
 

@@ -4,23 +4,25 @@ import ./limits { Limits }
 
 pub type Trouble = heavy | thin | abrupt
 
+pub fn Trouble.is_at(self, cube: Point, wall: Grid<u32>, limits: Limits) -> Bool {
+  own = wall.at(cube)
+  if own == 0 { return false }
+  match self {
+    :heavy => limits.is_heavy(own)
+    :thin => limits.is_thin(own)
+    :abrupt => limits.is_abrupt(own, thickest_nearby(wall, cube))
+  }
+}
+
 // Marks the cubes that have this kind of trouble.
 pub fn Trouble.cubes(self, wall: Grid<u32>, limits: Limits) -> Grid<Bool> {
-  match self {
-    :heavy => wall.map(own => limits.is_heavy(own))
-    :thin => wall.map(own => own > 0 and limits.is_thin(own))
-    :abrupt => {
-      thickest = wall.cells.max() else panic("a part has at least one cell")
-      Grid.of(wall.size, cube => {
-        own = wall.at(cube)
-
-        // Trying the whole part's thickest wall first spares most cubes the search.
-        own > 0
-          and limits.is_abrupt(own, thickest)
-          and limits.is_abrupt(own, thickest_nearby(wall, cube))
-      })
-    }
-  }
+  thickest = wall.cells.max() else panic("a part has at least one cell")
+  Grid.of(wall.size, cube => {
+    // Trying the whole part's thickest wall first spares the cubes with the longest searches.
+    own = wall.at(cube)
+    if self is :abrupt and own > 0 and not limits.is_abrupt(own, thickest) { return false }
+    @is_at(cube, wall, limits)
+  })
 }
 
 // Looks through the plastic along each axis, for as far as the cube's own wall is thick. Looking
