@@ -4,7 +4,7 @@
 // distances to the part's surface. A radius in half cubes is a diameter in cubes, so each value is
 // also the squared diameter of the largest ball that fits around its point.
 import ./envelope { lower_envelope }
-import ./grid { Grid, Point }
+import ./grid { Axis, Grid, Point }
 
 // The lattice point at the center of a cube.
 pub fn center(cube: Point) -> Point { cube.map(n => 2 * n + 1) }
@@ -26,7 +26,7 @@ pub fn to_outside(solid: Grid<Bool>) -> Grid<u32> {
     }
   }
 
-  transform(edit field)
+  for axis in Axis.all { transform(edit field, axis) }
   field
 }
 
@@ -43,17 +43,21 @@ fn is_inside(solid: Grid<Bool>, point: Point) -> Bool {
   true
 }
 
-// Lowers each cell to the least sum of any cell's value and its squared distance from there.
-pub fn transform(edit field: Grid<u32>) {
+// Lowers each cell to the least sum of a value on its line and the squared distance from there.
+pub fn transform(edit field: Grid<u32>, axis: Axis) {
   size = field.size
   area = size.x * size.y
-  field.cells.parallel_chunks(area, (_, edit layer) => {
-    for y in 0..size.y { transform_line(edit layer[y * size.x..], size.x, stride: 1) }
-    for x in 0..size.x { transform_line(edit layer[x..], size.y, stride: size.x) }
-  })
-
-  for first in 0..area {
-    transform_line(edit field.cells[first..], size.z, stride: area)
+  match axis {
+    :x => field.cells.parallel_chunks(
+      size.x,
+      (_, edit row) => transform_line(edit row, size.x, stride: 1),
+    )
+    :y => field.cells.parallel_chunks(area, (_, edit layer) => {
+      for x in 0..size.x { transform_line(edit layer[x..], size.y, stride: size.x) }
+    })
+    :z => for first in 0..area {
+      transform_line(edit field.cells[first..], size.z, stride: area)
+    }
   }
 }
 

@@ -36,6 +36,18 @@ pub const neighbor_steps: List<Point> = List
 pub const face_steps: List<Point> =
   neighbor_steps.filter(step => step.squared_distance(Point(0, 0, 0)) == 1)
 
+pub type Axis = x | y | z
+
+pub fn Axis.of(self, point: Point) -> Int { [point.x, point.y, point.z][Int(self)] }
+
+pub fn Axis.moved(self, point: Point, to: Int) -> Point {
+  match self {
+    :x => Point { ..point, x: to }
+    :y => Point { ..point, y: to }
+    :z => Point { ..point, z: to }
+  }
+}
+
 // A box of points, with both corners included.
 pub data Bounds { low: Point, high: Point }
 

@@ -1,21 +1,9 @@
 // Draws the three slices through a cube as text.
-import ./grid { Bounds, Point }
+import ./grid { Axis, Bounds, Point }
 
 const page_width = 100
 const indent = "  "
 const gutter = "    "
-
-type Axis = x | y | z
-
-fn Axis.of(self, point: Point) -> Int { [point.x, point.y, point.z][Int(self)] }
-
-fn Axis.moved(self, point: Point, to: Int) -> Point {
-  match self {
-    :x => Point { ..point, x: to }
-    :y => Point { ..point, y: to }
-    :z => Point { ..point, z: to }
-  }
-}
 
 table View | fixed: Axis | columns: Axis | rows: Axis {
   plan     | :z          | :x            | :y
