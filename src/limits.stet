@@ -43,6 +43,13 @@ pub fn Limits.is_abrupt(self, wall: u32, nearby: u32) -> Bool {
   nearby > wall and (i128(nearby) * millionths * millionths - 1) / i128(wall) >= squared(@ratio)
 }
 
+// The fewest whole cubes that make up at least this length.
+pub fn Limits.cubes_for(self, length: Length) -> Int {
+  claim (result - 1) * @cube.units < length.units <= result * @cube.units
+
+  length.units.ceil_div(@cube.units)
+}
+
 // Nobody is told both to thicken a wall and to thin it.
 pub proof fn never_both_thin_and_heavy(limits: Limits, wall: u32) {
   claim not (limits.is_thin(wall) and limits.is_heavy(wall))

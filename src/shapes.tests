@@ -16,10 +16,10 @@ pub fn shape(size: Point, is_filled: fn(Point) -> Bool) -> Grid<Bool> {
 pub fn block(x: Int, y: Int, z: Int) -> Grid<Bool> { shape(Point(x, y, z), _ => true) }
 
 // A block with a few boxes and slanted faces cut away, so that it's thick in places and thin in
-// others. Each side has from half of `longest` cubes to all of them.
-pub fn carved(seed: u64, longest: Int) -> Grid<Bool> {
+// others. Each side has from `shortest` to `longest` cubes.
+pub fn carved(seed: u64, longest: Int, shortest: Int = 3) -> Grid<Bool> {
   var rng = random.new(seed)
-  var solid = shape(Point(0, 0, 0).map(_ => longest - rng.below(longest / 2 + 1)), _ => true)
+  var solid = shape(Point(0, 0, 0).map(_ => longest - rng.below(longest - shortest + 1)), _ => true)
   for _ in 0..rng.below(6) {
     low = solid.size.map(side => rng.below(side + 1) - 1)
     reach = solid.size.map(side => 1 + rng.below(side))

@@ -1,0 +1,112 @@
+import ./grid { face_steps }
+import ./model
+import ./shapes { Turn, block, carved, shape, turned }
+
+fn plan_for(solid: Grid<Bool>, limits: Limits, side: Side, kept: Int) -> Plan {
+  plan(Survey(measure(solid), limits), side, kept)
+}
+
+// For each lump, the walls that were withdrawn and the one that stands.
+fn Plan.outcomes(self) -> List<(List<Int>, Int?)> {
+  @hollows.map(hollow => (hollow.withdrawn.map(tried => tried.kept), hollow.standing?.kept))
+}
+
+test "a block is hollowed to exactly the minimum, rim and all" {
+  found = plan_for(block(12, 12, 12), Limits { min: 4, max: 6 }, :top, 4)
+  expect found.outcomes() == [([], 4)]
+  expect found.solid
+    == shape(Point(12, 12, 12), cube => not (4 <= cube.x < 8 and 4 <= cube.y < 8 and cube.z >= 4))
+}
+
+test "a hollow that leaves a thin wall is withdrawn, and a smaller one is tried" {
+  found = plan_for(block(9, 9, 9), Limits { min: 3, max: 5 }, :top, 1)
+  expect found.outcomes() == [([1, 2], 3)]
+  expect found.hollows[0].withdrawn.map(tried => tried.harm.wall) == [1, 4]
+}
+
+test "if every hollow is withdrawn, the part is as it was" {
+  found = plan_for(block(5, 5, 5), Limits { min: 3, max: 4 }, :top, 2)
+  expect found.outcomes() == [([2], none)] and found.solid == block(5, 5, 5)
+}
+
+test "only the hollow that does harm is withdrawn, and an old thin web blocks nothing" {
+  // Two blocks are joined by a thin sheet. The left one's rib would go on down into its pocket.
+  solid = shape(Point(24, 13, 12), cube => {
+    cube.z == 0 or cube.x == 6 or (cube.x < 13 and cube.z < 9) or (cube.x >= 17 and cube.z < 7)
+  })
+
+  found = plan_for(solid, Limits { min: 2, max: 3 }, :top, 2)
+  expect found.outcomes() == [([2, 3, 4], none), ([], 2)]
+}
+
+test "a thin wall that gets thinner counts as new" {
+  expect newly_thin([4, 4, 9, 16, 16], [4, 1, 8, 9, 0], Limits { min: 3, max: 9 }) == [1, 2]
+}
+
+// Counts the pieces whose cubes are joined face to face.
+fn piece_count(take solid: Grid<Bool>) -> Int {
+  var count = 0
+  while solid.cells.find(true) is some(first) {
+    count += 1
+    var pending: List<Point> = [solid.point(first)]
+    while pending.pop() is some(cube) {
+      if not solid.has(cube) or not solid.at(cube) { continue }
+      solid.cells[solid.index(cube)] = false
+      for step in face_steps { pending.push(cube.plus(step)) }
+    }
+  }
+
+  count
+}
+
+const tight = Limits { min: 2, max: 3 }
+
+test "by the slow model, no hollow leaves a new thin wall" (seed: u64, side: Side) {
+  solid = carved(seed, 8, shortest: 7)
+  before = model.walls(solid)
+  for index, after in model.walls(plan_for(solid, tight, side, 1).solid) {
+    expect after == 0 or after >= 4 or after >= before[index]
+  }
+}
+
+test "hollows open toward their side, and break nothing off" (seed: u64, side: Side, is_lax: Bool) {
+  solid = carved(seed, 12, shortest: 7)
+  found = plan_for(solid, if is_lax { Limits { min: 1, max: 2 } } else { tight }, side, 1)
+  var expected = copy solid
+  for proposal in found.hollows.filter_map(hollow => hollow.standing) {
+    for cube in proposal.cubes {
+      expect expected.at(cube)
+      expected.cells[expected.index(cube)] = false
+      var outer = cube
+      while solid.has(outer) {
+        expect not found.solid.at(outer)
+        outer = side.advance(outer, -1)
+      }
+    }
+  }
+
+  expect found.solid == expected
+  expect piece_count(found.solid) == piece_count(solid)
+}
+
+table turned_side(turn: Turn, side: Side) -> Side {
+  :about_x | :top    => :back
+  :about_x | :back   => :bottom
+  :about_x | :bottom => :front
+  :about_x | :front  => :top
+  :about_z | :right  => :front
+  :about_z | :front  => :left
+  :about_z | :left   => :back
+  :about_z | :back   => :right
+  _        | _       => side
+}
+
+test "a quarter turn of the part and the side turns the hollows" (
+  seed: u64,
+  side: Side,
+  turn: Turn,
+) {
+  solid = carved(seed, 11, shortest: 7)
+  expect plan_for(turned(solid, turn), tight, turned_side(turn, side), 1).solid
+    == turned(plan_for(solid, tight, side, 1).solid, turn)
+}
