@@ -2,16 +2,28 @@
 import cli
 import io
 import ./grid { Grid }
-import ./limits { Limits }
+import ./hollows
+import ./limits { Length, Limits }
 import ./part_file
+import ./pockets { Side }
 import ./report
 import ./survey { Survey }
 import ./thickness
 
 // Measures the walls of a part that's built of cubes.
 type Command =
-  | check(part: cli.FileOrDash, Limits, Drawing)  // find heavy lumps, thin webs and abrupt changes
-  | measure(part: cli.FileOrDash)                 // list every cube's measurements as CSV
+  // find heavy lumps, thin webs and abrupt changes
+  | check(part: cli.FileOrDash, Limits, Drawing)
+  // propose cubes to remove from each heavy lump
+  | hollow(part: cli.FileOrDash, Limits, Hollowing, Drawing)
+  // list every cube's measurements as CSV
+  | measure(part: cli.FileOrDash)
+
+data Hollowing {
+  side: Side,      // the side that the hollows open on
+  wall: Length?,   // the wall to leave around a hollow (--min by default)
+  out: cli.File?,  // save the hollowed part in this file
+}
 
 data Drawing {
   slices: Count = 3,  // draw slices through the worst N of each kind
@@ -20,6 +32,7 @@ data Drawing {
 type Count = Int where it >= 0, "can't be negative"
 
 Command is cli.Cli
+Hollowing is cli.Cli { side as "--from", wall as "--wall LENGTH" }
 Drawing is cli.Cli
 
 const exit_trouble: u8 = 1
@@ -31,6 +44,23 @@ fn run_check(path: Path?, limits: Limits, drawing: Drawing) -> u8 {
   found = Survey(thickness.measure(read_part(path)), limits)
   io.write_stdout(report.check_report(found, drawing.slices))
   if found.is_sound() { 0 } else { exit_trouble }
+}
+
+fn run_hollow(path: Path?, limits: Limits, options: Hollowing, drawing: Drawing) -> u8 {
+  out = options.out?.path()
+  if path is some(input) and out is some(output) and io.is_same_file(input, output) {
+    return io.report(exit_failure, "walls: --out would overwrite the original part")
+  }
+
+  before = Survey(thickness.measure(read_part(path)), limits)
+  plan = hollows.plan(before, options.side, limits.cubes_for(options.wall else limits.min))
+  if out is some(output) {
+    io.save_or_print(output, add => add(part_file.format(plan.solid)))
+  }
+
+  after = Survey(plan.measured, limits)
+  io.write_stdout(report.hollow_report(before, plan.hollows, after, options.side, drawing.slices))
+  if plan.hollows.all(hollow => hollow.standing is not none) { 0 } else { exit_trouble }
 }
 
 fn run_measure(path: Path?) -> u8 {
@@ -53,6 +83,7 @@ fn run_measure(path: Path?) -> u8 {
 fn run(command: Command) -> u8 {
   match command {
     :check(file, limits, drawing) => run_check(file.path(), limits, drawing)
+    :hollow(file, limits, options, drawing) => run_hollow(file.path(), limits, options, drawing)
     :measure(file) => run_measure(file.path())
   }
 }

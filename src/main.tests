@@ -1,8 +1,9 @@
 // These tests run the real main on a simulated machine.
-import server/scenarios { CommandResult, run_command }
+import server/scenarios { CommandResult, check_all_or_nothing, read_file, run_command }
 
 const bracket: Str = embed "../samples/bracket.txt"
 const checked: Str = embed "../test/golden/check.txt"
+const hollowed: Str = embed "../test/golden/hollow.txt"
 
 fn with_tool(scene: fn()) {
   scenarios.run(
@@ -86,4 +87,54 @@ test "--slices limits the pictures, but every spot is still listed" with scenari
     printed = run_command("check - --min 2 --max 4 --slices {count}", input: "#.#.#").stdout
     expect printed.count("below the minimum") == 3 and printed.count("z = 0") == count
   })
+}
+
+const hollow_bracket = "hollow bracket --min 2 --max 4 --from bottom"
+
+test "hollow reports what it withdrew and what stands, and saves the hollowed part" with scenarios {
+  with_tool(() => {
+    expect run_command("{hollow_bracket} --wall 1 --out cored")
+      == CommandResult { stdout: hollowed }
+    rechecked = run_command("check cored --min 2 --max 4").stdout.lines()
+    expect hollowed.ends_with("After: {rechecked[0]}\n{rechecked[1]}\n")
+    expect read_file("bracket") == bracket
+  })
+}
+
+test "the wall to leave starts at the minimum, rounded up to whole cubes" with scenarios {
+  with_tool(() => {
+    printed = run_command("hollow bracket --cube 0.5 --min 0.8 --max 2 --from top").stdout
+    expect printed.contains(
+      "from the top, remove 96 cubes for walls of 1, in (3, 3, 2) to (6, 6, 7)"
+    )
+    expect not printed.contains("withdrawn")
+  })
+}
+
+test "hollow says why a lump is left solid, and exits with 1" with scenarios {
+  (wall, reason) = each((4, "no room, or no straight way in"), (3, "all were withdrawn"))
+  with_tool(() => {
+    left = run_command("hollow bracket --min 4 --max 4 --from top --wall {wall}")
+    expect left.exit_code == 1
+    expect left.stdout.contains("  no hollow from the top: {reason}\n\nAfter: 784 cubes")
+  })
+}
+
+test "a part with no lumps needs no hollow" with scenarios {
+  with_tool(() => {
+    expect run_command("hollow pair --min 1 --max 1 --from left --out same").exit_code == 0
+    expect read_file("same") == "; z = 0\n#.\n\n; z = 1\n.#\n"
+  })
+}
+
+test "--out can't name the original part" with scenarios {
+  with_tool(() => {
+    expect run_command("{hollow_bracket} --out ./bracket")
+      == refusal("--out would overwrite the original part")
+    expect read_file("bracket") == bracket
+  })
+}
+
+test "the hollowed part is saved whole or not at all" with scenarios {
+  with_tool(() => check_all_or_nothing("hollow pair --min 1 --max 1 --from top --out cored"))
 }

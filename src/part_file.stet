@@ -65,3 +65,20 @@ pub fn parse(text: [u8]) -> Grid<Bool> {
   if not cells.has(true) { fail Problem.no_cubes }
   Grid { size, cells }
 }
+
+pub fn format(solid: Grid<Bool>) -> Text {
+  var text = ""
+  for z in 0..solid.size.z {
+    if z > 0 { text.add("\n") }
+    text.add("; z = {z}\n")
+    for y in 0..solid.size.y {
+      for x in 0..solid.size.x {
+        text.push(if solid.at(Point(x, y, z)) { '#' } else { '.' })
+      }
+
+      text.add("\n")
+    }
+  }
+
+  text
+}

@@ -1,3 +1,5 @@
+import ./shapes { carved }
+
 test "layers, rows and columns are z, y and x" {
   solid = parse("#..\n...\n\n...\n..#\n")
   expect solid.size == Point(3, 2, 2)
@@ -15,4 +17,10 @@ test "a mistake is reported with its line" {
   expect parse("##\n\n###\n") fails Problem.uneven_row(3, 3, 2)
   expect parse("#\n#\n\n#\n\n#\n#\n") fails Problem.uneven_layer(4, 1, 2)
   expect parse(each("", "; nothing\n", "..\n..\n")) fails Problem.no_cubes
+}
+
+test "a part that's written reads back the same" (seed: u64) {
+  var solid = carved(seed, 6, shortest: 1)
+  solid.cells[0] = true
+  expect parse(format(solid)) == solid
 }

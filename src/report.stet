@@ -1,6 +1,8 @@
 // The reports' wording. Roots are taken and rounded only here, after every verdict is in.
 import ./grid { Bounds, Grid, Point }
+import ./hollows { Hollow, Proposal, Withdrawal }
 import ./limits { Length, Limits, Number }
+import ./pockets { Side }
 import ./slices
 import ./spots { Spot }
 import ./survey { Survey }
@@ -44,8 +46,10 @@ fn summary(survey: Survey) -> Text {
     + "{counts.join(", ")}.\n"
 }
 
-// Says how a spot's worst cube breaks its limit.
-fn complaint(spot: Spot, walls: Grid<u32>, limits: Limits) -> Text {
+// Names a spot, and says how its worst cube breaks the limit.
+fn heading(survey: Survey, spot: Spot, rank: Int) -> Text {
+  walls = survey.measured.wall
+  limits = survey.limits
   own = thickness_text(walls.at(spot.worst), limits.cube)
   breach = match spot.trouble {
     :heavy => "above the maximum of {number_text(limits.max)}"
@@ -56,7 +60,7 @@ fn complaint(spot: Spot, walls: Grid<u32>, limits: Limits) -> Text {
     }
   }
 
-  "{own} thick at {spot.worst}, {breach}"
+  "{noun(spot.trouble)} {rank + 1}: {own} thick at {spot.worst}, {breach}"
 }
 
 table mark(trouble: Trouble) -> Char {
@@ -84,7 +88,7 @@ pub fn check_report(survey: Survey, drawn: Int) -> Text {
   for trouble in Trouble.all {
     for rank, spot in survey.spots(trouble) {
       bounds = Bounds.around(spot.cubes)
-      text.add("\n{noun(trouble)} {rank + 1}: {complaint(spot, wall, survey.limits)}\n")
+      text.add("\n{heading(survey, spot, rank)}\n")
       text.add("  {counted(spot.cubes.size, "cube")} in {bounds}\n")
       if rank >= drawn { continue }
       text.add(slices.draw(wall.window(bounds, margin), spot.worst, cube => {
@@ -94,4 +98,69 @@ pub fn check_report(survey: Survey, drawn: Int) -> Text {
   }
 
   text
+}
+
+fn pocket_text(cube_count: Int, kept: Int, limits: Limits) -> Text {
+  "{counted(cube_count, "cube")} for walls of {thickness_text(u32(kept * kept), limits.cube)}"
+}
+
+fn withdrawal_text(withdrawal: Withdrawal, limits: Limits) -> Text {
+  pocket = pocket_text(withdrawal.cube_count, withdrawal.kept, limits)
+  left = thickness_text(withdrawal.harm.wall, limits.cube)
+  "  withdrawn: removing {pocket} leaves a new wall {left} thick at {withdrawal.harm.cube}\n"
+}
+
+fn proposal_text(proposal: Proposal, side: Side, limits: Limits) -> Text {
+  pocket = pocket_text(proposal.cubes.size, proposal.kept, limits)
+  "  proposed: from the {side.name}, remove {pocket}, in {Bounds.around(proposal.cubes)}\n"
+}
+
+// The slices show the hollowed part, and go through the pocket's most central cube.
+fn pocket_slices(proposal: Proposal, before: Survey, after: Survey) -> Text {
+  bounds = Bounds.around(proposal.cubes)
+  through = proposal.cubes.min_by(cube => cube.squared_distance(bounds.middle()))
+    else panic("a proposal has a cube")
+  slices.draw(after.measured.wall.window(bounds, proposal.kept + margin), through, cube => {
+    is_removed = before.measured.wall.at(cube) > 0 and after.measured.wall.at(cube) == 0
+    if is_removed { 'o' } else { symbol(after, cube, preferred: :heavy) }
+  })
+}
+
+// Says what became of every heavy lump, and draws the first `drawn` hollows that stand.
+pub fn hollow_report(
+  before: Survey,
+  hollows: [Hollow],
+  after: Survey,
+  side: Side,
+  drawn: Int,
+) -> Text {
+  limits = before.limits
+  var text = "Before: {summary(before)}", drawn_so_far = 0
+  if drawn > 0 and hollows.any(hollow => hollow.standing is not none) {
+    text.add("{key}, o hollowed out.\n")
+  }
+
+  for rank, lump in before.spots(:heavy) {
+    hollow = hollows[rank]
+    text.add("\n{heading(before, lump, rank)}\n")
+    for withdrawal in hollow.withdrawn { text.add(withdrawal_text(withdrawal, limits)) }
+    proposal = hollow.standing else {
+      reason = if hollow.withdrawn.is_empty() {
+        "no room, or no straight way in"
+      } else {
+        "all were withdrawn"
+      }
+
+      text.add("  no hollow from the {side.name}: {reason}\n")
+      continue
+    }
+
+    text.add(proposal_text(proposal, side, limits))
+    if drawn_so_far < drawn {
+      text.add(pocket_slices(proposal, before, after))
+      drawn_so_far += 1
+    }
+  }
+
+  text + "\nAfter: {summary(after)}"
 }
