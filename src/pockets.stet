@@ -57,6 +57,16 @@ fn Cutter.is_core(self, cube: Point, wall: Int) -> Bool {
   true
 }
 
+fn Cutter.core_from(self, first: Point, wall: Int) -> List<Point> {
+  var core = List<Point>(), cube = first
+  while @is_core(cube, wall) {
+    core.push(cube)
+    cube = @side.advance(cube, 1)
+  }
+
+  core
+}
+
 // Returns the cubes between a core cube and the open air, or none if they mustn't be cut.
 fn Cutter.way_out(self, core: Point) -> List<Point>? {
   depth = @measured.depth
@@ -84,14 +94,13 @@ pub fn Cutter.pocket(self, lump: [Point], wall: Int) -> List<Point> {
   var pocket = List<Point>()
   for first in lump {
     if not @is_core(first, wall) or @is_core(@side.advance(first, -1), wall) { continue }
+    core = @core_from(first, wall)
+
+    // Cubes that are heavy only as the lump's corners would flare the mouth into sound walls.
+    if not core.any(cube => @limits.is_heavy(@measured.ball.at(cube))) { continue }
     way = @way_out(first) else continue
     pocket.extend(way)
-
-    var cube = first
-    while @is_core(cube, wall) {
-      pocket.push(cube)
-      cube = @side.advance(cube, 1)
-    }
+    pocket.extend(core)
   }
 
   pocket

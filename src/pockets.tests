@@ -47,3 +47,8 @@ test "a pocket opens through a sloping face" {
   pocket = pocket_in(ramp, :top, 2)
   for x in 2..=6 { expect pocket.has(Point(x, 4, 5 + x / 2)) }
 }
+
+test "a pocket under a boss doesn't flare out into the plate" {
+  boss = shape(Point(16, 16, 9), cube => cube.z < 3 or (4 <= cube.x < 12 and 4 <= cube.y < 12))
+  expect pocket_in(boss, :bottom, 2).all(cube => 4 <= cube.x < 12 and 4 <= cube.y < 12)
+}

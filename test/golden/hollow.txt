@@ -3,7 +3,7 @@ Before: 784 cubes in a grid of 22 x 10 x 8, with walls from 1 to 8 thick.
 In the slices: . air, # sound, H heavy, t thin, ! abrupt, o hollowed out.
 
 heavy lump 1: 8 thick at (4, 4, 3), above the maximum of 4
-  withdrawn: removing 280 cubes for walls of 1 leaves a new wall 1 thick at (0, 0, 0)
+  withdrawn: removing 252 cubes for walls of 1 leaves a new wall 1 thick at (1, 1, 2)
   proposed: from the bottom, remove 96 cubes for walls of 2, in (3, 3, 0) to (6, 6, 5)
 
   z = 2, x from 0 to 11    y = 4, x from 0 to 11    x = 4, y from 0 to 9
