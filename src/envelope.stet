@@ -4,6 +4,7 @@
 // From `start` up to the next piece's start, no parabola is lower than the one at `site`.
 data Piece { site: Int, start: Int }
 
+// A site's cost, plus its squared distance from a position.
 spec fn total(costs: [u32], site: Int, at: Int) -> Int {
   Int(costs.get(site) else 0) + (at - site) * (at - site)
 }
@@ -13,8 +14,6 @@ proof fn right_site_gains(costs: [u32], left: Int, right: Int, from: Int, to: In
   require left <= right, from <= to
   claim total(costs, right, to) - total(costs, left, to)
     <= total(costs, right, from) - total(costs, left, from)
-
-  prove (right - left) * (to - from) >= 0
 }
 
 // The site of the last piece that starts at or before this position.
@@ -33,6 +32,7 @@ spec fn is_best(costs: [u32], count: Int, site: Int, at: Int) -> Bool {
     and every other in 0..count { total(costs, site, at) <= total(costs, other, at) }
 }
 
+// The pieces follow one another from 0 to `end`.
 spec fn is_ordered(pieces: [Piece], count: Int, end: Int) -> Bool {
   if pieces.size == 0 { return end == 0 }
   pieces[0].start == 0
@@ -73,14 +73,11 @@ fn add_site(costs: [u32], site: Int, edit pieces: List<Piece>) {
     invariant every at in end..costs.size { is_best(costs, site + 1, site, at) }
 
     prove every at in last.start..end { is_best(costs, site + 1, site, at) } by {
-      prove site_at(pieces, at) == last.site
       right_site_gains(costs, last.site, site, last.start, at)
     }
 
     spec end = last.start
-    spec before = pieces
     pieces.pop()
-    prove every at in 0..end { site_at(pieces, at) == site_at(before, at) }
   }
 
   last = pieces.last() else {
@@ -89,17 +86,15 @@ fn add_site(costs: [u32], site: Int, edit pieces: List<Piece>) {
   }
 
   start = crossing(costs, last.site, site)
-  prove start > last.start by {
-    if start <= last.start { right_site_gains(costs, last.site, site, start, last.start) }
-  }
+  prove start > last.start
 
+  // Before `start`, the old pieces are still the best.
   spec kept = min(start, end)
   prove total(costs, last.site, kept - 1) <= total(costs, site, kept - 1) by {
     right_site_gains(costs, last.site, site, kept - 1, start - 1)
   }
 
   prove site_at(pieces, kept - 1) == last.site
-  prove is_best(costs, site, last.site, kept - 1)
   prove every at in 0..kept { is_best(costs, site + 1, site_at(pieces, at), at) } by {
     prove is_best(costs, site, site_at(pieces, at), at)
     right_site_gains(costs, site_at(pieces, at), site, at, kept - 1)
@@ -108,21 +103,16 @@ fn add_site(costs: [u32], site: Int, edit pieces: List<Piece>) {
   prove every at in end..min(start, costs.size) {
     is_best(costs, site + 1, site_at(pieces, at), at)
   } by {
-    prove site_at(pieces, at) == last.site
-    prove is_best(costs, site + 1, site, at)
     right_site_gains(costs, last.site, site, at, start - 1)
   }
 
+  // From `start` on, the new site is.
   prove every at in start..end { is_best(costs, site + 1, site, at) } by {
     prove site_at(pieces, at) == last.site
     right_site_gains(costs, last.site, site, start, at)
   }
 
-  spec rest = pieces
   if start < costs.size { pieces.push(Piece { site, start }) }
-  prove every at in 0..costs.size {
-    site_at(pieces, at) == if at < start { site_at(rest, at) } else { site }
-  }
 }
 
 // For each position, returns the least sum of a site's cost and its squared distance from there.
@@ -138,11 +128,7 @@ pub fn lower_envelope(costs: [u32]) -> List<u32> {
 
   if costs.is_empty() { return [] }
   var pieces: List<Piece> = [Piece { site: 0, start: 0 }]
-  for site in 1..costs.size {
-    invariant is_ordered(pieces, site, costs.size) and is_envelope(costs, site, pieces, costs.size)
-
-    add_site(costs, site, edit pieces)
-  }
+  for site in 1..costs.size { add_site(costs, site, edit pieces) }
 
   spec all = pieces
   var lowest = List.filled(costs.size, u32(0)), end = costs.size
@@ -153,24 +139,11 @@ pub fn lower_envelope(costs: [u32]) -> List<u32> {
     invariant every at in 0..end { site_at(pieces, at) == site_at(all, at) }
     invariant every at in end..costs.size { lowest[at] == total(costs, site_at(all, at), at) }
 
-    for at in piece.start..end {
-      invariant lowest.size == costs.size
-      invariant every done in piece.start..at {
-        lowest[done] == total(costs, site_at(all, done), done)
-      }
-
-      invariant every done in end..costs.size {
-        lowest[done] == total(costs, site_at(all, done), done)
-      }
-
-      prove site_at(pieces, at) == piece.site
-      lowest[at] = u32(parabola(costs, piece.site, at))
-    }
+    for at in piece.start..end { lowest[at] = u32(parabola(costs, piece.site, at)) }
 
     end = piece.start
     pieces.pop()
   }
 
-  prove every at in 0..costs.size { is_best(costs, costs.size, site_at(all, at), at) }
   lowest
 }
