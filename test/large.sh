@@ -1,0 +1,49 @@
+#!/bin/sh
+# Runs parts of a realistic size, and of awkward proportions, through the built program.
+set -eu
+
+# Prints a part of $1 by $2 by $3 cubes, which is filled where the awk condition $4 holds.
+part() {
+  awk "BEGIN {
+    for (z = 0; z < $3; z++) {
+      for (y = 0; y < $2; y++) {
+        for (x = 0; x < $1; x++) printf(($4) ? \"#\" : \".\")
+        print \"\"
+      }
+      print \"\"
+    }
+  }"
+}
+
+expect_line() {
+  grep -qF -- "$1" out || { echo "expected '$1', but got: $(head -n 20 out)"; exit 1; }
+}
+
+check_finds_trouble() {
+  code=0
+  "$PROGRAM" check "$@" > out || code=$?
+  [ "$code" = 1 ] || { echo "check $*: expected exit code 1, but got $code"; exit 1; }
+}
+
+# A tray with walls of 5 cubes, six solid bosses and a thin divider.
+part 180 120 50 'z < 5 || x < 5 || x >= 175 || y < 5 || y >= 115 || (z < 20 && x >= 59 && x < 61) ||
+  (z < 40 && (x % 60 - 30) ^ 2 + (y % 60 - 30) ^ 2 < 144)' > tray
+check_finds_trouble tray --min 4 --max 8
+expect_line '6 heavy lumps, 1 thin web,'
+
+"$PROGRAM" hollow tray --min 4 --max 8 --from bottom --out cored > out
+check_finds_trouble cored --min 4 --max 8
+expect_line '0 heavy lumps, 1 thin web,'
+
+"$PROGRAM" measure tray > out
+[ "$(($(wc -l < out) - 1))" -eq "$(tr -cd '#' < tray | wc -c)" ]
+
+# This rod's squared length doesn't fit in 32 bits.
+part 100000 2 2 1 > rod
+"$PROGRAM" check rod --min 2 --max 2 > out
+expect_line 'with walls from 2 to 2 thick'
+
+part 240 240 5 'x % 6 < 5 && y % 6 < 5' > blocks
+"$PROGRAM" hollow blocks --min 2 --max 4 --from top --wall 1 > out
+[ "$(grep -c withdrawn: out)" -eq 1600 ]
+[ "$(grep -c proposed: out)" -eq 1600 ]
