@@ -2,7 +2,7 @@
 
 ## Open questions
 - **Where may a ball be centered?** SPEC.md doesn't say. Balls at the cubes' centers alone can't tell a wall of 3 cubes from one of 4. So a ball may be centered at any whole or half cube, and a flat wall of n cubes measures exactly n. A slanted or curved wall is measured between the inner corners of its steps, and reads thinner than the smooth shape that it stands for.
-- **Is a square edge a thin wall?** No large ball reaches into one, so by balls alone the edges of every block, the steps of every curve and the rim of every hollow would be thin. So each cube gets its ball, as SPEC.md says, but is judged by its *wall*: the largest of its own ball and the walls of the neighbors that lie at least a whole cube deeper. The middle of a thin web has no such neighbor, so it's still found.
+- **Is a square edge a thin wall?** No large ball reaches into one, so by balls alone the edges of every block, the steps of every curve and the rim of every hollow would be thin. So each cube gets its ball, as SPEC.md says, but is judged by its *wall*: the largest of its own ball and the walls of the neighbors that lie at least a whole cube deeper. The middle of a thin web has no such neighbor, so it keeps its ball. So does a ridge or a bump one or two cubes wide, even on a curve. The floor of a narrow notch can read thicker than it is, since the balls on either side reach into it.
 - **What is a "new" wall below the minimum?** Any cube that's below the minimum after hollowing, and thinner than it was. So a web that was already too thin doesn't block a hollow, unless the hollow makes it worse.
 
 ## Rules that must always hold
