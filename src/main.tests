@@ -1,5 +1,7 @@
 // These tests run the real main on a simulated machine.
 import server/scenarios { CommandResult, check_all_or_nothing, read_file, run_command }
+import ./grid { Point }
+import ./shapes { shape }
 
 const bracket: Str = embed "../samples/bracket.txt"
 const checked: Str = embed "../test/golden/check.txt"
@@ -86,6 +88,142 @@ test "--slices limits the pictures, but every spot is still listed" with scenari
   with_tool(() => {
     printed = run_command("check - --min 2 --max 4 --slices {count}", input: "#.#.#").stdout
     expect printed.count("below the minimum") == 3 and printed.count("z = 0") == count
+  })
+}
+
+fn run_on(command: Str, size: Point, is_filled: fn(Point) -> Bool) -> CommandResult {
+  run_command(command, input: part_file.format(shape(size, is_filled)))
+}
+
+const check_3_to_8 = "check - --min 3 --max 8 --slices 0"
+const no_trouble = "0 heavy lumps, 0 thin webs, 0 abrupt changes.\n"
+
+test "a solid ball has no thin web" with scenarios {
+  with_tool(() => {
+    checked_ball = run_on("check - --min 4 --max 12 --slices 0", Point(11, 11, 11), cube => {
+      cube.squared_distance(Point(5, 5, 5)) <= 25
+    })
+
+    summary = "515 cubes in a grid of 11 x 11 x 11, with walls from 8.66 to 8.66 thick.\n"
+    expect checked_ball == CommandResult { stdout: summary + no_trouble }
+  })
+}
+
+test "check judges a ridge that's one cube proud by its wall" with scenarios {
+  summary = "440 cubes in a grid of 9 x 8 x 7, with walls from 6 to 6 thick.\n"
+  with_tool(() => {
+    expect run_on(check_3_to_8, Point(9, 8, 7), cube => cube.z < 6 or cube.x == 4)
+      == CommandResult { stdout: summary + no_trouble }
+  })
+}
+
+test "measure gives a bump its wall, and leaves its depth and its ball" with scenarios {
+  expected = """
+    x,y,z,depth_squared,ball_squared,wall_squared
+    0,0,0,1,4,9 1,0,0,1,9,9 2,0,0,1,4,9
+    0,1,0,1,9,9 1,1,0,1,9,9 2,1,0,1,9,9
+    0,2,0,1,4,9 1,2,0,1,9,9 2,2,0,1,4,9
+    0,0,1,1,9,9 1,0,1,1,9,9 2,0,1,1,9,9
+    0,1,1,1,9,9 1,1,1,9,9,9 2,1,1,1,9,9
+    0,2,1,1,9,9 1,2,1,1,9,9 2,2,1,1,9,9
+    0,0,2,1,4,9 1,0,2,1,9,9 2,0,2,1,4,9
+    0,1,2,1,9,9 1,1,2,2,9,9 2,1,2,1,9,9
+    0,2,2,1,4,9 1,2,2,1,9,9 2,2,2,1,4,9
+    1,1,3,1,1,9
+
+    """
+  with_tool(() => {
+    expect run_on("measure -", Point(3, 3, 4), cube => cube.z < 3 or cube == Point(1, 1, 3))
+      == CommandResult { stdout: expected.replace(" ", "\n") }
+  })
+}
+
+test "hollow judges a ridge that's one cube proud by its wall" with scenarios {
+  with_tool(() => {
+    lines = run_on("hollow - --min 3 --max 6 --from bottom --slices 0", Point(9, 9, 10), cube => {
+      cube.z < 9 or cube.x == 4
+    }).stdout.lines()
+
+    expect lines[1] == "1 heavy lump, 0 thin webs, 0 abrupt changes."
+    expect lines.last() == "0 heavy lumps, 0 thin webs, 0 abrupt changes."
+  })
+}
+
+test "a taller rib is found, down to its foot" with scenarios {
+  expected = """
+    456 cubes in a grid of 9 x 8 x 9, with walls from 1 to 6 thick.
+    0 heavy lumps, 1 thin web, 1 abrupt change.
+
+    thin web 1: 1 thick at (4, 3, 7), below the minimum of 3
+      24 cubes in (4, 0, 6) to (4, 7, 8)
+
+    abrupt change 1: 1 thick at (4, 3, 6), near a wall of 6, which is over 2 times that
+      8 cubes in (4, 0, 6) to (4, 7, 6)
+
+    """
+  with_tool(() => {
+    found = run_on(check_3_to_8, Point(9, 8, 9), cube => cube.z < 6 or cube.x == 4)
+    expect found == CommandResult { exit_code: 1, stdout: expected }
+  })
+}
+
+test "a hinge is found" with scenarios {
+  expected = """
+    438 cubes in a grid of 13 x 6 x 6, with walls from 1 to 6 thick.
+    0 heavy lumps, 1 thin web, 1 abrupt change.
+
+    thin web 1: 1 thick at (6, 2, 0), below the minimum of 3
+      6 cubes in (6, 0, 0) to (6, 5, 0)
+
+    abrupt change 1: 1 thick at (6, 2, 0), near a wall of 6, which is over 2 times that
+      6 cubes in (6, 0, 0) to (6, 5, 0)
+
+    """
+  with_tool(() => {
+    found = run_on(check_3_to_8, Point(13, 6, 6), cube => cube.x != 6 or cube.z == 0)
+    expect found == CommandResult { exit_code: 1, stdout: expected }
+  })
+}
+
+test "a neck between two blocks is found" with scenarios {
+  expected = """
+    444 cubes in a grid of 13 x 6 x 12, with walls from 1 to 6 thick.
+    0 heavy lumps, 1 thin web, 1 abrupt change.
+
+    thin web 1: 1 thick at (6, 2, 5), below the minimum of 3
+      12 cubes in (6, 0, 5) to (6, 5, 6)
+
+    abrupt change 1: 1 thick at (6, 2, 5), near a wall of 6, which is over 2 times that
+      12 cubes in (6, 0, 5) to (6, 5, 6)
+
+    """
+  with_tool(() => {
+    found = run_on(check_3_to_8, Point(13, 6, 12), cube => {
+      if cube.x == 6 { 5 <= cube.z <= 6 } else { (cube.x < 6) == (cube.z < 6) }
+    })
+
+    expect found == CommandResult { exit_code: 1, stdout: expected }
+  })
+}
+
+test "the floor of a hole is found" with scenarios {
+  expected = """
+    1,160 cubes in a grid of 14 x 14 x 6, with walls from 2 to 6 thick.
+    0 heavy lumps, 1 thin web, 1 abrupt change.
+
+    thin web 1: 2 thick at (6, 6, 0), below the minimum of 3
+      8 cubes in (6, 6, 0) to (7, 7, 1)
+
+    abrupt change 1: 2 thick at (6, 6, 0), near a wall of 6, which is over 2 times that
+      8 cubes in (6, 6, 0) to (7, 7, 1)
+
+    """
+  with_tool(() => {
+    found = run_on(check_3_to_8, Point(14, 14, 6), cube => {
+      cube.z < 2 or not (6 <= cube.x <= 7 and 6 <= cube.y <= 7)
+    })
+
+    expect found == CommandResult { exit_code: 1, stdout: expected }
   })
 }
 

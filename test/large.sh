@@ -38,6 +38,11 @@ expect_line '0 heavy lumps, 1 thin web,'
 "$PROGRAM" measure tray > out
 [ "$(($(wc -l < out) - 1))" -eq "$(tr -cd '#' < tray | wc -c)" ]
 
+# A round cup with draft, whose walls are 8 cubes thick.
+part 60 60 40 '(r = sqrt((x - 29.5) ^ 2 + (y - 29.5) ^ 2)) < 28 + z / 30 &&
+  (z < 8 || r >= 20 + z / 30)' > cup
+"$PROGRAM" check cup --min 4 --max 12 > out || { echo "the cup isn't sound: $(head -n 2 out)"; exit 1; }
+
 # This rod's squared length doesn't fit in 32 bits.
 part 100000 2 2 1 > rod
 "$PROGRAM" check rod --min 2 --max 2 > out
