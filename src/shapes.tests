@@ -1,6 +1,6 @@
 // Parts for the tests to measure.
 import random
-import ./grid { Grid, Point }
+import ./grid { Bounds, Grid, Point }
 
 pub fn shape(size: Point, is_filled: fn(Point) -> Bool) -> Grid<Bool> {
   var cells = List<Bool>()
@@ -39,6 +39,43 @@ pub fn carved(seed: u64, longest: Int, shortest: Int = 3) -> Grid<Bool> {
   }
 
   solid
+}
+
+// A block of `core` cubes with bumps, ridges and collars of any width on it, all one cube proud.
+pub fn roughened(seed: u64, core: Point) -> Grid<Bool> {
+  var rng = random.new(seed)
+  var boxes: List<Bounds> = [Bounds { low: Point(1, 1, 1), high: core }]
+  for _ in 0..=rng.below(6) {
+    root = core.map(side => 1 + rng.below(side))
+    boxes.push(Bounds {
+      low: root.map(n => n - [0, 1, 2, n][rng.below(4)]),
+      high: root.combine(core, (n, side) => n + [0, 1, 2, side][rng.below(4)]),
+    })
+  }
+
+  shape(core.map(side => side + 2), cube => boxes.any(box => box.nearest(cube) == cube))
+}
+
+pub type Round = ball | boss | cup
+
+// A smooth part whose thinnest wall is `wall` thick. The seed chooses its draft, its bore, and
+// where its center falls among the cubes.
+pub fn rounded(seed: u64, kind: Round, wall: Int) -> Grid<Bool> {
+  var rng = random.new(seed)
+  (draft, extra) = (rng.float() / 15.0, rng.float())
+  bore = if kind is :cup { 2.0 + 3.0 * extra } else { 0.0 }
+  radius = if kind is :cup { bore + F64(wall) } else { (F64(wall) + extra) / 2.0 }
+  side = 2 * (radius.to_int() else panic("a radius is small")) + 7
+  middle = [0; 3].map(_ => F64(side / 2) + [0.0, 0.5, rng.float()][rng.below(3)])
+  shape(Point(side, side, wall + 7), cube => {
+    (x, y, z) = (F64(cube.x) - middle[0], F64(cube.y) - middle[1], F64(cube.z) - middle[2])
+    drafted = (x * x + y * y).sqrt() - draft * F64(cube.z)
+    match kind {
+      :ball => x * x + y * y + z * z < radius * radius
+      :boss => drafted < radius
+      :cup => drafted < radius and (cube.z < wall or drafted >= bore)
+    }
+  })
 }
 
 // These two quarter turns, repeated, give all 24 ways to stand a part.

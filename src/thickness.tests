@@ -1,6 +1,6 @@
 import ./grid { Point }
 import ./model
-import ./shapes { Turn, block, carved, shape, turned }
+import ./shapes { Round, Turn, block, carved, roughened, rounded, shape, turned }
 
 test is_a_cube_deeper {
   9, 1  => true
@@ -37,4 +37,76 @@ test "a web between two blocks keeps its own thickness, even if it's one cube lo
   thickness = each(1, 2)
   solid = shape(Point(13, 6, 6), cube => cube.x != 6 or 2 <= cube.z < 2 + thickness)
   expect Int(measure(solid).wall.at(Point(6, 3, 2))) == thickness * thickness
+}
+
+fn thinnest(solid: Grid<Bool>) -> Int {
+  Int(measure(solid).wall.cells.filter(wall => wall > 0).min() else panic("a part has a cube"))
+}
+
+type RoundWall = Int where 6 <= it <= 11
+
+// A ball in the smooth shape loses up to 1.74 to the cubes' corners, and 0.87 by moving its center
+// to a half cube.
+test "a round part is nowhere 3 cubes thinner than its smooth shape" (
+  seed: u64,
+  kind: Round,
+  wall: RoundWall,
+) {
+  expect thinnest(rounded(seed, kind, wall)) > (wall - 3) * (wall - 3)
+}
+
+type PlateWall = Int where 2 <= it <= 10
+
+test "nothing that's one cube proud makes a plate read thinner" (seed: u64, wall: PlateWall) {
+  expect thinnest(roughened(seed, Point(11, 12, wall))) >= wall * wall
+}
+
+// Expects each cube of a feature, between `low` and `high`, to be judged by its own ball.
+fn expect_found(solid: Grid<Bool>, low: Point, high: Point) {
+  measured = measure(solid)
+  for index, ball in measured.ball.cells {
+    cube = solid.point(index)
+    if cube.greatest(low).least(high) == cube { expect measured.wall.cells[index] == ball }
+  }
+}
+
+test "a rib or a pin that's two cubes proud is found, down to its foot" {
+  (low, width, length) = (Point(each(0, 3), each(0, 2), 5), each(1, 2), each(1, 2, 7))
+  high = low.plus(Point(width - 1, length - 1, 1))
+  solid = shape(Point(8, 7, 7), cube => cube.z < 5 or cube.greatest(low).least(high) == cube)
+  expect_found(solid, low, high)
+}
+
+test "so is one on a slope" {
+  solid = shape(Point(14, 7, 14), cube => cube.z <= cube.x + if cube.y == 3 { 2 } else { 0 })
+  for x in 5..9 { expect_found(solid, Point(x, 3, x + 1), Point(x, 3, x + 2)) }
+}
+
+test "a hinge or a neck is found, though each of its cubes touches a block" {
+  (length, width, thickness, z) = (each(1, 2), each(1, 2, 5), each(1, 2), each(0, 2))
+  (low, high) = (Point(5, 0, z), Point(4 + length, width - 1, z + thickness - 1))
+  solid = shape(Point(10 + length, 5, 5), cube => {
+    cube.x < low.x or cube.x > high.x or cube.greatest(low).least(high) == cube
+  })
+
+  expect_found(solid, low, high)
+}
+
+test "so is a neck where two blocks meet at an edge" {
+  fillers = each([Point(5, 0, 4)][..], [Point(5, 0, 4), Point(4, 0, 5)][..])
+  solid = shape(Point(10, 5, 10), cube => {
+    (cube.x < 5) == (cube.z < 5) or fillers.has(Point(cube.x, 0, cube.z))
+  })
+
+  expect_found(solid, Point(5, 0, 4), Point(5, 4, 4))
+}
+
+test "the floor of a hole is found, even if it's a lid that stands one cube proud" {
+  (width, thickness, is_proud) = (each(1, 2), each(1, 2), each(false, true))
+  solid = shape(Point(10 + width, 10 + width, 6), cube => {
+    outside = max(max(5 - cube.x, cube.x - 4 - width), max(5 - cube.y, cube.y - 4 - width))
+    if cube.z == 0 and is_proud { outside <= 1 } else { cube.z < thickness or outside > 0 }
+  })
+
+  expect_found(solid, Point(5, 5, 0), Point(4 + width, 4 + width, thickness - 1))
 }
