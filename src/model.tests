@@ -44,6 +44,29 @@ pub fn balls(solid: Grid<Bool>) -> List<Int> {
   largest
 }
 
+fn all_cubes(size: Point) -> List<Point> {
+  List.filled_by(
+    size.x * size.y * size.z,
+    n => Point(n % size.x, n / size.x % size.y, n / size.x / size.y),
+  )
+}
+
+fn is_filled(solid: Grid<Bool>, cube: Point) -> Bool { solid.has(cube) and solid.at(cube) }
+
+// Tries every solid block, and returns the side of the largest that includes each cube.
+pub fn blocks(solid: Grid<Bool>) -> List<Int> {
+  var largest = List.filled(solid.cells.size, 0)
+  for corner in all_cubes(solid.size) {
+    for side in 1..=solid.size.x {
+      block = all_cubes(Point(side, side, side)).map(offset => corner.plus(offset))
+      if not block.all(cube => is_filled(solid, cube)) { break }
+      for cube in block { largest[solid.index(cube)] = max(largest[solid.index(cube)], side) }
+    }
+  }
+
+  largest
+}
+
 // Passes each ball outward to the neighbors that are a cube shallower, until nothing changes.
 pub fn walls(solid: Grid<Bool>) -> List<Int> {
   cubes = List.filled_by(solid.cells.size, index => solid.point(index))
