@@ -44,7 +44,7 @@ pub fn balls(solid: Grid<Bool>) -> List<Int> {
   largest
 }
 
-fn all_cubes(size: Point) -> List<Point> {
+pub fn all_cubes(size: Point) -> List<Point> {
   List.filled_by(
     size.x * size.y * size.z,
     n => Point(n % size.x, n / size.x % size.y, n / size.x / size.y),
@@ -60,11 +60,73 @@ pub fn blocks(solid: Grid<Bool>) -> List<Int> {
     for side in 1..=solid.size.x {
       block = all_cubes(Point(side, side, side)).map(offset => corner.plus(offset))
       if not block.all(cube => is_filled(solid, cube)) { break }
-      for cube in block { largest[solid.index(cube)] = max(largest[solid.index(cube)], side) }
+      for cube in block {
+        largest[solid.index(cube)] = max(largest[solid.index(cube)], side)
+      }
     }
   }
 
   largest
+}
+
+fn touch(a: Point, b: Point) -> Bool {
+  (a.x - b.x).abs() <= 1 and (a.y - b.y).abs() <= 1 and (a.z - b.z).abs() <= 1
+}
+
+// Splits cubes into the pieces that are joined by steps of at most this squared length.
+pub fn pieces(take cubes: List<Point>, longest: Int) -> List<List<Point>> {
+  var found = List<List<Point>>()
+  while cubes.pop() is some(first) {
+    var piece: List<Point> = [first], at = 0
+    while at < piece.size {
+      from = piece[at]
+      piece.append(cubes.filter(cube => cube.squared_distance(from) <= longest))
+      cubes.retain(cube => cube.squared_distance(from) > longest)
+      at += 1
+    }
+
+    found.push(piece)
+  }
+
+  found
+}
+
+// The empty cubes of the grid, and of one more layer all around it.
+pub fn air_of(solid: Grid<Bool>) -> List<Point> {
+  all_cubes(solid.size.map(n => n + 2))
+    .map(cube => cube.map(n => n - 1))
+    .filter(cube => not is_filled(solid, cube))
+}
+
+// Tries every feature of every width, and says of each cube whether it's in a bump.
+pub fn bumps(solid: Grid<Bool>) -> List<Bool> {
+  (cubes, air, sides) = (all_cubes(solid.size), air_of(solid), blocks(solid))
+  var found = List.filled(cubes.size, false)
+  for width in 1..(sides.max() else 0) {
+    wall = cubes.filter(cube => sides[solid.index(cube)] > width)
+    for feature in pieces(cubes.filter(cube => 0 < sides[solid.index(cube)] <= width), 3) {
+      lies_on_wall = feature.all(cube => {
+        patch = wall.filter(under => touch(cube, under))
+        if pieces(patch, 1).size != 1 or not air.any(other => touch(cube, other)) { return false }
+        common = if patch.any(under => cube.squared_distance(under) == 1) {
+          wall.filter(next => patch.any(under => touch(next, under)))
+        } else {
+          near = cubes.filter(other => solid.at(other) and touch(cube, other))
+          if pieces(near, 1).size != 1 { return false }
+          patch
+        }
+
+        feature.all(other => not touch(cube, other) or common.any(under => touch(other, under)))
+      })
+
+      if not lies_on_wall { continue }
+      if pieces(air.filter(other => feature.any(cube => touch(cube, other))), 1).size == 1 {
+        for cube in feature { found[solid.index(cube)] = true }
+      }
+    }
+  }
+
+  found
 }
 
 // Passes each ball outward to the neighbors that are a cube shallower, until nothing changes.

@@ -56,6 +56,22 @@ pub fn roughened(seed: u64, core: Point) -> Grid<Bool> {
   shape(core.map(side => side + 2), cube => boxes.any(box => box.nearest(cube) == cube))
 }
 
+// A block with a few pits in it, and stray cubes up to two away from it.
+pub fn speckled(seed: u64) -> Grid<Bool> {
+  var rng = random.new(seed)
+  rarity = 4 + rng.below(40)
+  shape(Point(7, 7, 6), cube => (max(cube.x, max(cube.y, cube.z)) < 5) != (rng.below(rarity) == 0))
+}
+
+// A small part of any of those kinds.
+pub fn assorted(seed: u64) -> Grid<Bool> {
+  match seed % 3 {
+    0 => carved(seed, 7)
+    1 => roughened(seed, Point(5, 5, 4))
+    else => speckled(seed)
+  }
+}
+
 pub type Round = ball | boss | cup
 
 // A smooth part whose thinnest wall is `wall` thick. The seed chooses its draft, its bore, and
