@@ -1,6 +1,6 @@
 import ./grid { face_steps }
 import ./model
-import ./shapes { Turn, block, carved, shape, turned }
+import ./shapes { Turn, block, carved, roughened, shape, turned }
 
 fn plan_for(solid: Grid<Bool>, limits: Limits, side: Side, kept: Int) -> Plan {
   plan(Survey(measure(solid), limits), side, kept)
@@ -66,6 +66,13 @@ test "by the slow model, no hollow leaves a new thin wall" (seed: u64, side: Sid
   before = model.walls(solid)
   for index, after in model.walls(plan_for(solid, tight, side, 1).solid) {
     expect after == 0 or after >= 4 or after >= before[index]
+  }
+}
+
+test "nor does one in a block with bumps and ridges" (seed: u64, side: Side) {
+  solid = roughened(seed, Point(6, 6, 6))
+  for after in model.walls(plan_for(solid, tight, side, 1).solid) {
+    expect after == 0 or after >= 4
   }
 }
 

@@ -129,23 +129,42 @@ pub fn bumps(solid: Grid<Bool>) -> List<Bool> {
   found
 }
 
-// Passes each ball outward to the neighbors that are a cube shallower, until nothing changes.
-pub fn walls(solid: Grid<Bool>) -> List<Int> {
-  cubes = List.filled_by(solid.cells.size, index => solid.point(index))
+// Passes each wall outward to the neighbors that are a cube shallower, until nothing changes.
+fn pass_outward(solid: Grid<Bool>, edit found: List<Int>) {
+  cubes = all_cubes(solid.size)
   depths = cubes.map(cube => F64(distance(solid, cube.map(n => 2 * n + 1))).sqrt() / 2.0)
   var links = List<(Int, Int)>()
   for outer, a in cubes {
     for inner, b in cubes {
-      touches = (a.x - b.x).abs() <= 1 and (a.y - b.y).abs() <= 1 and (a.z - b.z).abs() <= 1
-      if solid.cells[outer] and touches and depths[inner] >= depths[outer] + 1.0 {
+      if solid.cells[outer] and touch(a, b) and depths[inner] >= depths[outer] + 1.0 {
         links.push((outer, inner))
       }
     }
   }
 
-  var found = balls(solid)
   while links.first_where(((outer, inner)) => found[outer] < found[inner]) is some((outer, inner)) {
     found[outer] = found[inner]
+  }
+}
+
+// Passes the balls outward with the bumps on and with them off, and then into the bumps.
+pub fn walls(solid: Grid<Bool>) -> List<Int> {
+  (cubes, is_bump) = (all_cubes(solid.size), bumps(solid))
+  shaved = Grid {
+    ..solid,
+    cells: List.filled_by(cubes.size, n => solid.cells[n] and not is_bump[n]),
+  }
+
+  var found = balls(solid)
+  pass_outward(solid, edit found)
+  pass_outward(shaved, edit found)
+  for index, cube in cubes {
+    if not is_bump[index] { continue }
+    for gap in 1..=3 {
+      nearest = cubes.filter(other => shaved.at(other) and other.squared_distance(cube) == gap)
+      for other in nearest { found[index] = max(found[index], found[solid.index(other)]) }
+      if not nearest.is_empty() { break }
+    }
   }
 
   found

@@ -1,7 +1,8 @@
 // All that's measured of a part, before any limit is applied.
 import ./balls
+import ./bumps
 import ./distance
-import ./grid { Grid, neighbor_steps }
+import ./grid { Grid, Point, neighbor_steps }
 
 // Each grid has a whole squared length for every cube, which is 0 for an empty one.
 pub data Measurement {
@@ -12,10 +13,14 @@ pub data Measurement {
 
 pub fn measure(solid: Grid<Bool>) -> Measurement {
   field = distance.to_outside(solid)
-  depth = Grid.of(solid.size, cube => field.at(distance.center(cube)))
+  depth = depths(solid.size, field)
   ball = balls.largest_covering(solid, field)
-  wall = fill_corners(ball, depth)
+  wall = fill_bumps(fill_corners(ball, depth), solid)
   Measurement { depth, ball, wall }
+}
+
+fn depths(size: Point, field: Grid<u32>) -> Grid<u32> {
+  Grid.of(size, cube => field.at(distance.center(cube)))
 }
 
 // Whether sqrt(inner) >= sqrt(outer) + 2, without taking a root.
@@ -26,8 +31,8 @@ fn is_a_cube_deeper(inner: u32, outer: u32) -> Bool {
 
 // No large ball reaches into a square edge, or into the steps of a curved surface, though neither
 // is a thin wall. What sets them apart from one is that a single step inward gains a whole cube of
-// depth. So a cube takes the wall of any such neighbor, if that's thicker than its own ball.
-fn fill_corners(ball: Grid<u32>, depth: Grid<u32>) -> Grid<u32> {
+// depth. So a cube takes the wall of any such neighbor, if that's thicker than its own.
+fn fill_corners(take wall: Grid<u32>, depth: Grid<u32>) -> Grid<u32> {
   var deepest_first = List<Int>()
   for index, value in depth.cells {
     if value > 0 { deepest_first.push(index) }
@@ -35,7 +40,6 @@ fn fill_corners(ball: Grid<u32>, depth: Grid<u32>) -> Grid<u32> {
 
   deepest_first.sort_by_int(index => -Int(depth.cells[index]))
 
-  var wall = copy ball
   for index in deepest_first {
     cube = depth.point(index)
     for step in neighbor_steps {
@@ -44,6 +48,27 @@ fn fill_corners(ball: Grid<u32>, depth: Grid<u32>) -> Grid<u32> {
         wall.cells[index] = max(wall.cells[index], wall.at(inner))
       }
     }
+  }
+
+  wall
+}
+
+// Gives each cube of a bump the wall of the nearest cube under it, or the thickest of those.
+fn fill_bumps(take wall: Grid<u32>, solid: Grid<Bool>) -> Grid<u32> {
+  proud = bumps.find(solid)
+  if proud.is_empty() { return wall }
+  var shaved = copy solid
+  for cube in proud { shaved.cells[shaved.index(cube)] = false }
+
+  // A bump adds to the depth of the cubes below it, which can hide that they're in a square edge.
+  wall = fill_corners(wall, depths(shaved.size, distance.to_outside(shaved)))
+  for cube in proud {
+    under = neighbor_steps
+        .map(step => cube.plus(step))
+        .filter(other => shaved.has(other) and shaved.at(other))
+        .min_by(other => (cube.squared_distance(other), -Int(wall.at(other))))
+      else panic("a bump lies on a wall")
+    wall.cells[wall.index(cube)] = max(wall.at(cube), wall.at(under))
   }
 
   wall

@@ -1,6 +1,6 @@
 import ./grid { Point }
 import ./model
-import ./shapes { Round, Turn, block, carved, roughened, rounded, shape, turned }
+import ./shapes { Round, Turn, assorted, block, carved, roughened, rounded, shape, turned }
 
 test is_a_cube_deeper {
   9, 1  => true
@@ -10,13 +10,13 @@ test is_a_cube_deeper {
   11, 2 => false
 }
 
-test "the walls are the model's" (seed: u64) {
-  solid = carved(seed, 7)
+test "the walls are the model's" (seed: u64, is_rough: Bool) {
+  solid = if is_rough { assorted(seed) } else { carved(seed, 7) }
   expect measure(solid).wall.cells.map(wall => Int(wall)) == model.walls(solid)
 }
 
-test "a quarter turn changes no measurement" (seed: u64, turn: Turn) {
-  solid = carved(seed, 10)
+test "a quarter turn changes no measurement" (seed: u64, turn: Turn, is_rough: Bool) {
+  solid = if is_rough { assorted(seed) } else { carved(seed, 10) }
   (before, after) = (measure(solid), measure(turned(solid, turn)))
   expect after.depth == turned(before.depth, turn)
   expect after.ball == turned(before.ball, turn)
