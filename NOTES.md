@@ -1,9 +1,7 @@
 # Notes
 
 ## Open questions
-- **Where may a ball be centered?** SPEC.md doesn't say. Balls at the cubes' centers alone can't tell a wall of 3 cubes from one of 4. So a ball may be centered at any whole or half cube, and a flat wall of n cubes measures exactly n. A slanted or curved wall is measured between the inner corners of its steps, and reads thinner than the smooth shape that it stands for.
-- **Is a square edge a thin wall?** No large ball reaches into one, so by balls alone the edges of every block, the steps of every curve and the rim of every hollow would be thin. So each cube gets its ball, as SPEC.md says, but is judged by its *wall*: the largest of its own ball and the walls of the neighbors that lie at least a whole cube deeper. The middle of a thin web has no such neighbor, so it keeps its ball. So does a ridge or a bump one or two cubes wide, even on a curve. The floor of a narrow notch can read thicker than it is, since the balls on either side reach into it.
-- **What is a "new" wall below the minimum?** Any cube that's below the minimum after hollowing, and thinner than it was. So a web that was already too thin doesn't block a hollow, unless the hollow makes it worse.
+- **Is a low ridge that runs into a taller feature a bump?** It's taken as part of that feature, unless the feature is thicker than the ridge is wide. That way a rib that tapers to one cube is still found whole, and the lip of the plate around the boss in samples/bracket.txt is still plate. The cost is that a real web's spot can take in a ridge that touches it.
 
 ## Rules that must always hold
 1. A distance to the outside is exact, and never an estimate.
@@ -15,6 +13,11 @@
 7. A hollow can be reached straight from the side that I chose, and never breaks the part in two.
 
 ## Other rules
+- A slanted or curved wall is measured between the inner corners of its steps, and reads thinner than the smooth shape that it stands for.
+- A cube's wall is the largest of its own ball and the walls of the neighbors that lie at least a whole cube deeper. The middle of a thin web has no such neighbor, so it keeps its ball. The floor of a narrow notch can read thicker than it is, since the balls on either side reach into it.
+- A square edge that's under a bump is judged again, as if the bump were shaved off, and keeps the thicker wall. Each cube of the bump then takes the wall of the nearest cube that's left, or the thickest of those, if that's more than its own.
+- A cube's width, for telling a bump from its wall, is the side of the largest solid block of n x n x n cubes that includes it. A bump is narrower than all the plastic that it touches.
+- A wall is "new" if it's below the minimum after hollowing, and thinner than it was. So a web that was already too thin doesn't block a hollow, unless the hollow makes it worse.
 - Spots of one kind are listed worst first, and then largest first. Of a spot's equally bad cubes, the deepest is named, and then the most central. A tie after that goes by position, so a quarter turn can change which of two equal spots or cubes is named first.
 - A thickness is shown with two more decimal places than `--cube` has, so one that just misses a limit can print the same as the limit.
 - Slices show the whole spot and 3 cubes around it. They stand side by side if they fit in 100 columns. A cube with two kinds of trouble shows the spot's own kind, or else heavy or thin before abrupt.
