@@ -276,3 +276,13 @@ test "--out can't name the original part" with scenarios {
 test "the hollowed part is saved whole or not at all" with scenarios {
   with_tool(() => check_all_or_nothing("hollow pair --min 1 --max 1 --from top --out cored"))
 }
+
+test "hollow counts a cube once, even if two stretches of core lie behind it" with scenarios {
+  // The pit breaks the core of the lines near it into an upper stretch and a lower one.
+  command = "hollow - --min 1 --max 2 --wall 2 --from top --slices 0"
+  with_tool(() => {
+    printed = run_on(command, Point(6, 8, 7), cube => cube != Point(5, 7, 4)).stdout
+    expect printed.contains("Before: 335 cubes") and printed.contains("After: 295 cubes")
+    expect printed.contains("remove 40 cubes")
+  })
+}

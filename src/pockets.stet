@@ -91,7 +91,8 @@ fn Cutter.way_out(self, core: Point) -> List<Point>? {
 
 // Returns the cubes to remove from a lump so as to leave walls of `wall` cubes. There may be none.
 pub fn Cutter.pocket(self, lump: [Point], wall: Int) -> List<Point> {
-  var pocket = List<Point>()
+  // The way out of a deeper stretch of core can run through a shallower one.
+  var pocket = Set<Point>()
   for first in lump {
     if not @is_core(first, wall) or @is_core(@side.advance(first, -1), wall) { continue }
     core = @core_from(first, wall)
@@ -103,5 +104,5 @@ pub fn Cutter.pocket(self, lump: [Point], wall: Int) -> List<Point> {
     pocket.extend(core)
   }
 
-  pocket
+  pocket.into_list()
 }
