@@ -3,8 +3,11 @@
 // The nearest place outside to a lattice point is always another lattice point, so these are true
 // distances to the part's surface. A radius in half cubes is a diameter in cubes, so each value is
 // also the squared diameter of the largest ball that fits around its point.
-import ./envelope { lower_envelope }
-import ./grid { Axis, Grid, Point }
+import parallel
+import ./envelope { is_lower_envelope, lower_envelope, total }
+import ./grid { Axis, Grid, Point, index_in, is_filled, length_at }
+
+part proofs/distance
 
 // The lattice point at the center of a cube.
 pub fn center(cube: Point) -> Point { cube.map(n => 2 * n + 1) }
@@ -45,23 +48,118 @@ fn is_inside(solid: Grid<Bool>, point: Point) -> Bool {
 
 // Lowers each cell to the least sum of a value on its line and the squared distance from there.
 pub fn transform(edit field: Grid<u32>, axis: Axis) {
+  claim is_transformed(old field, axis, field)
+
+  spec before = field
   size = field.size
-  area = size.x * size.y
-  match axis {
-    :x => field.cells.parallel_chunks(
-      size.x,
-      (_, edit row) => transform_line(edit row, size.x, stride: 1),
-    )
-    :y => field.cells.parallel_chunks(area, (_, edit layer) => {
-      for x in 0..size.x { transform_line(edit layer[x..], size.y, stride: size.x) }
-    })
-    :z => for first in 0..area {
-      transform_line(edit field.cells[first..], size.z, stride: area)
-    }
+  length = axis.of(size)
+  stride = axis.of(Point(1, size.x, size.x * size.y))
+  transform_slabs(edit field.cells, length, stride)
+  prove every point: Point {
+    if field.has(point) { is_lowest(before, axis, point, length_at(field, point)) }
+  } by {
+    line_through(before, field, axis, point, length, stride)
   }
 }
 
-fn transform_line(edit cells: [u32], length: Int, stride: Int) {
-  line = lower_envelope(List.filled_by(length, at => cells[at * stride]))
-  for at, value in line { cells[at * stride] = value }
+// `after` is `before` with each line along the axis turned into its lower envelope.
+pub spec fn is_transformed(before: Grid<u32>, axis: Axis, after: Grid<u32>) -> Bool {
+  after.size == before.size and every point: Point {
+    if before.has(point) { is_lowest(before, axis, point, length_at(after, point)) }
+  }
+}
+
+pub spec fn is_lowest(costs: Grid<u32>, axis: Axis, point: Point, value: Int) -> Bool {
+  opaque
+
+  (every site in 0..axis.of(costs.size) { value <= by_way_of(costs, axis, point, site) })
+    and any site in 0..axis.of(costs.size) { value == by_way_of(costs, axis, point, site) }
+}
+
+// The cost at a site on the point's line, plus its squared distance from the point.
+pub spec fn by_way_of(costs: Grid<u32>, axis: Axis, point: Point, site: Int) -> Int {
+  require 0 <= site < axis.of(costs.size)
+
+  length_at(costs, axis.moved(point, site)) + square(axis.of(point) - site)
+}
+
+spec fn square(n: Int) -> Int { n * n }
+
+// A slab is `stride` whole lines that are woven together: a row, a layer or the whole field.
+fn transform_slabs(edit cells: [u32], length: Int, stride: Int) {
+  proved require length > 0, stride > 0
+  claim every slab in 0..cells.size / (length * stride) {
+    is_slab_done(old cells, cells, slab * (length * stride), length, stride)
+  }
+
+  size = length * stride
+  parallel.each_index(cells.size / size, slab => {
+    invariant every done in 0..slab { is_slab_done(old cells, cells, done * size, length, stride) }
+    invariant every index in slab * size..cells.size { cells[index] == (old cells)[index] }
+
+    spec before = cells
+    transform_slab(edit cells.chunk(slab, size), length, stride)
+    proof slab_moves(
+      before[slab * size..][..size],
+      cells[slab * size..][..size],
+      0,
+      old cells,
+      cells,
+      slab * size,
+      length,
+      stride,
+    )
+    prove every done in 0..slab { is_slab_done(old cells, cells, done * size, length, stride) } by {
+      slab_moves(old cells, before, done * size, old cells, cells, done * size, length, stride)
+    }
+  })
+}
+
+fn transform_slab(edit cells: [u32], length: Int, stride: Int) {
+  proved require length > 0, stride > 0, cells.size == length * stride
+  claim is_slab_done(old cells, cells, 0, length, stride)
+
+  for first in 0..stride {
+    invariant every done in 0..first {
+      is_lower_envelope(line(old cells, done, length, stride), line(cells, done, length, stride))
+    }
+
+    invariant every rest in first..stride {
+      line(cells, rest, length, stride) == line(old cells, rest, length, stride)
+    }
+
+    transform_line(edit cells, first, length, stride)
+  }
+}
+
+fn transform_line(edit cells: [u32], first: Int, length: Int, stride: Int) {
+  proved require length > 0, 0 <= first < stride, cells.size == length * stride
+  claim is_lower_envelope(
+    line(old cells, first, length, stride),
+    line(cells, first, length, stride),
+  )
+  claim every other in 0..stride {
+    if other != first {
+      line(cells, other, length, stride) == line(old cells, other, length, stride)
+    }
+  } by {
+    prove every at in 0..length { (other + at * stride) % stride == other } by {
+      index_splits(at, other, stride)
+    }
+  }
+
+  costs = List.filled_by(length, at => cells[first + at * stride])
+  prove costs == line(cells, first, length, stride)
+  lowest = lower_envelope(costs)
+  for at, value in lowest {
+    invariant every done in 0..at { cells.get(first + done * stride) == lowest[done] }
+    invariant every index in 0..cells.size {
+      if index % stride != first { cells[index] == (old cells)[index] }
+    }
+
+    proof index_splits(at, first, stride)
+    cells[first + at * stride] = value
+  }
+
+  prove lowest == line(cells, first, length, stride)
 }

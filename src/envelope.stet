@@ -5,7 +5,7 @@
 data Piece { site: Int, start: Int }
 
 // A site's cost, plus its squared distance from a position.
-spec fn total(costs: [u32], site: Int, at: Int) -> Int {
+pub spec fn total(costs: [u32], site: Int, at: Int) -> Int {
   Int(costs.get(site) else 0) + (at - site) * (at - site)
 }
 
@@ -115,16 +115,18 @@ fn add_site(costs: [u32], site: Int, edit pieces: List<Piece>) {
   if start < costs.size { pieces.push(Piece { site, start }) }
 }
 
-// For each position, returns the least sum of a site's cost and its squared distance from there.
-pub fn lower_envelope(costs: [u32]) -> List<u32> {
-  claim result.size == costs.size
-  claim every at, value in result {
-    every site in 0..costs.size { value <= total(costs, site, at) }
-  }
+// Each position has the least sum of a site's cost and its squared distance from there.
+pub spec fn is_lower_envelope(costs: [u32], lowest: [u32]) -> Bool {
+  opaque
 
-  claim every at, value in result {
-    any site in 0..costs.size { value == total(costs, site, at) }
+  lowest.size == costs.size and every at, value in lowest {
+    (every site in 0..costs.size { value <= total(costs, site, at) })
+      and any site in 0..costs.size { value == total(costs, site, at) }
   }
+}
+
+pub fn lower_envelope(costs: [u32]) -> List<u32> {
+  claim is_lower_envelope(costs, result)
 
   if costs.is_empty() { return [] }
   var pieces: List<Piece> = [Piece { site: 0, start: 0 }]

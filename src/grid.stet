@@ -67,11 +67,59 @@ pub Bounds is Shown {
   fn text(self) -> Text { "{@low} to {@high}" }
 }
 
+// No grid that fits in memory comes near this. It lets three sides be multiplied in an i128.
+const longest_side = 1 << 40
+
 // The cells are in order of z, then y, then x.
 pub data Grid<T> { size: Point, cells: List<T> }
+  where 0 < size.x <= longest_side,
+    0 < size.y <= longest_side,
+    0 < size.z <= longest_side,
+    cells.size == size.x * size.y * size.z
+
+pub spec fn index_in(size: Point, point: Point) -> Int {
+  (point.z * size.y + point.y) * size.x + point.x
+}
+
+// The value at a point, or none beyond the grid's edge.
+pub spec fn Grid.get<T: Plain>(self, point: Point) -> T? {
+  opaque
+
+  claim (result is not none) == @has(point) by { has_own_index(@size, point) }
+
+  if @has(point) { @cells.get(index_in(@size, point)) } else { none }
+}
+
+// Beyond a grid's edge, nothing is filled and every length is 0.
+pub spec fn is_filled(solid: Grid<Bool>, cube: Point) -> Bool { solid.get(cube) == true }
+
+pub spec fn length_at(grid: Grid<u32>, point: Point) -> Int { Int(grid.get(point) else 0) }
+
+// Each point has a cell, which it shares with no other point.
+pub proof fn has_own_index(size: Point, point: Point) {
+  spec index = index_in(size, point)
+  claim if 0 <= point.x < size.x and 0 <= point.y < size.y and 0 <= point.z < size.z {
+    0 <= index < size.x * size.y * size.z
+      and index % size.x == point.x
+      and index / size.x % size.y == point.y
+      and index / size.x / size.y == point.z
+  }
+
+  if 0 <= point.x < size.x and 0 <= point.y < size.y and 0 <= point.z < size.z {
+    index_splits(point.z, point.y, size.y)
+    index_splits(point.z * size.y + point.y, point.x, size.x)
+  }
+}
 
 // Works out the cells on all cores.
 pub fn Grid.of<T: Plain>(size: Point, value: pure fn(Point) -> T) -> Grid<T> {
+  claim result.size == size
+  claim every point: Point {
+    if result.has(point) { result.get(point) == value(point) }
+  } by {
+    has_own_index(size, point)
+  }
+
   Grid {
     size,
     cells: parallel.filled_by(size.x * size.y * size.z, index => value(point_in(size, index))),
@@ -98,9 +146,30 @@ pub fn Grid.window(self, bounds: Bounds, margin: Int) -> Bounds {
 
 pub fn Grid.index(self, point: Point) -> Int { (point.z * @size.y + point.y) * @size.x + point.x }
 
-pub fn Grid.point(self, index: Int) -> Point { point_in(@size, index) }
+pub fn Grid.point(self, index: Int) -> Point {
+  claim if 0 <= index < @cells.size { @has(result) and index_in(@size, result) == index }
 
-pub fn Grid.at<T: Plain>(self, point: Point) -> T { @cells[@index(point)] }
+  point_in(@size, index)
+}
+
+pub fn Grid.at<T: Plain>(self, point: Point) -> T {
+  claim if @has(point) { @get(point) == result }
+
+  @cells[@index(point)]
+}
+
+pub fn Grid.set<T: Plain>(edit self, point: Point, value: T) {
+  proved require @has(point)
+  claim @size == old @size and @get(point) == value
+  claim every other: Point {
+    if other != point { @get(other) == (old self).get(other) }
+  } by {
+    has_own_index(@size, point)
+    has_own_index(@size, other)
+  }
+
+  @cells[@index(point)] = value
+}
 
 pub fn Grid.map<T: Plain, U: Plain>(self, change: pure fn(T) -> U) -> Grid<U> {
   Grid { size: @size, cells: parallel.map(@cells, change) }
