@@ -5,39 +5,99 @@
 // also the squared diameter of the largest ball that fits around its point.
 import parallel
 import ./envelope { is_lower_envelope, lower_envelope, total }
-import ./grid { Axis, Grid, Point, index_in, is_filled, length_at }
+import ./grid { Axis, Grid, Point, index_in, is_filled, length_at, square, apart }
 
 part proofs/distance
 
 // The lattice point at the center of a cube.
 pub fn center(cube: Point) -> Point { cube.map(n => 2 * n + 1) }
 
+// How far a lattice position is from the nearest place in a cube, along one axis.
+pub spec fn gap(position: Int, cube: Int) -> Int {
+  max(0, max(2 * cube - position, position - 2 * cube - 2))
+}
+
+pub spec fn to_cube(point: Point, cube: Point) -> Int {
+  opaque
+
+  square(gap(point.x, cube.x)) + square(gap(point.y, cube.y)) + square(gap(point.z, cube.z))
+}
+
+// No empty cube is nearer to the point than this squared distance, and one is just that far.
+pub spec fn is_distance(solid: Grid<Bool>, point: Point, value: Int) -> Bool {
+  opaque
+
+  (every cube: Point { is_filled(solid, cube) or value <= to_cube(point, cube) })
+    and any cube: Point { not is_filled(solid, cube) and value == to_cube(point, cube) }
+}
+
+pub spec fn is_lattice(solid: Grid<Bool>, size: Point) -> Bool {
+  size.x == 2 * solid.size.x + 1
+    and size.y == 2 * solid.size.y + 1
+    and size.z == 2 * solid.size.z + 1
+}
+
+// The field has the exact distance from each point of the part's lattice.
+pub spec fn is_field_of(solid: Grid<Bool>, field: Grid<u32>) -> Bool {
+  is_lattice(solid, field.size) and every point: Point {
+    if field.has(point) { is_distance(solid, point, length_at(field, point)) }
+  }
+}
+
 // Everything beyond the edge of `solid` is outside, and so is a closed cavity.
 pub fn to_outside(solid: Grid<Bool>) -> Grid<u32> {
+  claim is_field_of(solid, result)
+
+  var field = starting_costs(solid)
+  spec costs = field
+  transform(edit field, :x)
+  spec rows = field
+  transform(edit field, :y)
+  spec layers = field
+  transform(edit field, :z)
+  prove every point: Point {
+    if field.has(point) { is_distance(solid, point, length_at(field, point)) }
+  } by {
+    axes_combine(costs, rows, layers, field, point)
+    nearest_is_distance(solid, costs, point, length_at(field, point))
+  }
+
+  field
+}
+
+// The cost is 0 at each point that touches the outside, and as good as infinite at the others.
+fn starting_costs(solid: Grid<Bool>) -> Grid<u32> {
+  claim are_starting_costs(solid, result)
+
   // No ball is wider than the grid's shortest side, so that can stand for infinity.
   side = min(solid.size.x, min(solid.size.y, solid.size.z))
   far = u32(side * side)
-
-  size = solid.size.map(n => 2 * n + 1)
-  var field = Grid { size, cells: List.filled(size.x * size.y * size.z, u32(0)) }
-  for z in 1..size.z - 1 {
-    for y in 1..size.y - 1 {
-      for x in 1..size.x - 1 {
-        point = Point(x, y, z)
-        if is_inside(solid, point) { field.cells[field.index(point)] = far }
-      }
-    }
-  }
-
-  for axis in Axis.all { transform(edit field, axis) }
-  field
+  Grid.of(solid.size.map(n => 2 * n + 1), point => if is_inside(solid, point) { far } else { 0 })
 }
 
 // A lattice point is inside if all the cubes that it touches are filled.
 fn is_inside(solid: Grid<Bool>, point: Point) -> Bool {
-  for z in (point.z - 1) / 2..=point.z / 2 {
-    for y in (point.y - 1) / 2..=point.y / 2 {
-      for x in (point.x - 1) / 2..=point.x / 2 {
+  claim result == is_inner(solid, point)
+
+  (low, high) = (point.map(n => (n - 1).floor_div(2)), point.map(n => n.floor_div(2)))
+  if not solid.has(low) or not solid.has(high) { return false }
+  for z in low.z..high.z + 1 {
+    invariant every cube: Point {
+      if touches(point, cube) and cube.z < z { is_filled(solid, cube) }
+    }
+
+    for y in low.y..high.y + 1 {
+      invariant every cube: Point {
+        if touches(point, cube) and cube.z == z and cube.y < y { is_filled(solid, cube) }
+      }
+
+      for x in low.x..high.x + 1 {
+        invariant every cube: Point {
+          if touches(point, cube) and cube.z == z and cube.y == y and cube.x < x {
+            is_filled(solid, cube)
+          }
+        }
+
         if not solid.at(Point(x, y, z)) { return false }
       }
     }
@@ -82,8 +142,6 @@ pub spec fn by_way_of(costs: Grid<u32>, axis: Axis, point: Point, site: Int) -> 
 
   length_at(costs, axis.moved(point, site)) + square(axis.of(point) - site)
 }
-
-spec fn square(n: Int) -> Int { n * n }
 
 // A slab is `stride` whole lines that are woven together: a row, a layer or the whole field.
 fn transform_slabs(edit cells: [u32], length: Int, stride: Int) {

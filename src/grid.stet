@@ -19,7 +19,16 @@ pub fn Point.least(self, other: Point) -> Point { @combine(other, (a, b) => min(
 
 pub fn Point.greatest(self, other: Point) -> Point { @combine(other, (a, b) => max(a, b)) }
 
+pub spec fn square(n: Int) -> Int { n * n }
+
+// The squared distance between two points.
+pub spec fn apart(a: Point, b: Point) -> Int {
+  square(a.x - b.x) + square(a.y - b.y) + square(a.z - b.z)
+}
+
 pub fn Point.squared_distance(self, other: Point) -> Int {
+  claim result == apart(self, other)
+
   gap = @combine(other, (a, b) => a - b)
   gap.x * gap.x + gap.y * gap.y + gap.z * gap.z
 }
