@@ -5,7 +5,7 @@
 // also the squared diameter of the largest ball that fits around its point.
 import parallel
 import ./envelope { is_lower_envelope, lower_envelope, total }
-import ./grid { Axis, Grid, Point, index_in, is_filled, length_at, square, apart }
+import ./grid { Axis, Grid, Point, index_in, is_filled, length_at, square, apart, square_grows }
 
 part proofs/distance
 

@@ -21,6 +21,11 @@ pub fn Point.greatest(self, other: Point) -> Point { @combine(other, (a, b) => m
 
 pub spec fn square(n: Int) -> Int { n * n }
 
+pub proof fn square_grows(small: Int, large: Int) {
+  require -large <= small <= large
+  claim square(small) <= square(large)
+}
+
 // The squared distance between two points.
 pub spec fn apart(a: Point, b: Point) -> Int {
   square(a.x - b.x) + square(a.y - b.y) + square(a.z - b.z)

@@ -230,11 +230,6 @@ spec fn foot(position: Int, cube: Int, side: Int) -> Int {
   max(0, min(2 * side, max(2 * cube, min(2 * cube + 2, position))))
 }
 
-proof fn square_grows(small: Int, large: Int) {
-  require -large <= small <= large
-  claim square(small) <= square(large)
-}
-
 // Each empty cube has a point of cost 0 that's at least as near.
 proof fn no_cube_is_nearer(
   solid: Grid<Bool>,
