@@ -31,6 +31,10 @@ pub spec fn apart(a: Point, b: Point) -> Int {
   square(a.x - b.x) + square(a.y - b.y) + square(a.z - b.z)
 }
 
+pub spec fn share_face(a: Point, b: Point) -> Bool {
+  (a.x - b.x).abs() + (a.y - b.y).abs() + (a.z - b.z).abs() == 1
+}
+
 pub fn Point.squared_distance(self, other: Point) -> Int {
   claim result == apart(self, other)
 

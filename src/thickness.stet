@@ -1,26 +1,93 @@
 // All that's measured of a part, before any limit is applied.
-import ./balls
+import ./balls { are_balls_of }
 import ./bumps
-import ./distance
-import ./grid { Grid, Point, neighbor_steps }
+import ./distance { center, is_distance, is_field_of, to_cube }
+import ./grid { Grid, Point, is_filled, length_at, neighbor_steps, share_face }
 
 // Each grid has a whole squared length for every cube, which is 0 for an empty one.
-pub data Measurement {
-  depth: Grid<u32>,  // from the cube's center to the outside, in half cubes
-  ball: Grid<u32>,   // the diameter of the largest ball that covers the cube, in cubes
-  wall: Grid<u32>,   // the thickness that the cube is judged by, in cubes
+pub type Measurement {
+  pub readonly depth: Grid<u32>,  // from the cube's center to the outside, in half cubes
+  pub readonly ball: Grid<u32>,   // the diameter of the largest ball that covers the cube, in cubes
+  pub readonly wall: Grid<u32>,   // the thickness that the cube is judged by, in cubes
+}
+  claim @depth.size == @wall.size and @ball.size == @wall.size
+  claim every cube: Point {
+    (length_at(@depth, cube) > 0) == (length_at(@wall, cube) > 0)
+  }
+  claim is_buried_where_deep(@depth)
+
+// A cube that's more than half a cube deep has plastic on each of its faces.
+pub spec fn is_buried_where_deep(depth: Grid<u32>) -> Bool {
+  opaque
+
+  every cube: Point {
+    every other: Point {
+      if length_at(depth, cube) > 1 and share_face(cube, other) { length_at(depth, other) > 0 }
+    }
+  }
+}
+
+pub spec fn are_depths_of(solid: Grid<Bool>, depth: Grid<u32>) -> Bool {
+  depth.size == solid.size and every cube: Point {
+    if solid.has(cube) { is_distance(solid, center(cube), length_at(depth, cube)) }
+  }
 }
 
 pub fn measure(solid: Grid<Bool>) -> Measurement {
+  claim are_depths_of(solid, result.depth)
+  claim are_balls_of(solid, result.ball)
+
+  // Just the part's cubes have a wall, and none is judged thinner than its ball.
+  claim result.wall.size == solid.size
+  claim every cube: Point { (length_at(result.wall, cube) > 0) == is_filled(solid, cube) }
+  claim every cube: Point { length_at(result.wall, cube) >= length_at(result.ball, cube) }
+
   field = distance.to_outside(solid)
-  depth = depths(solid.size, field)
+  depth = depths(solid, field)
   ball = balls.largest_covering(solid, field)
   wall = fill_bumps(fill_corners(ball, depth), solid)
   Measurement { depth, ball, wall }
 }
 
-fn depths(size: Point, field: Grid<u32>) -> Grid<u32> {
-  Grid.of(size, cube => field.at(distance.center(cube)))
+fn depths(solid: Grid<Bool>, field: Grid<u32>) -> Grid<u32> {
+  proved require is_field_of(solid, field)
+  claim are_depths_of(solid, result)
+  claim every cube: Point { (length_at(result, cube) > 0) == is_filled(solid, cube) }
+  claim is_buried_where_deep(result)
+
+  depth = Grid.of(solid.size, cube => field.at(center(cube)))
+  prove are_depths_of(solid, depth)
+  prove every cube: Point { (length_at(depth, cube) > 0) == is_filled(solid, cube) } by {
+    depth_shows_surface(solid, depth, cube)
+  }
+
+  prove every cube: Point {
+    every other: Point {
+      if length_at(depth, cube) > 1 and share_face(cube, other) { is_filled(solid, other) }
+    }
+  } by {
+    depth_shows_surface(solid, depth, cube)
+  }
+
+  depth
+}
+
+proof fn depth_shows_surface(solid: Grid<Bool>, depth: Grid<u32>, cube: Point) {
+  require are_depths_of(solid, depth)
+  claim (length_at(depth, cube) > 0) == is_filled(solid, cube)
+  claim every other: Point {
+    if length_at(depth, cube) > 1 and share_face(cube, other) { is_filled(solid, other) }
+  }
+
+  if solid.has(cube) {
+    spec point = center(cube)
+    prove is_distance(solid, point, length_at(depth, cube))
+    prove to_cube(point, cube) == 0
+    prove every other: Point { other == cube or to_cube(point, other) > 0 }
+    prove every other: Point {
+      if share_face(cube, other) { to_cube(point, other) == 1 }
+    }
+  }
 }
 
 // Whether sqrt(inner) >= sqrt(outer) + 2, without taking a root.
@@ -29,10 +96,21 @@ fn is_a_cube_deeper(inner: u32, outer: u32) -> Bool {
   excess >= 0 and excess * excess >= 16 * i128(outer)
 }
 
+// No wall has got thinner, and only the cubes that may change have changed.
+spec fn is_thickened(before: Grid<u32>, after: Grid<u32>, may_change: fn(Point) -> Bool) -> Bool {
+  after.size == before.size and every cube: Point {
+    length_at(after, cube) == length_at(before, cube)
+      or (may_change(cube) and length_at(after, cube) > length_at(before, cube))
+  }
+}
+
 // No large ball reaches into a square edge, or into the steps of a curved surface, though neither
 // is a thin wall. What sets them apart from one is that a single step inward gains a whole cube of
 // depth. So a cube takes the wall of any such neighbor, if that's thicker than its own.
 fn fill_corners(take wall: Grid<u32>, depth: Grid<u32>) -> Grid<u32> {
+  proved require wall.size == depth.size
+  claim is_thickened(old wall, result, cube => length_at(depth, cube) > 0)
+
   var deepest_first = List<Int>()
   for index, value in depth.cells {
     if value > 0 { deepest_first.push(index) }
@@ -41,11 +119,18 @@ fn fill_corners(take wall: Grid<u32>, depth: Grid<u32>) -> Grid<u32> {
   deepest_first.sort_by_int(index => -Int(depth.cells[index]))
 
   for index in deepest_first {
+    invariant wall.size == depth.size
+      and is_thickened(old wall, wall, cube => length_at(depth, cube) > 0)
+
     cube = depth.point(index)
+    prove length_at(depth, cube) > 0
     for step in neighbor_steps {
+      invariant wall.size == depth.size
+        and is_thickened(old wall, wall, other => length_at(depth, other) > 0)
+
       inner = cube.plus(step)
       if depth.has(inner) and is_a_cube_deeper(depth.at(inner), depth.cells[index]) {
-        wall.cells[index] = max(wall.cells[index], wall.at(inner))
+        wall.set(cube, max(wall.at(cube), wall.at(inner)))
       }
     }
   }
@@ -55,20 +140,35 @@ fn fill_corners(take wall: Grid<u32>, depth: Grid<u32>) -> Grid<u32> {
 
 // Gives each cube of a bump the wall of the nearest cube under it, or the thickest of those.
 fn fill_bumps(take wall: Grid<u32>, solid: Grid<Bool>) -> Grid<u32> {
+  proved require wall.size == solid.size
+  claim is_thickened(old wall, result, cube => is_filled(solid, cube))
+
   proud = bumps.find(solid)
   if proud.is_empty() { return wall }
   var shaved = copy solid
-  for cube in proud { shaved.cells[shaved.index(cube)] = false }
+  if not proud.all(cube => solid.has(cube) and solid.at(cube)) {
+    panic("a bump is part of the part")
+  }
+
+  for cube in proud {
+    invariant shaved.size == solid.size and every other: Point {
+      if is_filled(shaved, other) { is_filled(solid, other) }
+    }
+
+    shaved.set(cube, false)
+  }
 
   // A bump adds to the depth of the cubes below it, which can hide that they're in a square edge.
-  wall = fill_corners(wall, depths(shaved.size, distance.to_outside(shaved)))
+  wall = fill_corners(wall, depths(shaved, distance.to_outside(shaved)))
   for cube in proud {
+    invariant is_thickened(old wall, wall, other => is_filled(solid, other))
+
     under = neighbor_steps
         .map(step => cube.plus(step))
         .filter(other => shaved.has(other) and shaved.at(other))
         .min_by(other => (cube.squared_distance(other), -Int(wall.at(other))))
       else panic("a bump lies on a wall")
-    wall.cells[wall.index(cube)] = max(wall.at(cube), wall.at(under))
+    wall.set(cube, max(wall.at(cube), wall.at(under)))
   }
 
   wall
