@@ -31,9 +31,12 @@ pub spec fn apart(a: Point, b: Point) -> Int {
   square(a.x - b.x) + square(a.y - b.y) + square(a.z - b.z)
 }
 
-pub spec fn share_face(a: Point, b: Point) -> Bool {
-  (a.x - b.x).abs() + (a.y - b.y).abs() + (a.z - b.z).abs() == 1
+// How many steps from face to face it takes to get from one cube to the other.
+pub spec fn steps_apart(a: Point, b: Point) -> Int {
+  (a.x - b.x).abs() + (a.y - b.y).abs() + (a.z - b.z).abs()
 }
+
+pub spec fn share_face(a: Point, b: Point) -> Bool { steps_apart(a, b) == 1 }
 
 pub fn Point.squared_distance(self, other: Point) -> Int {
   claim result == apart(self, other)
