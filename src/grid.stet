@@ -38,6 +38,11 @@ pub spec fn steps_apart(a: Point, b: Point) -> Int {
 
 pub spec fn share_face(a: Point, b: Point) -> Bool { steps_apart(a, b) == 1 }
 
+// By a face, an edge or a corner.
+pub spec fn in_contact(a: Point, b: Point) -> Bool {
+  (a.x - b.x).abs() <= 1 and (a.y - b.y).abs() <= 1 and (a.z - b.z).abs() <= 1
+}
+
 pub fn Point.squared_distance(self, other: Point) -> Int {
   claim result == apart(self, other)
 
