@@ -1,10 +1,12 @@
 // Proposes a hollow for each heavy lump, measures the part again, and withdraws those that do harm.
 import ./distance
-import ./grid { Axis, Grid, Point }
+import ./grid { Axis, Grid, Point, is_filled, length_at }
 import ./limits { Limits }
-import ./pockets { Cutter, Side }
+import ./pockets { Cutter, Side, is_plastic, is_pocket }
 import ./survey { Survey }
 import ./thickness { Measurement, measure }
+
+part proofs/hollows
 
 // A cube that a hollow left too thin, and its squared thickness.
 pub data Harm { cube: Point, wall: u32 }
@@ -22,57 +24,164 @@ pub data Plan {
   measured: Measurement,  // of `solid`
 }
 
-// Starts with pockets that leave `kept` cubes around them. One that's withdrawn is tried again with
-// a cube more, until it has been tried with a wall above the maximum.
-pub fn plan(survey: Survey, side: Side, kept: Int) -> Plan {
-  // The measurement is of the very part that's returned.
-  claim result.measured == measure(result.solid)
+pub spec fn Hollow.removes(self, cube: Point) -> Bool {
+  @standing is some(proposal) and proposal.cubes.has(cube)
+}
 
-  // Every cube that's left either meets the minimum, or is no thinner than it was.
-  claim every index, after in result.measured.wall.cells {
-    after == 0 or not survey.limits.is_thin(after) or after >= survey.measured.wall.cells[index]
+// The part that was measured, less the standing proposals.
+pub spec fn is_left_by(hollows: [Hollow], before: Measurement, solid: Grid<Bool>) -> Bool {
+  opaque
+
+  solid.size == before.wall.size and every cube: Point {
+    is_filled(solid, cube)
+      == (is_plastic(before, cube) and not any hollow in hollows { hollow.removes(cube) })
   }
+}
 
-  (before, limits, lumps) = (survey.measured.wall, survey.limits, survey.spots(:heavy))
-  cutter = Cutter(survey.measured, limits, side)
-  var hollows = lumps.map(lump => Hollow { standing: propose(cutter, lump.cubes, kept) })
-  loop {
-    owners = owners_of(hollows, before.size)
-    solid = Grid.of(before.size, cube => before.at(cube) > 0 and owners.at(cube) is none)
-    measured = measure(solid)
-    harmed = newly_thin(before.cells, measured.wall.cells, limits)
-    if harmed.is_empty() { return Plan { hollows, solid, measured } }
+// Every cube that's left either meets the minimum, or is no thinner than it was.
+pub spec fn has_no_new_thin_wall(
+  before: Grid<u32>,
+  solid: Grid<Bool>,
+  after: Grid<u32>,
+  limits: Limits,
+) -> Bool {
+  opaque
 
-    for number, harm in worst_harms(harmed, measured.wall, owners) {
-      edit hollow = hollows[number]
-      failed = hollow.standing.take() else panic("only a standing proposal owns cubes")
-      hollow.withdrawn.push(Withdrawal { kept: failed.kept, cube_count: failed.cubes.size, harm })
-      if not limits.is_heavy(u32(failed.kept * failed.kept)) {
-        hollow.standing = propose(cutter, lumps[number].cubes, failed.kept + 1)
+  every cube: Point {
+    if is_filled(solid, cube) {
+      wall = length_at(after, cube)
+      wall * limits.cube.units * limits.cube.units >= limits.min.units * limits.min.units
+        or wall >= length_at(before, cube)
+    }
+  }
+}
+
+// Each cube that's proposed is plastic, is listed once, and has nothing left in front of it.
+pub spec fn has_no_undercut(
+  hollows: [Hollow],
+  before: Measurement,
+  side: Side,
+  solid: Grid<Bool>,
+) -> Bool {
+  opaque
+
+  every hollow in hollows {
+    if hollow.standing is some(proposal) {
+      every cube in proposal.cubes {
+        is_plastic(before, cube) and proposal.cubes.count_of(cube) == 1 and every outer: Point {
+          if side.is_in_front(outer, cube) { not is_filled(solid, outer) }
+        }
       }
     }
   }
 }
 
+// Starts with pockets that leave `kept` cubes around them. One that's withdrawn is tried again with
+// a cube more, until it has been tried with a wall above the maximum.
+pub fn plan(survey: Survey, side: Side, kept: Int) -> Plan {
+  require kept > 0
+  claim result.hollows.size == survey.spots(:heavy).size
+  claim is_left_by(result.hollows, survey.measured, result.solid)
+  claim result.measured == measure(result.solid)
+  claim has_no_new_thin_wall(
+    survey.measured.wall, result.solid, result.measured.wall, survey.limits,
+  )
+  claim has_no_undercut(result.hollows, survey.measured, side, result.solid)
+
+  (before, limits, lumps) = (survey.measured.wall, survey.limits, survey.spots(:heavy))
+  cutter = Cutter(survey.measured, limits, side)
+  var hollows = lumps.map(lump => Hollow { standing: propose(cutter, lump.cubes, kept) })
+  loop {
+    invariant hollows.size == lumps.size and are_pockets(hollows, survey.measured, side)
+
+    owners = owners_of(hollows, before)
+    solid = unowned(before, owners)
+    measured = measure(solid)
+    harmed = newly_thin(before.cells, measured.wall.cells, limits)
+    if harmed.is_empty() {
+      prove is_left_by(hollows, survey.measured, solid)
+      proof none_is_newly_thin(before, solid, measured.wall, limits)
+      proof pockets_are_open(hollows, survey.measured, side, solid)
+      return Plan { hollows, solid, measured }
+    }
+
+    for number, harm in worst_harms(harmed, measured.wall, owners) {
+      invariant hollows.size == lumps.size and are_pockets(hollows, survey.measured, side)
+
+      hollows[number].withdraw(harm, cutter, lumps[number].cubes, limits)
+    }
+  }
+}
+
+fn Hollow.withdraw(edit self, harm: Harm, cutter: Cutter, lump: [Point], limits: Limits) {
+  proved require is_pocket_or_none(@standing, cutter.measured, cutter.side)
+  claim is_pocket_or_none(@standing, cutter.measured, cutter.side)
+
+  failed = @standing.take() else panic("only a standing proposal owns cubes")
+  @withdrawn.push(Withdrawal { kept: failed.kept, cube_count: failed.cubes.size, harm })
+  if not limits.is_heavy(u32(failed.kept * failed.kept)) {
+    @standing = propose(cutter, lump, failed.kept + 1)
+  }
+}
+
 fn propose(cutter: Cutter, lump: [Point], kept: Int) -> Proposal? {
+  proved require kept > 0
+  claim is_pocket_or_none(result, cutter.measured, cutter.side)
+
   cubes = cutter.pocket(lump, kept)
   if cubes.is_empty() { none } else { Proposal { kept, cubes } }
 }
 
 // For each cube, the number of the hollow that removes it.
-fn owners_of(hollows: [Hollow], size: Point) -> Grid<u32?> {
-  var owners: Grid<u32?> = Grid.of(size, _ => none)
+fn owners_of(hollows: [Hollow], wall: Grid<u32>) -> Grid<u32?> {
+  proved require every hollow in hollows {
+    every cube: Point {
+      if hollow.removes(cube) { wall.has(cube) }
+    }
+  }
+
+  claim result.size == wall.size
+  claim every cube: Point {
+    is_owned(result, cube) == any hollow in hollows { hollow.removes(cube) }
+  }
+
+  var owners: Grid<u32?> = Grid.of(wall.size, _ => none)
   for number, hollow in hollows {
+    invariant owners.size == wall.size
+    invariant every cube: Point {
+      is_owned(owners, cube) == any earlier in 0..number { hollows[earlier].removes(cube) }
+    }
+
     proposal = hollow.standing else continue
-    for cube in proposal.cubes { owners.cells[owners.index(cube)] = u32(number) }
+    spec before = owners
+    for at, cube in proposal.cubes {
+      invariant owners.size == wall.size
+      invariant every other: Point {
+        is_owned(owners, other) == (is_owned(before, other) or proposal.cubes[..at].has(other))
+      }
+
+      prove hollow.removes(cube)
+      owners.set(cube, u32(number))
+    }
   }
 
   owners
 }
 
+fn unowned(wall: Grid<u32>, owners: Grid<u32?>) -> Grid<Bool> {
+  proved require owners.size == wall.size
+  claim result.size == wall.size
+  claim every cube: Point {
+    is_filled(result, cube) == (length_at(wall, cube) > 0 and not is_owned(owners, cube))
+  }
+
+  Grid.of(wall.size, cube => wall.at(cube) > 0 and owners.at(cube) is none)
+}
+
 // Returns the indexes of the cubes that are below the minimum, and thinner than they were.
 fn newly_thin(before: [u32], after: [u32], limits: Limits) -> List<Int> {
   require before.size == after.size
+  claim if result.is_empty() { is_no_thinner(before, after, limits) }
 
   var found = List<Int>()
   for index, wall in after {

@@ -166,7 +166,7 @@ spec fn is_nearest(costs: Grid<u32>, point: Point, value: Int) -> Bool {
     }
 }
 
-proof fn no_site_is_lower(
+pub proof fn no_site_is_lower(
   before: Grid<u32>,
   axis: Axis,
   after: Grid<u32>,
