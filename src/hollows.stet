@@ -1,8 +1,8 @@
 // Proposes a hollow for each heavy lump, measures the part again, and withdraws those that do harm.
 import ./distance
-import ./grid { Axis, Grid, Point, is_filled, length_at }
+import ./grid { Axis, Grid, Point, is_filled, length_at, share_face, steps_apart }
 import ./limits { Limits }
-import ./pockets { Cutter, Side, is_plastic, is_pocket }
+import ./pockets { Cutter, Side, is_backed, is_plastic, is_pocket }
 import ./survey { Survey }
 import ./thickness { Measurement, measure }
 
@@ -76,6 +76,40 @@ pub spec fn has_no_undercut(
   }
 }
 
+// Steps from face to face through the plastic.
+pub spec fn is_path(before: Measurement, path: [Point]) -> Bool {
+  (every cube in path { is_plastic(before, cube) })
+    and every at in 1..path.size { share_face(path[at - 1], path[at]) }
+}
+
+// These cubes share no face with the rest of the part, so they could be lifted away from it.
+pub spec fn is_loose(solid: Grid<Bool>, piece: Set<Point>) -> Bool {
+  every cube: Point {
+    every other: Point {
+      if is_filled(solid, cube) and is_filled(solid, other) and share_face(cube, other) {
+        piece.has(cube) == piece.has(other)
+      }
+    }
+  }
+}
+
+// If two cubes that are left were joined before, no loose piece has one without the other.
+pub spec fn breaks_nothing_off(before: Measurement, solid: Grid<Bool>) -> Bool {
+  opaque
+
+  every path: List<Point> {
+    every piece: Set<Point> {
+      if path.size > 0
+          and is_path(before, path)
+          and is_filled(solid, path[0])
+          and is_filled(solid, path[path.size - 1])
+          and is_loose(solid, piece) {
+        piece.has(path[0]) == piece.has(path[path.size - 1])
+      }
+    }
+  }
+}
+
 // Starts with pockets that leave `kept` cubes around them. One that's withdrawn is tried again with
 // a cube more, until it has been tried with a wall above the maximum.
 pub fn plan(survey: Survey, side: Side, kept: Int) -> Plan {
@@ -87,6 +121,7 @@ pub fn plan(survey: Survey, side: Side, kept: Int) -> Plan {
     survey.measured.wall, result.solid, result.measured.wall, survey.limits,
   )
   claim has_no_undercut(result.hollows, survey.measured, side, result.solid)
+  claim breaks_nothing_off(survey.measured, result.solid)
 
   (before, limits, lumps) = (survey.measured.wall, survey.limits, survey.spots(:heavy))
   cutter = Cutter(survey.measured, limits, side)
@@ -102,6 +137,7 @@ pub fn plan(survey: Survey, side: Side, kept: Int) -> Plan {
       prove is_left_by(hollows, survey.measured, solid)
       proof none_is_newly_thin(before, solid, measured.wall, limits)
       proof pockets_are_open(hollows, survey.measured, side, solid)
+      proof pockets_break_nothing(hollows, survey.measured, side, solid)
       return Plan { hollows, solid, measured }
     }
 
