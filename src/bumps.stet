@@ -43,24 +43,41 @@ fn Blocks.lies_on_wall(self, cube: Point, width: u32) -> Bool {
     if not turns { return false }
   }
 
-  is_one_piece(Set.of(patch))
+  is_one_piece(Set.of(patch)) or @only_grazes(cube, patch, width)
+}
+
+// Whether the cube's faces lie on one piece of the patch, and the other pieces are more of the same
+// wall, joined to it within two cubes. That's so where a ridge passes the edge of a pad in an
+// inside corner. Shaving it off then parts nothing.
+fn Blocks.only_grazes(self, cube: Point, patch: [Point], width: u32) -> Bool {
+  faced = patch.filter(under => cube.squared_distance(under) == 1)
+  first = faced.first() else return false
+  if not piece_with(first, Set.of(patch)).has_all(Set.of(faced)) { return false }
+  nearby = neighbor_steps.flat_map(step => @around(cube.plus(step), side => side > width))
+  piece_with(first, Set.of(nearby)).has_all(Set.of(patch))
 }
 
 fn touches_any(cube: Point, others: [Point]) -> Bool {
   others.any(other => cube.squared_distance(other) <= 3)
 }
 
-// Whether the cubes are all joined face to face.
-fn is_one_piece(take cubes: Set<Point>) -> Bool {
-  require cubes.size > 0
-
-  var pending: List<Point> = [cubes.key_at(0)]
+// Returns the cubes that are joined to `first`, face to face.
+fn piece_with(first: Point, take cubes: Set<Point>) -> Set<Point> {
+  var piece = Set<Point>(), pending: List<Point> = [first]
   while pending.pop() is some(cube) {
     if not cubes.swap_remove(cube) { continue }
+    piece.add(cube)
     for step in face_steps { pending.push(cube.plus(step)) }
   }
 
-  cubes.is_empty()
+  piece
+}
+
+fn is_one_piece(take cubes: Set<Point>) -> Bool {
+  require cubes.size > 0
+
+  (first, count) = (copy cubes.key_at(0), cubes.size)
+  piece_with(first, cubes).size == count
 }
 
 // Returns the feature that's as wide as this cube's block, unless it's no bump or has been tried.

@@ -1,5 +1,5 @@
 import ./model
-import ./shapes { assorted, shape }
+import ./shapes { assorted, cornered, shape }
 
 fn marked(solid: Grid<Bool>) -> List<Bool> {
   found = find(solid)
@@ -11,8 +11,18 @@ test "the bumps are the model's" (seed: u64) {
   expect marked(solid) == model.bumps(solid)
 }
 
+test "so are those in an inside corner" (seed: u64) {
+  solid = cornered(seed, 2 + Int(seed % 2))
+  expect marked(solid) == model.bumps(solid)
+}
+
 test "shaving the bumps off parts nothing, opens no cavity, and takes one layer" (seed: u64) {
-  solid = assorted(seed)
+  expect_safe_to_shave(assorted(seed))
+}
+
+test "nor does it in an inside corner" (seed: u64) { expect_safe_to_shave(cornered(seed, 3)) }
+
+fn expect_safe_to_shave(solid: Grid<Bool>) {
   found = find(solid)
   cubes = model.all_cubes(solid.size).filter(cube => solid.at(cube))
   (left, air) = (cubes.filter(cube => not found.has(cube)), model.air_of(solid))
@@ -62,6 +72,22 @@ test "nor is a cube or a strip that hangs by an edge" {
   length = each(1, 4)
   solid = shape(Point(5, 4, 5), cube => {
     max(cube.x, cube.z) < 4 or (min(cube.x, cube.z) == 4 and cube.y < length)
+  })
+
+  expect find(solid).is_empty()
+}
+
+test "nor is a bridge over a slot, though the slot's sides are joined just below it" {
+  solid = shape(Point(9, 5, 6), cube => cube.x != 4 or cube.z < 4 or cube == Point(4, 2, 5))
+  expect not find(solid).has(Point(4, 2, 5))
+}
+
+test "nor is a cube on one block that holds another by an edge or a corner" {
+  y = each(2, 3)
+  solid = shape(Point(9, 7, 9), cube => {
+    (cube.x < 5 and cube.z < 4)
+      or (cube.x >= 5 and cube.y >= y and cube.z >= 5)
+      or cube == Point(4, 2, 4)
   })
 
   expect find(solid).is_empty()

@@ -117,6 +117,19 @@ test "check judges a ridge that's one cube proud by its wall" with scenarios {
   })
 }
 
+test "so it does where the ridge grazes a pad in an inside corner" with scenarios {
+  summary = "2,273 cubes in a grid of 14 x 14 x 14, with walls from 6 to 7 thick.\n"
+  with_tool(() => {
+    found = run_on(check_3_to_8, Point(14, 14, 14), cube => {
+      is_pad = cube.x == 6 and 7 <= cube.y <= 12 and cube.z >= 8
+      is_ridge = 6 <= cube.x <= 10 and cube.y == 6 and cube.z == 7
+      min(cube.x, min(cube.y, cube.z)) < 6 or is_pad or is_ridge
+    })
+
+    expect found == CommandResult { stdout: summary + no_trouble }
+  })
+}
+
 test "measure gives a bump its wall, and leaves its depth and its ball" with scenarios {
   expected = """
     x,y,z,depth_squared,ball_squared,wall_squared

@@ -1,5 +1,5 @@
 // Slow versions of the measurements, written from their definitions. Positions are in half cubes.
-import ./grid { Grid, Point }
+import ./grid { Bounds, Grid, Point }
 
 fn gap_to_cube(position: Int, cube: Int) -> Int {
   max(0, max(2 * cube - position, position - 2 * cube - 2))
@@ -98,6 +98,16 @@ pub fn air_of(solid: Grid<Bool>) -> List<Point> {
     .filter(cube => not is_filled(solid, cube))
 }
 
+// The patch is in one piece. Or the cube faces just one piece, and all are joined within two cubes.
+fn is_one_wall(cube: Point, patch: List<Point>, wall: [Point]) -> Bool {
+  parts = pieces(patch, 1)
+  if parts.size == 1 { return true }
+  if parts.count(part => part.any(under => cube.squared_distance(under) == 1)) != 1 { return false }
+  box = Bounds { low: cube.map(n => n - 2), high: cube.map(n => n + 2) }
+  pieces(wall.filter(other => box.nearest(other) == other), 1)
+    .any(part => patch.all(under => part.has(under)))
+}
+
 // Tries every feature of every width, and says of each cube whether it's in a bump.
 pub fn bumps(solid: Grid<Bool>) -> List<Bool> {
   (cubes, air, sides) = (all_cubes(solid.size), air_of(solid), blocks(solid))
@@ -107,7 +117,10 @@ pub fn bumps(solid: Grid<Bool>) -> List<Bool> {
     for feature in pieces(cubes.filter(cube => 0 < sides[solid.index(cube)] <= width), 3) {
       lies_on_wall = feature.all(cube => {
         patch = wall.filter(under => touch(cube, under))
-        if pieces(patch, 1).size != 1 or not air.any(other => touch(cube, other)) { return false }
+        if not is_one_wall(cube, patch, wall) or not air.any(other => touch(cube, other)) {
+          return false
+        }
+
         common = if patch.any(under => cube.squared_distance(under) == 1) {
           wall.filter(next => patch.any(under => touch(next, under)))
         } else {

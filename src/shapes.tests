@@ -1,6 +1,6 @@
 // Parts for the tests to measure.
 import random
-import ./grid { Bounds, Grid, Point }
+import ./grid { Axis, Bounds, Grid, Point }
 
 pub fn shape(size: Point, is_filled: fn(Point) -> Bool) -> Grid<Bool> {
   var cells = List<Bool>()
@@ -54,6 +54,32 @@ pub fn roughened(seed: u64, core: Point) -> Grid<Bool> {
   }
 
   shape(core.map(side => side + 2), cube => boxes.any(box => box.nearest(cube) == cube))
+}
+
+fn abut(a: Bounds, b: Bounds) -> Bool {
+  nearest = a.nearest(b.low)
+  nearest.squared_distance(b.nearest(nearest)) <= 1
+}
+
+// Three walls that meet in an inside corner, with a broad pad and some more bumps and ridges close
+// to it, all one cube proud. Unless it `is_crowded`, the others are narrower than the walls are
+// thick, and meet only at edges and corners. So none can bridge or plug a gap.
+pub fn cornered(seed: u64, wall: Int, is_crowded: Bool = true) -> Grid<Bool> {
+  var rng = random.new(seed)
+  size = Point(0, 0, 0).map(_ => 2 * wall + 2)
+  var boxes = List<Bounds>()
+  for number in 0..2 + rng.below(4) {
+    axis = Axis.all[rng.below(3)]
+    low = size.map(_ => wall + rng.below(3))
+    high = low.map(n => n + if number == 0 { wall } else { [0, 0, 1, wall][rng.below(4)] })
+    box = Bounds { low: axis.moved(low, wall), high: axis.moved(high, wall) }
+    is_broad = Axis.all.count(along => along.of(box.high) - along.of(box.low) + 1 >= wall) == 2
+    if is_crowded or boxes.all(other => not is_broad and not abut(box, other)) { boxes.push(box) }
+  }
+
+  shape(size, cube => {
+    min(cube.x, min(cube.y, cube.z)) < wall or boxes.any(box => box.nearest(cube) == cube)
+  })
 }
 
 // A block with a few pits in it, and stray cubes up to two away from it.

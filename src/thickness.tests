@@ -1,6 +1,8 @@
 import ./grid { Point }
 import ./model
-import ./shapes { Round, Turn, assorted, block, carved, roughened, rounded, shape, turned }
+import ./shapes {
+  Round, Turn, assorted, block, carved, cornered, roughened, rounded, shape, turned,
+}
 
 test is_a_cube_deeper {
   9, 1  => true
@@ -59,6 +61,31 @@ type PlateWall = Int where 2 <= it <= 10
 
 test "nothing that's one cube proud makes a plate read thinner" (seed: u64, wall: PlateWall) {
   expect thinnest(roughened(seed, Point(11, 12, wall))) >= wall * wall
+}
+
+type CornerWall = Int where 2 <= it <= 6
+
+test "nor the walls of an inside corner, unless it shuts in some air" (
+  seed: u64,
+  wall: CornerWall,
+) {
+  solid = cornered(seed, wall, is_crowded: false)
+  expect thinnest(solid) >= wall * wall or model.pieces(model.air_of(solid), 1).size > 1
+}
+
+test "bumps that shut in some air are the walls of a cavity, and are found" {
+  lid = [Point(7, 6, 6), Point(6, 7, 6), Point(6, 6, 7)]
+  solid = shape(Point(14, 14, 14), cube => min(cube.x, min(cube.y, cube.z)) < 6 or lid.has(cube))
+  expect thinnest(solid) == 1
+}
+
+test "so is a bump that plugs the gap between two pads" {
+  solid = shape(Point(14, 14, 14), cube => {
+    is_pad = cube.x >= 7 and ((cube.y == 6 and cube.z >= 7) or (cube.z == 6 and cube.y >= 7))
+    min(cube.x, min(cube.y, cube.z)) < 6 or is_pad or cube == Point(7, 6, 6)
+  })
+
+  expect thinnest(solid) == 1
 }
 
 // Expects each cube of a feature, between `low` and `high`, to be judged by its own ball.
