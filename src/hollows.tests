@@ -1,6 +1,7 @@
 import ./grid { face_steps }
+import ./limits { Number }
 import ./model
-import ./shapes { Turn, block, carved, roughened, shape, turned }
+import ./shapes { Round, Turn, block, carved, roughened, rounded, shape, turned }
 
 fn plan_for(solid: Grid<Bool>, limits: Limits, side: Side, kept: Int) -> Plan {
   plan(Survey(measure(solid), limits), side, kept)
@@ -78,7 +79,15 @@ test "nor does one in a block with bumps and ridges" (seed: u64, side: Side) {
 
 test "hollows open toward their side, and break nothing off" (seed: u64, side: Side, is_lax: Bool) {
   solid = carved(seed, 12, shortest: 7)
-  found = plan_for(solid, if is_lax { Limits { min: 1, max: 2 } } else { tight }, side, 1)
+  expect_sound(
+    solid,
+    plan_for(solid, if is_lax { Limits { min: 1, max: 2 } } else { tight }, side, 1),
+    side,
+  )
+}
+
+// The claims say all of this too, but for two hollows sharing a cube. They don't share its helpers.
+fn expect_sound(solid: Grid<Bool>, found: Plan, side: Side) {
   var expected = copy solid
   for proposal in found.hollows.filter_map(hollow => hollow.standing) {
     for cube in proposal.cubes {
@@ -94,6 +103,30 @@ test "hollows open toward their side, and break nothing off" (seed: u64, side: S
 
   expect found.solid == expected
   expect piece_count(found.solid) == piece_count(solid)
+}
+
+type RoundWall = Int where 6 <= it <= 9
+type Minimum = Int where 1 <= it <= 3
+
+test "so do those in round and drafted parts, and they leave no new thin wall" (
+  seed: u64,
+  kind: Round,
+  wall: RoundWall,
+  side: Side,
+  least: Minimum,
+) {
+  solid = rounded(seed, kind, wall)
+  length = Number.units(least * 1_000_000)
+  found = plan_for(solid, Limits { min: length, max: 3 }, side, least)
+  expect_sound(solid, found, side)
+  expect found.measured.wall.cells.all(after => after == 0 or Int(after) >= least * least)
+}
+
+// A plan that offered nothing would keep every other rule.
+test "a drafted boss or cup is hollowed from its flat bottom" (seed: u64, is_cup: Bool) {
+  solid = rounded(seed, if is_cup { :cup } else { :boss }, 8)
+  found = plan_for(solid, Limits { min: 2, max: 4 }, :bottom, 2)
+  expect found.hollows.size == 1 and found.hollows[0].standing is not none
 }
 
 table turned_side(turn: Turn, side: Side) -> Side {

@@ -21,6 +21,38 @@ test "each marked cube is in one group, with just the cubes that it's joined to"
   }
 }
 
+test "a group may wind through the whole of a larger grid" {
+  // The rows at even y are joined at alternate ends, and the layers at even z are apart.
+  marked = shape(Point(30, 21, 5), cube => {
+    cube.z % 2 == 0 and (cube.y % 2 == 0 or cube.x == if cube.y % 4 == 1 { 29 } else { 0 })
+  })
+
+  expect groups(marked).map(group => group.size) == [340, 340, 340]
+}
+
+// The ratio of squared thicknesses, which is larger where the trouble is worse.
+fn badness(trouble: Trouble, wall: Grid<u32>, cube: Point) -> F64 {
+  own = F64(wall.at(cube))
+  match trouble {
+    :heavy => own
+    :thin => 1.0 / own
+    :abrupt => F64(thickest_nearby(wall, cube)) / own
+  }
+}
+
+test "each spot names its worst cube, and they're listed worst and then largest first" (seed: u64) {
+  measured = measure(carved(seed, 14, shortest: 8))
+  for trouble in Trouble.all {
+    var previous = (F64.infinity(), 0)
+    for spot in find(trouble, measured, Limits { min: 3.5, max: 4, ratio: 1.2 }) {
+      worst = badness(trouble, measured.wall, spot.worst)
+      expect spot.cubes.all(cube => badness(trouble, measured.wall, cube) <= worst)
+      expect worst < previous.0 or (worst == previous.0 and spot.cubes.size <= previous.1)
+      previous = (worst, spot.cubes.size)
+    }
+  }
+}
+
 test "the heaviest lump comes first, and its worst cube is its center" {
   // Blocks of 5 and 7 cubes stand on a sheet.
   solid = shape(
