@@ -1,7 +1,7 @@
 // These tests run the real main on a simulated machine.
 import server/scenarios { CommandResult, check_all_or_nothing, read_file, run_command }
 import ./grid { Point }
-import ./shapes { shape }
+import ./shapes { carved, shape }
 
 const bracket: Str = embed "../samples/bracket.txt"
 const checked: Str = embed "../test/golden/check.txt"
@@ -297,5 +297,64 @@ test "hollow counts a cube once, even if two stretches of core lie behind it" wi
     printed = run_on(command, Point(6, 8, 7), cube => cube != Point(5, 7, 4)).stdout
     expect printed.contains("Before: 335 cubes") and printed.contains("After: 295 cubes")
     expect printed.contains("remove 40 cubes")
+  })
+}
+
+// The number at the start of some text, which may have commas in it.
+fn leading_count(text: Str) -> Int {
+  text.trim().cut(' ').0.replace(",", "").to_int() else panic("no count in {text}")
+}
+
+// Adds up the cubes of the spots that a report lists under one name.
+fn listed_cubes(printed: Str, name: Str) -> Int {
+  var total = 0
+  lines = printed.lines()
+  for at, line in lines {
+    if line.starts_with(name) { total += leading_count(lines[at + 1]) }
+  }
+
+  total
+}
+
+test "check lists as many heavy and thin cubes as measure shows" (seed: u64) with scenarios {
+  part = part_file.format(carved(seed, 12, shortest: 6))
+  if not part.has('#') { return }
+  with_tool(() => {
+    rows = run_command("measure -", input: part).stdout
+    walls = rows.lines().filter_map(row => row.cut_last(',').1?.to_int())
+    expect walls.size == part.count("#")
+    found = run_command("check - --min 1.5 --max 2.5 --cube 0.5 --ratio 99", input: part)
+    expect listed_cubes(found.stdout, "thin web") == walls.count(wall => wall < 9)
+    expect listed_cubes(found.stdout, "heavy lump") == walls.count(wall => wall > 25)
+    expect found.exit_code == if walls.all(wall => 9 <= wall <= 25) { 0 } else { 1 }
+  })
+}
+
+test "hollow saves the part less the cubes that it reports" (seed: u64, side: Side) with scenarios {
+  solid = carved(seed, 12, shortest: 7)
+  if not solid.cells.has(true) { return }
+  with_tool(() => {
+    found = run_command(
+      "hollow - --min 2 --max 3 --wall 1 --from {side.name} --out cored",
+      input: part_file.format(solid),
+    )
+    cored = part_file.parse(read_file("cored") else panic("nothing was saved")) catch e {
+      panic("{e}")
+    }
+
+    expect cored.size == solid.size
+    var removed = 0
+    for index, is_left in cored.cells {
+      expect solid.cells[index] or not is_left
+      if is_left or not solid.cells[index] { continue }
+      removed += 1
+      outer = side.advance(solid.point(index), -1)
+      expect not cored.has(outer) or not cored.at(outer)
+    }
+
+    counts = found.stdout.lines()
+      .filter_map(line => line.cut_text("{side.name}, remove ").1.map(rest => leading_count(rest)))
+    expect counts.sum() == removed
+    expect found.exit_code == if found.stdout.contains("no hollow") { 1 } else { 0 }
   })
 }

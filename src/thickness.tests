@@ -19,6 +19,15 @@ test "the walls are the model's" (seed: u64, is_rough: Bool) {
 
 test "a quarter turn changes no measurement" (seed: u64, turn: Turn, is_rough: Bool) {
   solid = if is_rough { assorted(seed) } else { carved(seed, 10) }
+  expect_turn_changes_nothing(solid, turn)
+}
+
+test "nor does it in a round part or an inside corner" (seed: u64, turn: Turn, kind: Round?) {
+  solid = if kind is some(round) { rounded(seed, round, 6) } else { cornered(seed, 4) }
+  expect_turn_changes_nothing(solid, turn)
+}
+
+fn expect_turn_changes_nothing(solid: Grid<Bool>, turn: Turn) {
   (before, after) = (measure(solid), measure(turned(solid, turn)))
   expect after.depth == turned(before.depth, turn)
   expect after.ball == turned(before.ball, turn)

@@ -32,6 +32,8 @@ check_finds_trouble tray --min 4 --max 8
 expect_line '6 heavy lumps, 1 thin web,'
 
 "$PROGRAM" hollow tray --min 4 --max 8 --from bottom --out cored > out
+reported=$(tr -d , < out | awk '/proposed:/ { total += $6 } END { print total }')
+[ "$reported" -eq "$(($(tr -cd '#' < tray | wc -c) - $(tr -cd '#' < cored | wc -c)))" ]
 check_finds_trouble cored --min 4 --max 8
 expect_line '0 heavy lumps, 1 thin web,'
 
@@ -42,6 +44,13 @@ expect_line '0 heavy lumps, 1 thin web,'
 part 60 60 40 '(r = sqrt((x - 29.5) ^ 2 + (y - 29.5) ^ 2)) < 28 + z / 30 &&
   (z < 8 || r >= 20 + z / 30)' > cup
 "$PROGRAM" check cup --min 4 --max 12 > out || { echo "the cup isn't sound: $(head -n 2 out)"; exit 1; }
+
+# A quarter turn about x leaves that cup with the same measurements.
+part 60 40 60 '(r = sqrt((x - 29.5) ^ 2 + (z - 29.5) ^ 2)) < 28 + (39 - y) / 30 &&
+  (39 - y < 8 || r >= 20 + (39 - y) / 30)' > turned
+"$PROGRAM" measure cup | tail -n +2 | sort > upright
+"$PROGRAM" measure turned | awk -F, -v OFS=, 'NR > 1 { print $1, $3, 39 - $2, $4, $5, $6 }' |
+  sort | cmp - upright
 
 # This rod's squared length doesn't fit in 32 bits.
 part 100000 2 2 1 > rod
