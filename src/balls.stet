@@ -78,11 +78,6 @@ fn largest_child(fine: Grid<u32>, block: Point) -> u32 {
     }
 
     inner = child(block, octant)
-    prove every other: Point {
-      (parent(other) == block and octant_of(other) == n) == (other == inner)
-    } by {
-      cases n
-    }
 
     if fine.has(inner) { largest = max(largest, fine.at(inner)) }
   }
@@ -191,7 +186,6 @@ fn Octree.largest_covering(self, cube: Point) -> u32 {
     if reaches(@levels[0], point, target) { length_at(@levels[0], point) <= best }
   } by {
     ancestors_are_larger(self, point, @levels.size - 1)
-    has_own_index(@levels[@levels.size - 1].size, ancestor(point, @levels.size - 1))
   }
 
   prove every solid: Grid<Bool> {

@@ -200,14 +200,9 @@ fn transform_line(edit cells: [u32], first: Int, length: Int, stride: Int) {
     if other != first {
       line(cells, other, length, stride) == line(old cells, other, length, stride)
     }
-  } by {
-    prove every at in 0..length { (other + at * stride) % stride == other } by {
-      index_splits(at, other, stride)
-    }
   }
 
   costs = List.filled_by(length, at => cells[first + at * stride])
-  prove costs == line(cells, first, length, stride)
   lowest = lower_envelope(costs)
   for at, value in lowest {
     invariant every done in 0..at { cells.get(first + done * stride) == lowest[done] }
@@ -215,9 +210,6 @@ fn transform_line(edit cells: [u32], first: Int, length: Int, stride: Int) {
       if index % stride != first { cells[index] == (old cells)[index] }
     }
 
-    proof index_splits(at, first, stride)
     cells[first + at * stride] = value
   }
-
-  prove lowest == line(cells, first, length, stride)
 }

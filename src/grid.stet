@@ -130,11 +130,6 @@ pub proof fn has_own_index(size: Point, point: Point) {
       and index / size.x % size.y == point.y
       and index / size.x / size.y == point.z
   }
-
-  if 0 <= point.x < size.x and 0 <= point.y < size.y and 0 <= point.z < size.z {
-    index_splits(point.z, point.y, size.y)
-    index_splits(point.z * size.y + point.y, point.x, size.x)
-  }
 }
 
 // Works out the cells on all cores.
@@ -189,9 +184,6 @@ pub fn Grid.set<T: Plain>(edit self, point: Point, value: T) {
   claim @size == old @size and @get(point) == value
   claim every other: Point {
     if other != point { @get(other) == (old self).get(other) }
-  } by {
-    has_own_index(@size, point)
-    has_own_index(@size, other)
   }
 
   @cells[@index(point)] = value

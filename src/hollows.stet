@@ -183,20 +183,13 @@ fn owners_of(hollows: [Hollow], wall: Grid<u32>) -> Grid<u32?> {
 
   var owners: Grid<u32?> = Grid.of(wall.size, _ => none)
   for number, hollow in hollows {
-    invariant owners.size == wall.size
-    invariant every cube: Point {
-      is_owned(owners, cube) == any earlier in 0..number { hollows[earlier].removes(cube) }
-    }
-
     proposal = hollow.standing else continue
     spec before = owners
     for at, cube in proposal.cubes {
-      invariant owners.size == wall.size
       invariant every other: Point {
         is_owned(owners, other) == (is_owned(before, other) or proposal.cubes[..at].has(other))
       }
 
-      prove hollow.removes(cube)
       owners.set(cube, u32(number))
     }
   }

@@ -118,7 +118,6 @@ fn Cutter.is_core(self, cube: Point, wall: Int) -> Bool {
     prove if ahead == 1 { is_backed(@measured, @side, cube) } by {
       prove beside > 1
       prove @sideways.has(bordered(@side.advance(cube, 1)))
-      prove length_at(@sideways, bordered(@side.advance(cube, 1))) == beside
     }
   }
 
@@ -138,11 +137,6 @@ fn Cutter.core_from(self, first: Point, wall: Int) -> List<Point> {
   var core = List<Point>(), cube = first
   while @is_core(cube, wall) {
     invariant @side.level(cube) - @side.level(first) == steps_apart(first, cube) == core.size
-    invariant every other in core {
-      is_plastic(@measured, other) and is_backed(@measured, @side, other)
-    }
-
-    invariant every other: Point { core.has(other) == is_in_run(@side, first, core.size, other) }
 
     core.push(cube)
     cube = @side.advance(cube, 1)

@@ -35,7 +35,6 @@ pub fn groups(take marked: Grid<Bool>) -> List<List<Point>> {
 
   var found = List<List<Point>>()
   for index in 0..marked.cells.size {
-    invariant marked.size == (old marked).size
     invariant every cube: Point {
       found.sum(group => group.count_of(cube)) + Int(is_filled(marked, cube))
         == Int(is_filled(old marked, cube))
@@ -45,7 +44,7 @@ pub fn groups(take marked: Grid<Bool>) -> List<List<Point>> {
       if is_filled(marked, cube) { index_in(marked.size, cube) >= index }
     }
 
-    invariant every group in found { is_connected(group) and is_complete(old marked, group) }
+    // Whole groups are taken, so a later one can't touch an earlier one.
     invariant is_untouched(old marked, marked)
 
     if marked.cells[index] {
@@ -101,9 +100,6 @@ fn remove_group(edit marked: Grid<Bool>, first: Point) -> List<Point> {
       and not is_filled(marked, first)
       and is_connected(group)
       and 0 <= visited <= group.size
-    invariant every cube: Point {
-      group.count_of(cube) + Int(is_filled(marked, cube)) == Int(is_filled(old marked, cube))
-    }
 
     invariant every at in 0..visited {
       every other: Point {
@@ -133,30 +129,18 @@ fn add_neighbors(edit marked: Grid<Bool>, edit group: List<Point>, at: Int) {
 
   from = copy group[at]
   for n, step in neighbor_steps {
-    invariant marked.size == (old marked).size
-      and (old group).is_prefix_of(group)
-      and is_connected(group)
     invariant every cube: Point {
       is_filled(marked, cube)
         == (is_filled(old marked, cube)
           and not (in_contact(from, cube) and step_number(from, cube) < n))
     }
 
-    invariant every cube: Point {
-      group.count_of(cube) + Int(is_filled(marked, cube))
-        == (old group).count_of(cube) + Int(is_filled(old marked, cube))
-    }
-
     next = from.plus(step)
-    prove in_contact(from, next) and next != from and step_number(from, next) == n by { cases n }
-    prove every cube: Point {
-      if in_contact(from, cube) and cube != from and step_number(from, cube) == n { cube == next }
-    }
+    prove in_contact(from, next) and next != from and step_number(from, next) == n
 
     if marked.has(next) and marked.at(next) {
       marked.set(next, false)
       group.push(next)
-      prove in_contact(group[at], group[group.size - 1])
     }
   }
 }

@@ -41,8 +41,5 @@ pub fn Survey.is_sound(self) -> Bool {
     }
   }
 
-  prove Trouble.all.all(trouble => @spots(trouble).is_empty())
-    == @by_trouble.all(found => found.is_empty())
-
   @by_trouble.all(found => found.is_empty())
 }

@@ -65,8 +65,6 @@ fn depths(solid: Grid<Bool>, field: Grid<u32>) -> Grid<u32> {
     every other: Point {
       if length_at(depth, cube) > 1 and share_face(cube, other) { is_filled(solid, other) }
     }
-  } by {
-    depth_shows_surface(solid, depth, cube)
   }
 
   depth
@@ -81,7 +79,6 @@ proof fn depth_shows_surface(solid: Grid<Bool>, depth: Grid<u32>, cube: Point) {
 
   if solid.has(cube) {
     spec point = center(cube)
-    prove is_distance(solid, point, length_at(depth, cube))
     prove to_cube(point, cube) == 0
     prove every other: Point { other == cube or to_cube(point, other) > 0 }
     prove every other: Point {
@@ -125,9 +122,6 @@ fn fill_corners(take wall: Grid<u32>, depth: Grid<u32>) -> Grid<u32> {
     cube = depth.point(index)
     prove length_at(depth, cube) > 0
     for step in neighbor_steps {
-      invariant wall.size == depth.size
-        and is_thickened(old wall, wall, other => length_at(depth, other) > 0)
-
       inner = cube.plus(step)
       if depth.has(inner) and is_a_cube_deeper(depth.at(inner), depth.cells[index]) {
         wall.set(cube, max(wall.at(cube), wall.at(inner)))

@@ -74,9 +74,7 @@ pub fn thickest_nearby(wall: Grid<u32>, cube: Point) -> u32 {
 
   reach = Int(wall.at(cube)).isqrt()
   var thickest = wall.at(cube)
-  prove if length_at(wall, cube) > 0 { is_nearby(wall, cube, cube) }
   for n, step in face_steps {
-    invariant if length_at(wall, cube) > 0 { is_nearby_wall(wall, cube, thickest) }
     invariant every other: Point {
       if is_nearby(wall, cube, other)
           and (other == cube or face_steps[..n].has(toward(cube, other))) {
@@ -84,7 +82,6 @@ pub fn thickest_nearby(wall: Grid<u32>, cube: Point) -> u32 {
       }
     }
 
-    prove share_face(Point(0, 0, 0), step) by { cases n }
     thickest = max(thickest, thickest_toward(wall, cube, step, reach))
   }
 

@@ -109,9 +109,7 @@ proof fn field_has_largest(solid: Grid<Bool>, field: Grid<u32>, point: Point) {
     if fits(solid, point, ball) { ball <= length_at(field, point) }
   }
 
-  if field.has(point) {
-    prove is_distance(solid, point, length_at(field, point))
-  } else {
+  if not field.has(point) {
     spec cube = parent(point)
     prove not is_filled(solid, cube) and to_cube(point, cube) == 0
   }
@@ -135,7 +133,6 @@ proof fn best_is_largest(
   // The ball at the cube's own center covers it, so there's always one.
   prove every other: Point { other == cube or to_cube(target, other) > 0 }
   prove is_distance(solid, target, length_at(field, target))
-  prove reaches(field, target, target)
 
   prove every point: Point {
     if reaches(field, point, target) and length_at(field, point) == best {
@@ -149,8 +146,5 @@ proof fn best_is_largest(
     every larger: Int {
       if fits(solid, point, larger) and covers(point, larger, cube) { larger <= best }
     }
-  } by {
-    field_has_largest(solid, field, point)
-    prove reaches(field, point, target) == (apart(target, point) < length_at(field, point))
   }
 }

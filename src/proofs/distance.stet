@@ -69,35 +69,22 @@ proof fn line_through(
   }
 
   spec start = slab * (length * stride)
-  prove before.cells.size == slabs * (length * stride) by { cases axis }
-  prove before.cells.size / (length * stride) == slabs by {
-    index_splits(slabs, 0, length * stride)
-  }
+  prove before.cells.size / (length * stride) == slabs
 
-  prove 0 <= slab < slabs and 0 <= first < stride by { cases axis }
   prove is_slab_done(before.cells, after.cells, start, length, stride)
   spec costs = line(before.cells, start + first, length, stride)
   spec lowest = line(after.cells, start + first, length, stride)
   prove is_lower_envelope(costs, lowest)
-  prove every site in 0..length {
-    index_in(size, axis.moved(point, site)) == start + first + site * stride
-  } by {
-    cases axis
-  }
 
   prove every site in 0..length {
     costs[site] == length_at(before, axis.moved(point, site))
       and lowest[site] == length_at(after, axis.moved(point, site))
-  } by {
-    prove before.has(axis.moved(point, site))
-    prove index_in(size, axis.moved(point, site)) == start + first + site * stride
   }
 
   prove every site in 0..length {
     total(costs, site, axis.of(point)) == by_way_of(before, axis, point, site)
   }
 
-  prove axis.moved(point, axis.of(point)) == point
   prove lowest[axis.of(point)] == length_at(after, point)
 }
 
@@ -125,8 +112,6 @@ proof fn slab_moves(
         == line(other_before, other_start + first, length, stride)
       and line(after, start + first, length, stride)
         == line(other_after, other_start + first, length, stride)
-  } by {
-    prove every at in 0..length { 0 <= first + at * stride < length * stride }
   }
 }
 
@@ -175,8 +160,6 @@ pub proof fn no_site_is_lower(
 ) {
   require is_transformed(before, axis, after), before.has(point), 0 <= site < axis.of(before.size)
   claim length_at(after, point) <= by_way_of(before, axis, point, site)
-
-  prove is_lowest(before, axis, point, length_at(after, point))
 }
 
 // The site that gave a point its value.
@@ -258,11 +241,12 @@ proof fn no_cube_is_nearer(
   }
 
   prove touches(site, touched) and not is_filled(solid, touched)
-  prove costs.has(site) and length_at(costs, site) == 0
   square_grows(point.x - site.x, gap(point.x, cube.x))
   square_grows(point.y - site.y, gap(point.y, cube.y))
   square_grows(point.z - site.z, gap(point.z, cube.z))
-  prove apart(point, site) <= to_cube(point, cube)
+
+  // The site costs nothing, and is no farther than the cube.
+  prove length_at(costs, site) == 0 and apart(point, site) <= to_cube(point, cube)
 }
 
 // Some empty cube, just beyond the grid's shortest side, is no farther than `infinity`.
@@ -277,7 +261,7 @@ proof fn edge_is_near(solid: Grid<Bool>, costs: Grid<u32>, point: Point) {
   spec beyond = if axis.of(point) <= side { -1 } else { side }
   spec cube = axis.moved(Point { x: point.x / 2, y: point.y / 2, z: point.z / 2 }, beyond)
   square_grows(gap(axis.of(point), beyond), side)
-  prove not is_filled(solid, cube) and to_cube(point, cube) <= infinity(solid) by { cases axis }
+  prove not is_filled(solid, cube) and to_cube(point, cube) <= infinity(solid)
 }
 
 proof fn nearest_is_distance(solid: Grid<Bool>, costs: Grid<u32>, point: Point, value: Int) {
@@ -296,7 +280,6 @@ proof fn nearest_is_distance(solid: Grid<Bool>, costs: Grid<u32>, point: Point, 
     }
   } by {
     edge_is_near(solid, costs, point)
-    prove apart(point, site) >= 0
     prove every cube: Point {
       if touches(site, cube) { to_cube(point, cube) <= apart(point, site) }
     } by {

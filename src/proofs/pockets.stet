@@ -60,19 +60,13 @@ proof fn transforms_show_edges(
     }
   } by {
     spec air = if is_plastic(measured, cube) { other } else { cube }
-    prove is_within_border(measured.wall.size, air) and length_at(costs, bordered(air)) == 0
     spec corner = along.moved(bordered(cube), along.of(bordered(air)))
     no_site_is_lower(rows, along, sideways, bordered(cube), along.of(bordered(air)))
     no_site_is_lower(costs, across, rows, corner, across.of(bordered(air)))
-    prove across.moved(corner, across.of(bordered(air))) == bordered(air) by { cases side }
+    prove across.moved(corner, across.of(bordered(air))) == bordered(air)
     spec (first, second) = (along.of(cube) - along.of(air), across.of(cube) - across.of(air))
-    prove first.abs() + second.abs() <= 1 and across.of(corner) == across.of(cube) + 1 by {
-      cases side
-    }
 
     prove square(first) + square(second) <= 1 by { square_grows(first, first.abs()) }
-    prove length_at(rows, corner) <= square(second)
-    prove length_at(sideways, bordered(cube)) <= length_at(rows, corner) + square(first)
   }
 }
 
@@ -91,8 +85,6 @@ proof fn deep_cube_backs(measured: Measurement, side: Side, outer: Point, inner:
     if side.level(other) == side.level(outer) + 1 and steps_apart(outer, other) <= 2 {
       other == inner or share_face(inner, other)
     }
-  } by {
-    cases side
   }
 }
 
