@@ -22,5 +22,6 @@
 - Spots of one kind are listed worst first, and then largest first. Of a spot's equally bad cubes, the deepest is named, and then the most central. A tie after that goes by position, so a quarter turn can change which of two equal spots or cubes is named first.
 - A thickness is shown with two more decimal places than `--cube` has, so one that just misses a limit can print the same as the limit.
 - Slices show the whole spot and 3 cubes around it. They stand side by side if they fit in 100 columns. A cube with two kinds of trouble shows the spot's own kind, or else heavy or thin before abrupt.
+- Two cubes are joined, for rule 7, only through shared faces. Plastic that hangs by an edge or a corner already counts as a separate piece.
 - All the hollows are cut and measured together, so that the order of the lumps decides nothing. Each new thin cube counts against the nearest hollow, or against all that tie for nearest.
 - A pocket leaves alone any line of cubes that has another wall in front of it, that would run up a rib or a side wall on its way out, or in which no cube to be cored has a ball above the maximum.
