@@ -219,6 +219,18 @@ test "a neck between two blocks is found" with scenarios {
   })
 }
 
+test "so is one that has no length, where two plates overlap by a cube" with scenarios {
+  with_tool(() => {
+    found = run_on("check - --min 4 --max 8 --slices 0", Point(12, 6, 11), cube => {
+      if cube.x < 6 { cube.z < 6 } else { cube.z >= 5 }
+    })
+
+    expect found.exit_code == 1
+    expect found.stdout.contains("0 heavy lumps, 1 thin web,")
+    expect found.stdout.contains("below the minimum of 4\n  12 cubes in (5, 0, 5) to (6, 5, 5)\n")
+  })
+}
+
 test "the floor of a hole is found" with scenarios {
   expected = """
     1,160 cubes in a grid of 14 x 14 x 6, with walls from 2 to 6 thick.
