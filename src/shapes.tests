@@ -82,6 +82,20 @@ pub fn cornered(seed: u64, wall: Int, is_crowded: Bool = true) -> Grid<Bool> {
   })
 }
 
+// Two blocks of at least `side` cubes, joined by a neck that's `width` cubes at its narrowest. The
+// seed chooses its breadth, its length, which may be 0, and how far the blocks reach past it.
+pub fn joined(seed: u64, side: Int, width: Int) -> Grid<Bool> {
+  var rng = random.new(seed)
+  (breadth, length) = (width + rng.below(side - width + 1), [0, 0, 1, 2][rng.below(4)])
+  past = if length == 0 { 0 } else { rng.below(side - breadth + 1) }
+  (y, z) = (side - breadth, side - width)
+  shape(Point(2 * side + length, y + side, z + side), cube => {
+    is_first = cube.x < side and max(cube.y, cube.z) < side + past
+    is_second = cube.x >= side + length and cube.y >= y - past and cube.z >= z - past
+    is_first or is_second or (y <= cube.y < side and z <= cube.z < side)
+  })
+}
+
 // A block with a few pits in it, and stray cubes up to two away from it.
 pub fn speckled(seed: u64) -> Grid<Bool> {
   var rng = random.new(seed)

@@ -1,7 +1,7 @@
 import ./grid { Point }
 import ./model
 import ./shapes {
-  Round, Turn, assorted, block, carved, cornered, roughened, rounded, shape, turned,
+  Round, Turn, assorted, block, carved, cornered, joined, roughened, rounded, shape, turned,
 }
 
 test is_a_cube_deeper {
@@ -135,6 +135,22 @@ test "so is a neck where two blocks meet at an edge" {
   })
 
   expect_found(solid, Point(5, 0, 4), Point(5, 4, 4))
+}
+
+type NeckWidth = Int where 1 <= it <= 7
+type BlockSide = Int where 8 <= it <= 14
+
+// A ball of 3 reaches the very edge of a block, so the narrowest necks can read that much.
+test "a neck of any length reads at most a third too thick, however thick its blocks are" (
+  seed: u64,
+  side: BlockSide,
+  width: NeckWidth,
+  turn: Turn?,
+) {
+  upright = joined(seed, side, width)
+  found = thinnest(if turn is some(about) { turned(upright, about) } else { upright })
+  expect found >= width * width
+  expect found <= 9 or 9 * found <= 16 * width * width
 }
 
 test "the floor of a hole is found, even if it's a lid that stands one cube proud" {
