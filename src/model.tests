@@ -1,5 +1,5 @@
 // Slow versions of the measurements, written from their definitions. Positions are in half cubes.
-import ./grid { Bounds, Grid, Point }
+import ./grid { Axis, Bounds, Grid, Point }
 
 fn gap_to_cube(position: Int, cube: Int) -> Int {
   max(0, max(2 * cube - position, position - 2 * cube - 2))
@@ -141,6 +141,38 @@ pub fn bumps(solid: Grid<Bool>) -> List<Bool> {
 
   found
 }
+
+// Tries every ball along every axis, and returns each neck's squared width and its cubes.
+pub fn necks(solid: Grid<Bool>) -> List<(Int, List<Point>)> {
+  cubes = all_cubes(solid.size).filter(cube => solid.at(cube))
+  field = Grid.of(solid.size.map(n => 2 * n + 1), point => distance(solid, point))
+  var found = List<(Int, List<Point>)>()
+  for middle in all_cubes(field.size).filter(point => field.at(point) > 0) {
+    ball = field.at(middle)
+    rolls_evenly = Axis.all.all(axis => {
+      (distance(solid, shifted(middle, axis, -1)) >= ball)
+        == (distance(solid, shifted(middle, axis, 1)) >= ball)
+    })
+
+    if not rolls_evenly or ball.isqrt().pow(2) != ball { continue }
+    for axis in Axis.all {
+      ends = [-ball.isqrt(), ball.isqrt()].map(gap => shifted(middle, axis, gap))
+      is_at_corner = ends.any(end => Axis.all.any(across => {
+        across != axis and [-1, 1].any(gap => distance(solid, shifted(end, across, gap)) > 0)
+      }))
+
+      if is_at_corner and ends.all(end => field.at(end) == 0) {
+        found.push((ball, cubes.filter(cube => [ends[0], middle, ends[1]].any(point => {
+          touch(point, cube.map(n => 2 * n + 1))
+        }))))
+      }
+    }
+  }
+
+  found
+}
+
+fn shifted(point: Point, axis: Axis, gap: Int) -> Point { axis.moved(point, axis.of(point) + gap) }
 
 // Passes each wall outward to the neighbors that are a cube shallower, until nothing changes.
 fn pass_outward(solid: Grid<Bool>, edit found: List<Int>) {

@@ -1,0 +1,35 @@
+import ./distance
+import ./model
+import ./shapes { assorted, block, joined, shape }
+
+fn necks_of(solid: Grid<Bool>) -> List<Neck> { find(distance.to_outside(solid)) }
+
+// For each cube, the ball of the narrowest neck that it's at.
+fn narrowest(solid: Grid<Bool>, necks: [(Int, List<Point>)]) -> List<Int?> {
+  model.all_cubes(solid.size)
+    .map(cube => necks.filter(((_, cubes)) => cubes.has(cube)).map(((ball, _)) => ball).min())
+}
+
+test "the necks are the model's" (seed: u64, is_joined: Bool) {
+  solid = if is_joined { joined(seed, 4, 1 + Int(seed % 3)) } else { assorted(seed) }
+  found = necks_of(solid).map(neck => (Int(neck.ball), neck.cubes))
+  expected = model.necks(solid)
+  expect found.size == expected.size
+  expect narrowest(solid, found) == narrowest(solid, expected)
+}
+
+test "two plates that overlap have a neck as wide as the overlap" {
+  width = each(1..=5)
+  solid = shape(Point(12, 8, 12 - width), cube => {
+    if cube.x < 6 { cube.z < 6 } else { cube.z >= 6 - width }
+  })
+
+  expect necks_of(solid).map(neck => Int(neck.ball)).min() == width * width
+}
+
+test "a plain wall has none" { expect necks_of(block(6, 7, each(1..=4))).is_empty() }
+
+test "the wall at a ridge's foot is one, but the ridge's tip isn't" {
+  ridged = shape(Point(8, 7, 6), cube => cube.z < 5 or 3 <= cube.x <= 4)
+  expect necks_of(ridged).map(neck => neck.ball).min() == 25
+}
