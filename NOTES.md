@@ -15,6 +15,7 @@
 ## Other rules
 - A slanted or curved wall is measured between the inner corners of its steps, and reads thinner than the smooth shape that it stands for.
 - A cube's wall is the largest of its own ball and the walls of the neighbors that lie at least a whole cube deeper. The middle of a thin web has no such neighbor, so it keeps its ball. The floor of a narrow notch can read thicker than it is, since the balls on either side reach into it.
+- A neck is where a ball spans the plastic along an axis, from an inside corner to the surface opposite, with the bumps shaved off. It doesn't count if the ball could roll a cube one way along some axis but not the other, as in a ridge's tip. If all the cubes at the ball's center and its two ends would read over a third thicker than it, each reads the neck's width instead, or its own ball if that's larger.
 - A square edge that's under a bump is judged again, as if the bump were shaved off, and keeps the thicker wall. Each cube of the bump then takes the wall of the nearest cube that's left, or the thickest of those, if that's more than its own.
 - A cube's width, for telling a bump from its wall, is the side of the largest solid block of n x n x n cubes that includes it. A bump is narrower than all the plastic that it touches.
 - A bump may graze a second wall, by an edge or a corner, if that wall joins its own within two cubes. If it has a face on each, or they're joined farther off, it's a neck.

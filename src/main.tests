@@ -227,7 +227,7 @@ test "so is one that has no length, where two plates overlap by a cube" with sce
 
     expect found.exit_code == 1
     expect found.stdout.contains("0 heavy lumps, 1 thin web,")
-    expect found.stdout.contains("below the minimum of 4\n  12 cubes in (5, 0, 5) to (6, 5, 5)\n")
+    expect found.stdout.contains("below the minimum of 4\n  8 cubes in (5, 1, 5) to (6, 4, 5)\n")
   })
 }
 

@@ -150,8 +150,8 @@ pub fn necks(solid: Grid<Bool>) -> List<(Int, List<Point>)> {
   for middle in all_cubes(field.size).filter(point => field.at(point) > 0) {
     ball = field.at(middle)
     rolls_evenly = Axis.all.all(axis => {
-      (distance(solid, shifted(middle, axis, -1)) >= ball)
-        == (distance(solid, shifted(middle, axis, 1)) >= ball)
+      (distance(solid, shifted(middle, axis, -2)) >= ball)
+        == (distance(solid, shifted(middle, axis, 2)) >= ball)
     })
 
     if not rolls_evenly or ball.isqrt().pow(2) != ball { continue }
@@ -162,9 +162,14 @@ pub fn necks(solid: Grid<Bool>) -> List<(Int, List<Point>)> {
       }))
 
       if is_at_corner and ends.all(end => field.at(end) == 0) {
-        found.push((ball, cubes.filter(cube => [ends[0], middle, ends[1]].any(point => {
-          touch(point, cube.map(n => 2 * n + 1))
-        }))))
+        found.push(
+          (
+            ball,
+            cubes.filter(cube => [ends[0], middle, ends[1]].any(point => {
+              touch(point, cube.map(n => 2 * n + 1))
+            })),
+          )
+        )
       }
     }
   }
@@ -192,7 +197,8 @@ fn pass_outward(solid: Grid<Bool>, edit found: List<Int>) {
   }
 }
 
-// Passes the balls outward with the bumps on and with them off, and then into the bumps.
+// Passes the balls outward with the bumps on and with them off, takes that back at the necks that
+// it hides, and then passes the walls into the bumps.
 pub fn walls(solid: Grid<Bool>) -> List<Int> {
   (cubes, is_bump) = (all_cubes(solid.size), bumps(solid))
   shaved = Grid {
@@ -200,9 +206,17 @@ pub fn walls(solid: Grid<Bool>) -> List<Int> {
     cells: List.filled_by(cubes.size, n => solid.cells[n] and not is_bump[n]),
   }
 
-  var found = balls(solid)
+  own = balls(solid)
+  var found = copy own
   pass_outward(solid, edit found)
   pass_outward(shaved, edit found)
+  passed = copy found
+  for (ball, neck) in necks(shaved) {
+    indexes = neck.map(cube => solid.index(cube))
+    if indexes.any(index => 9 * passed[index] <= 16 * ball) { continue }
+    for index in indexes { found[index] = found[index].clamp(0, max(ball, own[index])) }
+  }
+
   for index, cube in cubes {
     if not is_bump[index] { continue }
     for gap in 1..=3 {

@@ -21,10 +21,11 @@ fn is_inside_corner(field: Grid<u32>, point: Point) -> Bool {
   face_steps.count(step => ball_at(field, point.plus(step)) > 0) > 1
 }
 
-// A ball that can roll one way and not back is at the end of something, such as a ridge's tip.
+// A ball that can roll a whole cube one way, but not the other, is at the end of something, such as
+// a ridge's tip or the place where two low pads meet.
 fn is_at_dead_end(field: Grid<u32>, point: Point) -> Bool {
   Axis.all.any(axis => {
-    either_side(point, axis, 1).count(next => field.at(next) >= field.at(point)) == 1
+    either_side(point, axis, 2).count(next => ball_at(field, next) >= field.at(point)) == 1
   })
 }
 

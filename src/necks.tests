@@ -30,6 +30,14 @@ test "two plates that overlap have a neck as wide as the overlap" {
 test "a plain wall has none" { expect necks_of(block(6, 7, each(1..=4))).is_empty() }
 
 test "the wall at a ridge's foot is one, but the ridge's tip isn't" {
-  ridged = shape(Point(8, 7, 6), cube => cube.z < 5 or 3 <= cube.x <= 4)
+  ridged = shape(Point(12, 9, 6), cube => cube.z < 5 or 5 <= cube.x <= 6)
   expect necks_of(ridged).map(neck => neck.ball).min() == 25
+}
+
+test "nor is the place where two low pads overlap" {
+  padded = shape(Point(13, 13, 4), cube => {
+    cube.z < 3 or (cube.x < 6 and cube.y <= 6) or (cube.x >= 6 and cube.y >= 6)
+  })
+
+  expect necks_of(padded).all(neck => neck.ball >= 9)
 }

@@ -3,6 +3,7 @@ import ./balls { are_balls_of }
 import ./bumps
 import ./distance { center, is_distance, is_field_of, to_cube }
 import ./grid { Grid, Point, is_filled, length_at, neighbor_steps, share_face }
+import ./necks { Neck }
 
 // Each grid has a whole squared length for every cube, which is 0 for an empty one.
 pub type Measurement {
@@ -44,8 +45,21 @@ pub fn measure(solid: Grid<Bool>) -> Measurement {
 
   field = distance.to_outside(solid)
   depth = depths(solid, field)
+  var pinches = necks.find(field)
   ball = balls.largest_covering(solid, field)
-  wall = fill_bumps(fill_corners(ball, depth), solid)
+  var wall = fill_corners(ball, depth)
+
+  // A bump adds to the depth of the cubes below it, which can hide that they're in a square edge.
+  // It isn't a neck either, so both are judged again without the bumps.
+  proud = bumps.find(solid)
+  shaved = without(solid, proud)
+  if not proud.is_empty() {
+    shaved_field = distance.to_outside(shaved)
+    wall = fill_corners(wall, depths(shaved, shaved_field))
+    pinches = necks.find(shaved_field)
+  }
+
+  wall = fill_bumps(uncover_necks(wall, ball, pinches), proud, shaved)
   Measurement { depth, ball, wall }
 }
 
@@ -132,18 +146,18 @@ fn fill_corners(take wall: Grid<u32>, depth: Grid<u32>) -> Grid<u32> {
   wall
 }
 
-// Gives each cube of a bump the wall of the nearest cube under it, or the thickest of those.
-fn fill_bumps(take wall: Grid<u32>, solid: Grid<Bool>) -> Grid<u32> {
-  proved require wall.size == solid.size
-  claim is_thickened(old wall, result, cube => is_filled(solid, cube))
+fn without(solid: Grid<Bool>, proud: Set<Point>) -> Grid<Bool> {
+  claim result.size == solid.size
+  claim every cube in proud { is_filled(solid, cube) }
+  claim every cube: Point {
+    if is_filled(result, cube) { is_filled(solid, cube) }
+  }
 
-  proud = bumps.find(solid)
-  if proud.is_empty() { return wall }
-  var shaved = copy solid
   if not proud.all(cube => solid.has(cube) and solid.at(cube)) {
     panic("a bump is part of the part")
   }
 
+  var shaved = copy solid
   for cube in proud {
     invariant shaved.size == solid.size and every other: Point {
       if is_filled(shaved, other) { is_filled(solid, other) }
@@ -152,10 +166,41 @@ fn fill_bumps(take wall: Grid<u32>, solid: Grid<Bool>) -> Grid<u32> {
     shaved.set(cube, false)
   }
 
-  // A bump adds to the depth of the cubes below it, which can hide that they're in a square edge.
-  wall = fill_corners(wall, depths(shaved, distance.to_outside(shaved)))
+  shaved
+}
+
+// A short neck's cubes lie in the edges of what it joins, and have taken those walls. So where all
+// of them read over a third thicker than the neck is wide, they go back to its width or their ball.
+// The third spares a drafted wall, whose steps make necks that are a cube narrower than it is.
+fn uncover_necks(take wall: Grid<u32>, ball: Grid<u32>, pinches: [Neck]) -> Grid<u32> {
+  proved require is_thickened(ball, wall, cube => length_at(ball, cube) > 0)
+  claim is_thickened(ball, result, cube => length_at(ball, cube) > 0)
+
+  hidden = pinches.filter(neck => {
+    neck.cubes.all(cube => 9 * Int(wall.at(cube)) > 16 * Int(neck.ball))
+  })
+
+  for neck in hidden {
+    invariant is_thickened(ball, wall, cube => length_at(ball, cube) > 0)
+
+    for cube in neck.cubes {
+      invariant is_thickened(ball, wall, other => length_at(ball, other) > 0)
+
+      if not wall.has(cube) { panic("a neck is part of the part") }
+      wall.set(cube, min(wall.at(cube), max(neck.ball, ball.at(cube))))
+    }
+  }
+
+  wall
+}
+
+// Gives each cube of a bump the wall of the nearest cube under it, or the thickest of those.
+fn fill_bumps(take wall: Grid<u32>, proud: Set<Point>, shaved: Grid<Bool>) -> Grid<u32> {
+  proved require every cube in proud { wall.has(cube) }
+  claim is_thickened(old wall, result, cube => proud.has(cube))
+
   for cube in proud {
-    invariant is_thickened(old wall, wall, other => is_filled(solid, other))
+    invariant is_thickened(old wall, wall, other => proud.has(other))
 
     under = neighbor_steps
         .map(step => cube.plus(step))

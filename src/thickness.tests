@@ -17,6 +17,12 @@ test "the walls are the model's" (seed: u64, is_rough: Bool) {
   expect measure(solid).wall.cells.map(wall => Int(wall)) == model.walls(solid)
 }
 
+test "so are those at a neck, and a quarter turn changes none" (seed: u64, turn: Turn) {
+  solid = joined(seed, 4, 1 + Int(seed % 3))
+  expect measure(solid).wall.cells.map(wall => Int(wall)) == model.walls(solid)
+  expect_turn_changes_nothing(solid, turn)
+}
+
 test "a quarter turn changes no measurement" (seed: u64, turn: Turn, is_rough: Bool) {
   solid = if is_rough { assorted(seed) } else { carved(seed, 10) }
   expect_turn_changes_nothing(solid, turn)
