@@ -40,6 +40,12 @@ test "only the hollow that does harm is withdrawn, and an old thin web blocks no
   expect found.outcomes() == [([2, 3, 4], none), ([], 2)]
 }
 
+test "a hollow doesn't come within a cube of a notch's corner, though a ball reaches in there" {
+  solid = shape(Point(16, 11, 8), cube => cube.x < 7 or cube.y < 4 or cube.z < 5)
+  found = plan_for(solid, Limits { min: 2, max: 4 }, :top, 2)
+  expect found.solid.at(Point(5, 3, 6)) and found.solid.at(Point(6, 2, 6))
+}
+
 test "a thin wall that gets thinner counts as new" {
   expect newly_thin([4, 4, 9, 16, 16], [4, 1, 8, 9, 0], Limits { min: 3, max: 9 }) == [1, 2]
 }
