@@ -1,7 +1,7 @@
 import ./grid { face_steps }
 import ./limits { Number }
 import ./model
-import ./shapes { Round, Turn, block, carved, roughened, rounded, shape, turned }
+import ./shapes { Round, Turn, block, carved, notched, roughened, rounded, shape, turned }
 
 fn plan_for(solid: Grid<Bool>, limits: Limits, side: Side, kept: Int) -> Plan {
   plan(Survey(measure(solid), limits), side, kept)
@@ -80,6 +80,28 @@ test "nor does one in a block with bumps and ridges" (seed: u64, side: Side) {
   solid = roughened(seed, Point(6, 6, 6))
   for after in model.walls(plan_for(solid, tight, side, 1).solid) {
     expect after == 0 or after >= 4
+  }
+}
+
+type Gauge = Int where 2 <= it <= 4
+
+// This counts cubes, as calipers would, and uses none of the program's measurements. It looks in
+// the lowest layer that the notch reaches, so that a thin place is a wall and not just a lip.
+test "by calipers, no hollow leaves less than the minimum beside a notch" (
+  seed: u64,
+  least: Gauge,
+) {
+  length = Number.units(least * 1_000_000)
+  for number in 0..8 {
+    solid = notched(seed +% u64(number), depth: least + 1)
+    left = plan_for(solid, Limits { min: length, max: length + 2 }, :top, least).solid
+    layer = model.all_cubes(solid.size).filter(cube => cube.z == solid.size.z - least - 1)
+    for removed in layer.filter(cube => solid.at(cube) and not left.at(cube)) {
+      for air in layer.filter(cube => not solid.at(cube)) {
+        (x, y) = ((removed.x - air.x).abs(), (removed.y - air.y).abs())
+        expect min(x, y) > 1 or max(x, y) - 1 >= least
+      }
+    }
   }
 }
 

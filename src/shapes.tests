@@ -96,6 +96,15 @@ pub fn joined(seed: u64, side: Int, width: Int) -> Grid<Bool> {
   })
 }
 
+// A block with a notch or a hole in its top, which is `depth` cubes deep.
+pub fn notched(seed: u64, depth: Int) -> Grid<Bool> {
+  var rng = random.new(seed)
+  size = Point(11 + rng.below(5), 10 + rng.below(4), depth + 4 + rng.below(5))
+  low = Point(5 + rng.below(size.x - 5), 3 + rng.below(size.y - 3), size.z - depth)
+  high = Point { ..low.map(n => n + [rng.below(3), 20, 20][rng.below(3)]), z: size.z }
+  shape(size, cube => Bounds { low, high }.nearest(cube) != cube)
+}
+
 // A block with a few pits in it, and stray cubes up to two away from it.
 pub fn speckled(seed: u64) -> Grid<Bool> {
   var rng = random.new(seed)
