@@ -19,7 +19,7 @@
 - A square edge that's under a bump is judged again, as if the bump were shaved off, and keeps the thicker wall. Each cube of the bump then takes the wall of the nearest cube that's left, or the thickest of those, if that's more than its own.
 - A cube's width, for telling a bump from its wall, is the side of the largest solid block of n x n x n cubes that includes it. A bump is narrower than all the plastic that it touches.
 - A bump may graze a second wall, by an edge or a corner, if that wall joins its own within two cubes. If it has a face on each, or they're joined farther off, it's a neck.
-- A wall is "new" if it's below the minimum after hollowing, and thinner than it was. So a web that was already too thin doesn't block a hollow, unless the hollow makes it worse.
+- A wall is "new" if it's below the minimum after hollowing, and thinner than it was. So a web that was already too thin doesn't block a hollow, unless the hollow makes it worse. The same goes for a neck, by its true width.
 - Spots of one kind are listed worst first, and then largest first. Of a spot's equally bad cubes, the deepest is named, and then the most central. A tie after that goes by position, so a quarter turn can change which of two equal spots or cubes is named first.
 - A thickness is shown with two more decimal places than `--cube` has, so one that just misses a limit can print the same as the limit.
 - Slices show the whole spot and 3 cubes around it. They stand side by side if they fit in 100 columns. A cube with two kinds of trouble shows the spot's own kind, or else heavy or thin before abrupt.

@@ -120,6 +120,9 @@ pub fn plan(survey: Survey, side: Side, kept: Int) -> Plan {
   claim has_no_new_thin_wall(
     survey.measured.wall, result.solid, result.measured.wall, survey.limits,
   )
+  claim has_no_new_thin_wall(
+    survey.measured.narrowest, result.solid, result.measured.narrowest, survey.limits,
+  )
   claim has_no_undercut(result.hollows, survey.measured, side, result.solid)
   claim breaks_nothing_off(survey.measured, result.solid)
 
@@ -133,15 +136,17 @@ pub fn plan(survey: Survey, side: Side, kept: Int) -> Plan {
     solid = unowned(before, owners)
     measured = measure(solid)
     harmed = newly_thin(before.cells, measured.wall.cells, limits)
+      + newly_thin(survey.measured.narrowest.cells, measured.narrowest.cells, limits)
     if harmed.is_empty() {
       prove is_left_by(hollows, survey.measured, solid)
       proof none_is_newly_thin(before, solid, measured.wall, limits)
+      proof none_is_newly_thin(survey.measured.narrowest, solid, measured.narrowest, limits)
       proof pockets_are_open(hollows, survey.measured, side, solid)
       proof pockets_break_nothing(hollows, survey.measured, side, solid)
       return Plan { hollows, solid, measured }
     }
 
-    for number, harm in worst_harms(harmed, measured.wall, owners) {
+    for number, harm in worst_harms(harmed, measured.narrowest, owners) {
       invariant hollows.size == lumps.size and are_pockets(hollows, survey.measured, side)
 
       hollows[number].withdraw(harm, cutter, lumps[number].cubes, limits)

@@ -6,7 +6,7 @@ import ./distance { center }
 import ./grid { Axis, Grid, Point, face_steps }
 
 // `ball` is the neck's squared width. The cubes touch the ball's center or one of its two ends.
-pub data Neck { ball: u32, cubes: List<Point> }
+pub data Neck { ball: u32, cubes: List<Point> } where ball > 0
 
 fn ball_at(field: Grid<u32>, point: Point) -> u32 {
   if field.has(point) { field.at(point) } else { 0 }

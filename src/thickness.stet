@@ -10,8 +10,15 @@ pub type Measurement {
   pub readonly depth: Grid<u32>,  // from the cube's center to the outside, in half cubes
   pub readonly ball: Grid<u32>,   // the diameter of the largest ball that covers the cube, in cubes
   pub readonly wall: Grid<u32>,   // the thickness that the cube is judged by, in cubes
+
+  // The wall, or the width of a neck at the cube if that's less. Unlike the wall, it can be below
+  // the ball. A hollow is held to this too.
+  pub readonly narrowest: Grid<u32>,
 }
-  claim @depth.size == @wall.size and @ball.size == @wall.size
+  claim @depth.size == @wall.size and @ball.size == @wall.size and @narrowest.size == @wall.size
+  claim every cube: Point {
+    (length_at(@narrowest, cube) > 0) == (length_at(@wall, cube) > 0)
+  }
   claim every cube: Point {
     (length_at(@depth, cube) > 0) == (length_at(@wall, cube) > 0)
   }
@@ -60,7 +67,7 @@ pub fn measure(solid: Grid<Bool>) -> Measurement {
   }
 
   wall = fill_bumps(uncover_necks(wall, ball, pinches), proud, shaved)
-  Measurement { depth, ball, wall }
+  Measurement { depth, ball, wall, narrowest: narrowed(wall, pinches) }
 }
 
 fn depths(solid: Grid<Bool>, field: Grid<u32>) -> Grid<u32> {
@@ -192,6 +199,24 @@ fn uncover_necks(take wall: Grid<u32>, ball: Grid<u32>, pinches: [Neck]) -> Grid
   }
 
   wall
+}
+
+fn narrowed(wall: Grid<u32>, pinches: [Neck]) -> Grid<u32> {
+  claim is_thickened(result, wall, cube => length_at(result, cube) > 0)
+
+  var narrowest = copy wall
+  for neck in pinches {
+    invariant is_thickened(narrowest, wall, cube => length_at(narrowest, cube) > 0)
+
+    for cube in neck.cubes {
+      invariant is_thickened(narrowest, wall, other => length_at(narrowest, other) > 0)
+
+      if not wall.has(cube) { panic("a neck is part of the part") }
+      narrowest.set(cube, min(narrowest.at(cube), neck.ball))
+    }
+  }
+
+  narrowest
 }
 
 // Gives each cube of a bump the wall of the nearest cube under it, or the thickest of those.
