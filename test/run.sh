@@ -25,5 +25,23 @@ expect_text out 0,0,0
 expect_exit 2 "$PROGRAM" measure missing
 expect_text err 'no such file or folder'
 
+# However the part and --out are named, the original is kept.
+cp cube original
+ln original hard
+ln -s original soft
+for part in original hard soft -; do
+  for target in original hard soft; do
+    expect_exit 2 "$PROGRAM" hollow "$part" --min 1 --max 1 --from top --out "$target" < original
+    expect_text err 'would overwrite the original part'
+    cmp cube original
+  done
+done
+
+# Any other file is saved, whether it's new or not.
+for _ in new replaced; do
+  expect_exit 0 "$PROGRAM" hollow - --min 1 --max 1 --from top --out cored < original
+  expect_text cored '; z = 0'
+done
+
 expect_exit 0 "$PROGRAM" --help
 expect_text out usage
