@@ -1,6 +1,7 @@
 // The command line. This is the only module that reads or writes anything.
 import cli
 import io
+import system { Stdin }
 import ./grid { Grid }
 import ./hollows
 import ./limits { Length, Limits }
@@ -40,6 +41,12 @@ const exit_failure: u8 = 2
 
 fn read_part(path: Path?) -> Grid<Bool> { part_file.parse(io.reader_or_stdin(path).read_all()) }
 
+// With no path, the part is on standard input, which may be redirected from a file.
+fn is_the_part(file: Path, path: Path?) -> Bool {
+  if path is some(named) { return io.is_same_file(named, file) }
+  Stdin.stat_file() is :ok(input) and io.stat(file) is some(other) and input.is_same_file(other)
+}
+
 fn run_check(path: Path?, limits: Limits, drawing: Drawing) -> u8 {
   found = Survey(thickness.measure(read_part(path)), limits)
   io.write_stdout(report.check_report(found, drawing.slices))
@@ -48,7 +55,7 @@ fn run_check(path: Path?, limits: Limits, drawing: Drawing) -> u8 {
 
 fn run_hollow(path: Path?, limits: Limits, options: Hollowing, drawing: Drawing) -> u8 {
   out = options.out?.path()
-  if path is some(input) and out is some(output) and io.is_same_file(input, output) {
+  if out is some(output) and is_the_part(output, path) {
     return io.report(exit_failure, "walls: --out would overwrite the original part")
   }
 
