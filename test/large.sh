@@ -61,3 +61,9 @@ part 240 240 5 'x % 6 < 5 && y % 6 < 5' > blocks
 "$PROGRAM" hollow blocks --min 2 --max 4 --from top --wall 1 > out
 [ "$(grep -c withdrawn: out)" -eq 1600 ]
 [ "$(grep -c proposed: out)" -eq 1600 ]
+
+# A pocket at one end makes a web of the bead that runs the whole length of this rail.
+part 4000 12 12 'z < 5 || x < 12 || (y == 5 && (z == 5 || x == 12))' > rail
+timeout 90 "$PROGRAM" hollow rail --min 3 --max 7 --wall 1 --from bottom > out ||
+  { echo "the rail wasn't hollowed in time"; exit 1; }
+[ "$(grep -c withdrawn: out)" -eq 2 ]
