@@ -1,3 +1,4 @@
+import random
 import ./grid { face_steps }
 import ./limits { Number }
 import ./model
@@ -177,4 +178,37 @@ test "a quarter turn of the part and the side turns the hollows" (
   solid = carved(seed, 11, shortest: 7)
   expect plan_for(turned(solid, turn), tight, turned_side(turn, side), 1).solid
     == turned(plan_for(solid, tight, side, 1).solid, turn)
+}
+
+// A few cubes of a grid that belong to one of three hollows.
+fn scattered_owners(seed: u64, size: Point) -> Grid<u32?> {
+  var rng = random.new(seed)
+  var owners: Grid<u32?> = Grid.of(size, _ => none)
+  for _ in 0..=rng.below(8) {
+    owners.cells[rng.below(owners.cells.size)] = u32(rng.below(3))
+  }
+
+  owners
+}
+
+test "a thin cube counts against the nearest hollows, and no other" (seed: u64) {
+  owners = scattered_owners(seed, Point(7, 6, 5))
+  (wall, cubes) = (owners.map(_ => u32(1)), model.all_cubes(owners.size))
+  owned = cubes.filter(cube => owners.at(cube) is not none)
+  for index, cube in cubes {
+    least = owned.map(other => cube.squared_distance(other)).min()
+    nearest = owned.filter(other => cube.squared_distance(other) == least)
+    expect Set.of(worst_harms([index], wall, owners).keys())
+      == Set.of(nearest.filter_map(other => owners.at(other).map(number => Int(number))))
+  }
+}
+
+test "that's quick, however far off they are and whichever way the part lies" (
+  seed: u64,
+  axis: Axis,
+) {
+  owners = scattered_owners(seed, axis.moved(Point(1, 1, 1), 5000))
+  harmed = List.filled_by(owners.cells.size, index => index)
+  expect Set.of(worst_harms(harmed, owners.map(_ => u32(1)), owners).keys())
+    == Set.of(owners.cells.filter_map(owner => owner.map(number => Int(number))))
 }
