@@ -227,13 +227,11 @@ fn newly_thin(before: [u32], after: [u32], limits: Limits) -> List<Int> {
 
 // Blames each harmed cube on the hollows that are nearest to it, and returns the thinnest for each.
 fn worst_harms(harmed: [Int], wall: Grid<u32>, owners: Grid<u32?>) -> Map<Int, Harm> {
-  var gaps = owners.map(owner => if owner is none { u32.max_value() } else { 0 })
-  for axis in Axis.all { distance.transform(edit gaps, axis) }
-
+  gaps = Gaps(owners.map(owner => if owner is none { u32.max_value() } else { 0 }))
   var worst = Map<Int, Harm>()
   for index in harmed {
     harm = Harm { cube: wall.point(index), wall: wall.cells[index] }
-    each_on_sphere(harm.cube, Int(gaps.cells[index]), nearest => {
+    gaps.each_nearest(harm.cube, nearest => {
       if owners.has(nearest) and owners.at(nearest) is some(number) {
         edit known = worst.get_or_insert(Int(number), harm)
         if harm.wall < known.wall { known = harm }
@@ -245,16 +243,35 @@ fn worst_harms(harmed: [Int], wall: Grid<u32>, owners: Grid<u32?>) -> Map<Int, H
   worst
 }
 
-fn each_on_sphere(center: Point, squared_radius: Int, visit: fn(Point)) {
-  radius = squared_radius.isqrt()
-  for x in -radius..=radius {
-    for y in -radius..=radius {
-      rest = squared_radius - x * x - y * y
-      if rest < 0 { continue }
-      z = rest.isqrt()
-      if z * z != rest { continue }
-      visit(center.plus(Point(x, y, z)))
-      if z > 0 { visit(center.plus(Point(x, y, -z))) }
-    }
+// The squared distance to the nearest removed cube: along the grid's longest axis, in the plane of
+// its two longest, and in space. Retracing those steps never searches along the longest axis.
+type Gaps { axes: List<Axis>, in_line: Grid<u32>, in_plane: Grid<u32>, in_space: Grid<u32> }
+
+fn Gaps.new(take gaps: Grid<u32>) -> Gaps {
+  axes = Axis.all.sorted_by(axis => -axis.of(gaps.size))
+  distance.transform(edit gaps, axes[0])
+  in_line = copy gaps
+  distance.transform(edit gaps, axes[1])
+  in_plane = copy gaps
+  distance.transform(edit gaps, axes[2])
+  Gaps { axes, in_line, in_plane, in_space: gaps }
+}
+
+// Visits all the nearest removed cubes, and some other points that are just as far.
+fn Gaps.each_nearest(self, cube: Point, visit: fn(Point)) {
+  each_source(@in_plane, @in_space, @axes[2], cube, plane => {
+    each_source(@in_line, @in_plane, @axes[1], plane, line => {
+      (axis, gap) = (@axes[0], Int(@in_line.at(line)).isqrt())
+      for site in [axis.of(line) - gap, axis.of(line) + gap] { visit(axis.moved(line, site)) }
+    })
+  })
+}
+
+// Visits the points on a line that a transform along it took this point's value from.
+fn each_source(before: Grid<u32>, after: Grid<u32>, axis: Axis, point: Point, visit: fn(Point)) {
+  (at, gap) = (axis.of(point), Int(after.at(point)))
+  for site in max(0, at - gap.isqrt())..=min(at + gap.isqrt(), axis.of(after.size) - 1) {
+    source = axis.moved(point, site)
+    if Int(before.at(source)) + (site - at) * (site - at) == gap { visit(source) }
   }
 }
