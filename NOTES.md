@@ -1,6 +1,11 @@
 # Notes
 
 ## Open questions
+- **May `check` read a neck as thinner than its ball?** It doesn't, since SPEC.md measures by the ball that covers a cube. So two plates that overlap by one cube read 3 there, and pass `--min 3`. `hollow` takes the safer way for rule 6, and holds a new neck to its true width. `check` could do the same, but a wall could then be below its ball.
+- **Should short round or slanted necks be found, at the cost of some false thin webs?** Only a neck that a ball spans along an axis is found. A round one that's 10 across and 1 long, between blocks of 40, reads from 11 to 23, and one of 16 can read 40. The looser rules that were tried gave sound round and tilted parts thin webs.
+- **Should pieces that touch only by an edge or a corner, or not at all, be reported?** They aren't, so such a part can pass as sound.
+- **Should a tilted square edge be judged by the wall behind it?** It often isn't. A bar that's 14 thick and turned by 45 degrees can read 6, and about half of the blocks that were tilted at random had a place that read under 3.
+- **Should `hollow` exit with 1 if a hollowed lump is still heavy?** It exits with 0 if every lump got a hollow, however small.
 - **Is a low ridge that runs into a taller feature a bump?** It's taken as part of that feature, unless the feature is thicker than the ridge is wide. That way a rib that tapers to one cube is still found whole, and the lip of the plate around the boss in samples/bracket.txt is still plate. The cost is that a real web's spot can take in a ridge that touches it.
 
 ## Rules that must always hold
@@ -21,7 +26,8 @@
 - A bump may graze a second wall, by an edge or a corner, if that wall joins its own within two cubes. If it has a face on each, or they're joined farther off, it's a neck.
 - A wall is "new" if it's below the minimum after hollowing, and thinner than it was. So a web that was already too thin doesn't block a hollow, unless the hollow makes it worse. The same goes for a neck, by its true width.
 - Spots of one kind are listed worst first, and then largest first. Of a spot's equally bad cubes, the deepest is named, and then the most central. A tie after that goes by position, so a quarter turn can change which of two equal spots or cubes is named first.
-- A thickness is shown with two more decimal places than `--cube` has, so one that just misses a limit can print the same as the limit.
+- A thickness is shown with two more decimal places than `--cube` has, so one that just misses a limit can print the same as the limit, or on its other side if the limit has more places than that.
+- The report always goes to standard output, so `--out /dev/stdout` gives the part and then the report, which can't be read back as a part.
 - Slices show the whole spot and 3 cubes around it. They stand side by side if they fit in 100 columns. A cube with two kinds of trouble shows the spot's own kind, or else heavy or thin before abrupt.
 - Two cubes are joined, for rule 7, only through shared faces. Plastic that hangs by an edge or a corner already counts as a separate piece.
 - All the hollows are cut and measured together, so that the order of the lumps decides nothing. Each new thin cube counts against the nearest hollow, or against all that tie for nearest.
