@@ -165,13 +165,7 @@ fn without(solid: Grid<Bool>, proud: Set<Point>) -> Grid<Bool> {
   }
 
   var shaved = copy solid
-  for cube in proud {
-    invariant shaved.size == solid.size and every other: Point {
-      if is_filled(shaved, other) { is_filled(solid, other) }
-    }
-
-    shaved.set(cube, false)
-  }
+  for cube in proud { shaved.set(cube, false) }
 
   shaved
 }
@@ -191,8 +185,6 @@ fn uncover_necks(take wall: Grid<u32>, ball: Grid<u32>, pinches: [Neck]) -> Grid
     invariant is_thickened(ball, wall, cube => length_at(ball, cube) > 0)
 
     for cube in neck.cubes {
-      invariant is_thickened(ball, wall, other => length_at(ball, other) > 0)
-
       if not wall.has(cube) { panic("a neck is part of the part") }
       wall.set(cube, min(wall.at(cube), max(neck.ball, ball.at(cube))))
     }
@@ -209,8 +201,6 @@ fn narrowed(wall: Grid<u32>, pinches: [Neck]) -> Grid<u32> {
     invariant is_thickened(narrowest, wall, cube => length_at(narrowest, cube) > 0)
 
     for cube in neck.cubes {
-      invariant is_thickened(narrowest, wall, other => length_at(narrowest, other) > 0)
-
       if not wall.has(cube) { panic("a neck is part of the part") }
       narrowest.set(cube, min(narrowest.at(cube), neck.ball))
     }
@@ -225,8 +215,6 @@ fn fill_bumps(take wall: Grid<u32>, proud: Set<Point>, shaved: Grid<Bool>) -> Gr
   claim is_thickened(old wall, result, cube => proud.has(cube))
 
   for cube in proud {
-    invariant is_thickened(old wall, wall, other => proud.has(other))
-
     under = neighbor_steps
         .map(step => cube.plus(step))
         .filter(other => shaved.has(other) and shaved.at(other))
