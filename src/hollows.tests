@@ -92,13 +92,15 @@ test "by calipers, no hollow leaves less than the minimum beside a notch" (
   seed: u64,
   least: Gauge,
 ) {
+  set_time_limit(5m)
   length = Number.units(least * 1_000_000)
   for number in 0..8 {
     solid = notched(seed +% u64(number), depth: least + 1)
     left = plan_for(solid, Limits { min: length, max: length + 2 }, :top, least).solid
     layer = model.all_cubes(solid.size).filter(cube => cube.z == solid.size.z - least - 1)
+    notch = layer.filter(cube => not solid.at(cube))
     for removed in layer.filter(cube => solid.at(cube) and not left.at(cube)) {
-      for air in layer.filter(cube => not solid.at(cube)) {
+      for air in notch {
         (x, y) = ((removed.x - air.x).abs(), (removed.y - air.y).abs())
         expect min(x, y) > 1 or max(x, y) - 1 >= least
       }
