@@ -231,6 +231,43 @@ test "so is one that has no length, where two plates overlap by a cube" with sce
   })
 }
 
+// Whether a cube is within a round section, whose middle is that of a grid `side` cubes across.
+fn is_in_circle(a: Int, b: Int, side: Int, across: Int) -> Bool {
+  (2 * a + 1 - side).pow(2) + (2 * b + 1 - side).pow(2) <= across * across
+}
+
+test "a round neck under a narrow groove is a thin web" with scenarios {
+  with_tool(() => {
+    found = run_on("check - --min 8 --max 16 --ratio 9 --slices 0", Point(16, 16, 34), cube => {
+      is_in_circle(cube.x, cube.y, 16, if 16 <= cube.z < 18 { 6 } else { 16 })
+    })
+
+    expect found.exit_code == 1 and found.stdout.starts_with("6,720 cubes")
+    expect found.stdout.contains("0 heavy lumps, 1 thin web,")
+  })
+}
+
+test "one that's 12 across fails a minimum of 16, and passes one of 8" with scenarios {
+  (least, exit_code) = each((16, 1), (8, 0))
+  with_tool(() => {
+    command = "check - --min {least} --max 24 --ratio 9 --slices 0"
+    found = run_on(command, Point(52, 24, 24), cube => {
+      is_in_circle(cube.y, cube.z, 24, if 24 <= cube.x < 28 { 12 } else { 24 })
+    })
+
+    expect found.exit_code == exit_code and found.stdout.starts_with("21,952 cubes")
+  })
+}
+
+test "a join of one cube reads as its ball" with scenarios {
+  summary = "640 cubes in a grid of 19 x 8 x 8, with walls from 3 to 4 thick.\n"
+  with_tool(() => {
+    expect run_on(check_3_to_8, Point(19, 8, 8), cube => {
+      if cube.z < 4 { cube.x < 10 } else { cube.x >= 9 }
+    }) == CommandResult { stdout: summary + no_trouble }
+  })
+}
+
 test "the floor of a hole is found" with scenarios {
   expected = """
     1,160 cubes in a grid of 14 x 14 x 6, with walls from 2 to 6 thick.
