@@ -177,6 +177,27 @@ pub fn necks(solid: Grid<Bool>) -> List<(Int, List<Point>)> {
   found
 }
 
+// Tries every circle in an island of cubes that lie in one layer, and returns the largest squared
+// diameter that fits.
+pub fn circle(island: [Point]) -> Int {
+  box = Bounds.around(island)
+  size = box.high.combine(box.low, (high, low) => high - low + 1)
+  air = all_cubes(size.map(n => n + 2))
+    .map(offset => box.low.plus(offset).map(n => n - 1))
+    .filter(cube => not island.has(cube))
+  var largest = 0
+  for axis in Axis.all.filter(axis => axis.of(size) == 1) {
+    beside = air.filter(cube => axis.of(cube) == axis.of(box.low))
+    for offset in all_cubes(axis.moved(size.map(n => 2 * n), 1)) {
+      from = box.low.map(n => 2 * n).plus(offset)
+      gaps = beside.map(cube => from.combine(cube, (position, n) => gap_to_cube(position, n)))
+      largest = max(largest, gaps.map(gap => gap.squared_distance(Point(0, 0, 0))).min() else 0)
+    }
+  }
+
+  largest
+}
+
 fn shifted(point: Point, axis: Axis, gap: Int) -> Point { axis.moved(point, axis.of(point) + gap) }
 
 // Passes each wall outward to the neighbors that are a cube shallower, until nothing changes.

@@ -96,6 +96,35 @@ pub fn joined(seed: u64, side: Int, width: Int) -> Grid<Bool> {
   })
 }
 
+// A round or square shaft along z, with a groove `length` cubes wide between two ends of `end`. The
+// seed chooses the neck's outline, its angle, how far off center it is, and whether it's bored.
+pub fn grooved(seed: u64, side: Int, end: Int, length: Int) -> Grid<Bool> {
+  var rng = random.new(seed)
+  (half, is_round, outline) = (F64(side) / 2.0, rng.below(2) == 0, rng.below(5))
+  long = 1.5 + (half - 3.5) * rng.float()
+  short = [long, 1.0 + (long - 1.0) * rng.float()][rng.below(2)]
+  (angle, shift) = (F64(rng.below(2)) * 3.0 * rng.float(), F64(rng.below(2)) * rng.float())
+  (bore, is_vee) = (if rng.below(5) == 0 { short / 3.0 } else { 0.0 }, rng.below(4) == 0)
+  shape(Point(side, side, 2 * end + length), cube => {
+    (x, y) = (F64(cube.x) + 0.5 - half, F64(cube.y) + 0.5 - half)
+    from_center = x - shift * (half - long)
+    u = from_center * angle.cos() + y * angle.sin()
+    v = y * angle.cos() - from_center * angle.sin()
+    beyond = max(0, max(end - cube.z, cube.z - (end + length - 1)))
+    (a, b) = (long + 2.0 * F64(beyond), short + 2.0 * F64(beyond))
+    is_in_outline = u * u + v * v < a * a and match outline {
+      0 => (u / a).powi(2) + (v / b).powi(2) < 1.0
+      1 => u.abs() / a + v.abs() / b < 1.0
+      2 => min(u.abs(), v.abs()) < b / 2.0
+      3 => u > -b / 2.0
+      else => u.abs() < a * 0.7 and v.abs() < b * 0.7
+    }
+
+    is_in_shaft = (not is_round or x * x + y * y < half * half) and u * u + v * v >= bore * bore
+    is_in_shaft and (is_in_outline or (beyond > 0 and not is_vee))
+  })
+}
+
 // A block with a notch or a hole in its top, which is `depth` cubes deep.
 pub fn notched(seed: u64, depth: Int) -> Grid<Bool> {
   var rng = random.new(seed)

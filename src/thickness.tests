@@ -1,7 +1,8 @@
 import ./grid { Point }
 import ./model
 import ./shapes {
-  Round, Turn, assorted, block, carved, cornered, joined, roughened, rounded, shape, turned,
+  Round, Turn, assorted, block, carved, cornered, grooved, joined, roughened, rounded, shape,
+  turned,
 }
 
 test is_a_cube_deeper {
@@ -157,6 +158,30 @@ test "a neck of any length reads at most a third too thick, however thick its bl
   found = thinnest(if turn is some(about) { turned(upright, about) } else { upright })
   expect found >= width * width
   expect found <= 9 or 9 * found <= 16 * width * width
+}
+
+type ShaftSide = Int where 10 <= it <= 18
+type GrooveLength = Int where 1 <= it <= 4
+
+test "so does one of any shape under a groove, by the circle that fits in it" (
+  seed: u64,
+  side: ShaftSide,
+  length: GrooveLength,
+  turns: (Turn?, Turn?),
+) {
+  upright = grooved(seed, side, side, length)
+  var solid = copy upright
+  var neck = shape(upright.size, cube => cube.z == side + length / 2 and upright.at(cube))
+  for turn in [turns.0, turns.1].filter_map(turn => turn) {
+    (solid, neck) = (turned(solid, turn), turned(neck, turn))
+  }
+
+  measured = measure(solid)
+  for island in model.pieces(model.all_cubes(neck.size).filter(cube => neck.at(cube)), 3) {
+    least = island.map(cube => measured.wall.at(cube)).min() else panic("an island has a cube")
+    expect 9 * Int(least) <= 16 * model.circle(island)
+      or island.all(cube => least <= measured.ball.at(cube))
+  }
 }
 
 test "the floor of a hole is found, even if it's a lid that stands one cube proud" {
