@@ -2,7 +2,6 @@
 
 ## Open questions
 - **May `check` read a neck as thinner than its ball?** It doesn't, since SPEC.md measures by the ball that covers a cube. So two plates that overlap by one cube read 3 there, and pass `--min 3`. `hollow` takes the safer way for rule 6, and holds a new neck to its true width. `check` could do the same, but a wall could then be below its ball.
-- **Should short round or slanted necks be found, at the cost of some false thin webs?** Only a neck that a ball spans along an axis is found. A round one that's 10 across and 1 long, between blocks of 40, reads from 11 to 23, and one of 16 can read 40. The looser rules that were tried gave sound round and tilted parts thin webs.
 - **Should pieces that touch only by an edge or a corner, or not at all, be reported?** They aren't, so such a part can pass as sound.
 - **Should a tilted square edge be judged by the wall behind it?** It often isn't. A bar that's 14 thick and turned by 45 degrees can read 6, and about half of the blocks that were tilted at random had a place that read under 3.
 - **Should `hollow` exit with 1 if a hollowed lump is still heavy?** It exits with 0 if every lump got a hollow, however small.
@@ -21,6 +20,7 @@
 - A slanted or curved wall is measured between the inner corners of its steps, and reads thinner than the smooth shape that it stands for.
 - A cube's wall is the largest of its own ball and the walls of the neighbors that lie at least a whole cube deeper. The middle of a thin web has no such neighbor, so it keeps its ball. The floor of a narrow notch can read thicker than it is, since the balls on either side reach into it.
 - A neck is where a ball spans the plastic along an axis, from an inside corner to the surface opposite, with the bumps shaved off. It doesn't count if the ball could roll a cube one way along some axis but not the other, as in a ridge's tip. If all the cubes at the ball's center and its two ends would read over a third thicker than it, each reads the neck's width instead, or its own ball if that's larger.
+- A neck is also any group of touching cubes in one layer that has a groove beside it, on one side or all round. The groove is air that's two cubes from the neck and touches no plastic in that layer. Along the axis it has a wall at each end, and a straight line of the neck's cubes joins those. If all the group's cubes would read over a third thicker than its circle, each reads that width instead, or its own ball if that's larger. The circle is centered at a whole or half cube.
 - A square edge that's under a bump is judged again, as if the bump were shaved off, and keeps the thicker wall. Each cube of the bump then takes the wall of the nearest cube that's left, or the thickest of those, if that's more than its own.
 - A cube's width, for telling a bump from its wall, is the side of the largest solid block of n x n x n cubes that includes it. A bump is narrower than all the plastic that it touches.
 - A bump may graze a second wall, by an edge or a corner, if that wall joins its own within two cubes. If it has a face on each, or they're joined farther off, it's a neck.

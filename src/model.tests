@@ -198,6 +198,41 @@ pub fn circle(island: [Point]) -> Int {
   largest
 }
 
+// Whether the air at this cube touches no plastic in its layer, and is shut in along the axis by
+// two walls that the floor's line joins.
+fn is_groove(solid: Grid<Bool>, axis: Axis, air: Point, floor: Point) -> Bool {
+  around = all_cubes(Point(3, 3, 3)).map(step => air.plus(step).map(n => n - 1))
+  if around.any(cube => axis.of(cube) == axis.of(air) and is_filled(solid, cube)) { return false }
+  [-1, 1].all(direction => {
+    var gap = 0
+    while is_filled(solid, shifted(floor, axis, gap)) {
+      if is_filled(solid, shifted(air, axis, gap)) { return true }
+      gap += direction
+    }
+
+    false
+  })
+}
+
+// Tries every island of every layer, and returns the squared width and the cubes of each that has a
+// groove two cubes away.
+pub fn grooved_necks(solid: Grid<Bool>) -> List<(Int, List<Point>)> {
+  cubes = all_cubes(solid.size).filter(cube => solid.at(cube))
+  var found = List<(Int, List<Point>)>()
+  for axis in Axis.all {
+    offsets = all_cubes(axis.moved(Point(5, 5, 5), 1)).map(n => axis.moved(n.map(k => k - 2), 0))
+    for level in 0..axis.of(solid.size) {
+      for island in pieces(cubes.filter(cube => axis.of(cube) == level), 2) {
+        if island.any(floor => offsets.any(by => is_groove(solid, axis, floor.plus(by), floor))) {
+          found.push((circle(island), island))
+        }
+      }
+    }
+  }
+
+  found
+}
+
 fn shifted(point: Point, axis: Axis, gap: Int) -> Point { axis.moved(point, axis.of(point) + gap) }
 
 // Passes each wall outward to the neighbors that are a cube shallower, until nothing changes.
@@ -218,8 +253,17 @@ fn pass_outward(solid: Grid<Bool>, edit found: List<Int>) {
   }
 }
 
+fn take_back(solid: Grid<Bool>, at: [(Int, List<Point>)], own: [Int], edit found: List<Int>) {
+  passed = copy found
+  for (ball, neck) in at {
+    indexes = neck.map(cube => solid.index(cube))
+    if indexes.any(index => 9 * passed[index] <= 16 * ball) { continue }
+    for index in indexes { found[index] = found[index].clamp(0, max(ball, own[index])) }
+  }
+}
+
 // Passes the balls outward with the bumps on and with them off, takes that back at the necks that
-// it hides, and then passes the walls into the bumps.
+// it hides, passes the walls into the bumps, and takes them back at the necks under a groove.
 pub fn walls(solid: Grid<Bool>) -> List<Int> {
   (cubes, is_bump) = (all_cubes(solid.size), bumps(solid))
   shaved = Grid {
@@ -231,13 +275,7 @@ pub fn walls(solid: Grid<Bool>) -> List<Int> {
   var found = copy own
   pass_outward(solid, edit found)
   pass_outward(shaved, edit found)
-  passed = copy found
-  for (ball, neck) in necks(shaved) {
-    indexes = neck.map(cube => solid.index(cube))
-    if indexes.any(index => 9 * passed[index] <= 16 * ball) { continue }
-    for index in indexes { found[index] = found[index].clamp(0, max(ball, own[index])) }
-  }
-
+  take_back(solid, necks(shaved), own, edit found)
   for index, cube in cubes {
     if not is_bump[index] { continue }
     for gap in 1..=3 {
@@ -247,5 +285,6 @@ pub fn walls(solid: Grid<Bool>) -> List<Int> {
     }
   }
 
+  take_back(solid, grooved_necks(solid), own, edit found)
   found
 }

@@ -5,8 +5,14 @@
 import ./distance { center }
 import ./grid { Axis, Grid, Point, face_steps }
 
-// `ball` is the neck's squared width. The cubes touch the ball's center or one of its two ends.
+// `ball` is the neck's squared width.
 pub data Neck { ball: u32, cubes: List<Point> } where ball > 0
+
+// Whether all of a neck's cubes read over a third thicker than it's wide. The third spares a
+// drafted wall, whose steps make necks that are a cube narrower than it is.
+pub fn hides(wall: Grid<u32>, cubes: [Point], ball: u32) -> Bool {
+  cubes.all(cube => 9 * Int(wall.at(cube)) > 16 * Int(ball))
+}
 
 fn ball_at(field: Grid<u32>, point: Point) -> u32 {
   if field.has(point) { field.at(point) } else { 0 }
@@ -40,7 +46,8 @@ fn add_touching(field: Grid<u32>, point: Point, edit cubes: List<Point>) {
   }
 }
 
-// `field` has the part's distances to the outside.
+// `field` has the part's distances to the outside. A neck's cubes are those that touch its ball's
+// center or one of its two ends.
 pub fn find(field: Grid<u32>) -> List<Neck> {
   var found = List<Neck>()
   for index, ball in field.cells {

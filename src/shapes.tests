@@ -172,6 +172,24 @@ pub fn rounded(seed: u64, kind: Round, wall: Int) -> Grid<Bool> {
   })
 }
 
+// A smooth rod, pipe or cup, which the seed may tilt any way. A bore leaves a wall of 2 or more.
+pub fn tilted(seed: u64) -> Grid<Bool> {
+  var rng = random.new(seed)
+  (radius, half) = (4.0 + 4.0 * rng.float(), 4.0 + 3.0 * rng.float())
+  wall = 2.0 + (radius - 2.0) * rng.float()
+  floor = [-half, wall - half, half][rng.below(3)]
+  (lean, swing) = (1.6 * [0.0, rng.float()][rng.below(2)], 1.6 * [0.0, rng.float()][rng.below(2)])
+  middle = [0; 3].map(_ => 11.0 + [0.0, 0.5, rng.float()][rng.below(3)])
+  shape(Point(23, 23, 23), cube => {
+    (x, y, z) = (F64(cube.x) - middle[0], F64(cube.y) - middle[1], F64(cube.z) - middle[2])
+    along = (x * swing.cos() + y * swing.sin()) * lean.sin() + z * lean.cos()
+    squared = x * x + y * y + z * z - along * along
+    along.abs() < half
+      and squared < radius * radius
+      and (along < floor or squared >= (radius - wall).powi(2))
+  })
+}
+
 // These two quarter turns, repeated, give all 24 ways to stand a part.
 pub type Turn = about_x | about_z
 

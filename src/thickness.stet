@@ -3,6 +3,7 @@ import ./balls { are_balls_of }
 import ./bumps
 import ./distance { center, is_distance, is_field_of, to_cube }
 import ./grid { Grid, Point, is_filled, length_at, neighbor_steps, share_face }
+import ./grooves
 import ./necks { Neck }
 
 // Each grid has a whole squared length for every cube, which is 0 for an empty one.
@@ -67,6 +68,10 @@ pub fn measure(solid: Grid<Bool>) -> Measurement {
   }
 
   wall = fill_bumps(uncover_necks(wall, ball, pinches), proud, shaved)
+
+  // This comes last, since the rim of a neck in a narrow groove can pass for a bump.
+  grooved = grooves.hidden_necks(solid, depth, wall)
+  wall = uncover_necks(wall, ball, grooved)
   Measurement { depth, ball, wall, narrowest: narrowed(wall, pinches) }
 }
 
@@ -170,17 +175,13 @@ fn without(solid: Grid<Bool>, proud: Set<Point>) -> Grid<Bool> {
   shaved
 }
 
-// A short neck's cubes lie in the edges of what it joins, and have taken those walls. So where all
-// of them read over a third thicker than the neck is wide, they go back to its width or their ball.
-// The third spares a drafted wall, whose steps make necks that are a cube narrower than it is.
+// A short neck's cubes lie in the edges of what it joins, and have taken those walls. So where that
+// hides the neck, they go back to its width or their ball.
 fn uncover_necks(take wall: Grid<u32>, ball: Grid<u32>, pinches: [Neck]) -> Grid<u32> {
   proved require is_thickened(ball, wall, cube => length_at(ball, cube) > 0)
   claim is_thickened(ball, result, cube => length_at(ball, cube) > 0)
 
-  hidden = pinches.filter(neck => {
-    neck.cubes.all(cube => 9 * Int(wall.at(cube)) > 16 * Int(neck.ball))
-  })
-
+  hidden = pinches.filter(neck => necks.hides(wall, neck.cubes, neck.ball))
   for neck in hidden {
     invariant is_thickened(ball, wall, cube => length_at(ball, cube) > 0)
 

@@ -2,7 +2,7 @@ import ./grid { Point }
 import ./model
 import ./shapes {
   Round, Turn, assorted, block, carved, cornered, grooved, joined, roughened, rounded, shape,
-  turned,
+  tilted, turned,
 }
 
 test is_a_cube_deeper {
@@ -22,6 +22,20 @@ test "so are those at a neck, and a quarter turn changes none" (seed: u64, turn:
   solid = joined(seed, 4, 1 + Int(seed % 3))
   expect measure(solid).wall.cells.map(wall => Int(wall)) == model.walls(solid)
   expect_turn_changes_nothing(solid, turn)
+}
+
+test "and so are those of a round neck that a groove would hide" {
+  solid = shape(Point(9, 9, 17), cube => {
+    cube.z != 8 or (cube.x - 4).pow(2) + (cube.y - 4).pow(2) <= 5
+  })
+
+  measured = measure(solid)
+  expect measured.wall != ungrooved_walls(solid, measured)
+  expect measured.wall.cells.map(wall => Int(wall)) == model.walls(solid)
+}
+
+test "a quarter turn changes nothing under a groove" (seed: u64, turn: Turn, length: GrooveLength) {
+  expect_turn_changes_nothing(grooved(seed, 14, 12, length), turn)
 }
 
 test "a quarter turn changes no measurement" (seed: u64, turn: Turn, is_rough: Bool) {
@@ -71,6 +85,21 @@ test "a round part is nowhere 3 cubes thinner than its smooth shape" (
   wall: RoundWall,
 ) {
   expect thinnest(rounded(seed, kind, wall)) > (wall - 3) * (wall - 3)
+}
+
+// The walls as they'd be if nothing were known of grooves.
+fn ungrooved_walls(solid: Grid<Bool>, measured: Measurement) -> Grid<u32> {
+  proud = bumps.find(solid)
+  shaved = without(solid, proud)
+  field = distance.to_outside(shaved)
+  wall = fill_corners(fill_corners(measured.ball, measured.depth), depths(shaved, field))
+  fill_bumps(uncover_necks(wall, measured.ball, necks.find(field)), proud, shaved)
+}
+
+test "no groove is found to thin a smooth ball, rod, boss, cup or pipe" (seed: u64, kind: Round?) {
+  solid = if kind is some(round) { rounded(seed, round, 6) } else { tilted(seed) }
+  measured = measure(solid)
+  expect measured.wall == ungrooved_walls(solid, measured)
 }
 
 type PlateWall = Int where 2 <= it <= 10
@@ -181,6 +210,16 @@ test "so does one of any shape under a groove, by the circle that fits in it" (
     least = island.map(cube => measured.wall.at(cube)).min() else panic("an island has a cube")
     expect 9 * Int(least) <= 16 * model.circle(island)
       or island.all(cube => least <= measured.ball.at(cube))
+  }
+}
+
+test "finding it makes no cube read thinner than that circle" (seed: u64, length: GrooveLength) {
+  solid = grooved(seed, 16, 14, length)
+  layer = model.all_cubes(solid.size).filter(cube => cube.z == 14 and solid.at(cube))
+  width = model.pieces(layer, 2).map(island => model.circle(island)).min() else return
+  measured = measure(solid)
+  for index, before in ungrooved_walls(solid, measured).cells {
+    expect Int(measured.wall.cells[index]) >= min(Int(before), width)
   }
 }
 

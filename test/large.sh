@@ -57,6 +57,11 @@ part 100000 2 2 1 > rod
 "$PROGRAM" check rod --min 2 --max 2 > out
 expect_line 'with walls from 2 to 2 thick'
 
+# A long shaft of 16 with 200 grooves, each cut down to a neck of 6.
+part 3616 16 16 '(2 * y - 15) ^ 2 + (2 * z - 15) ^ 2 <= (x % 18 < 16 ? 256 : 36)' > shaft
+check_finds_trouble shaft --min 8 --max 16 --slices 0
+expect_line '0 heavy lumps, 200 thin webs,'
+
 part 240 240 5 'x % 6 < 5 && y % 6 < 5' > blocks
 "$PROGRAM" hollow blocks --min 2 --max 4 --from top --wall 1 > out
 [ "$(grep -c withdrawn: out)" -eq 1600 ]
