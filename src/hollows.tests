@@ -47,6 +47,12 @@ test "a hollow doesn't come within a cube of a notch's corner, though a ball rea
   expect found.solid.at(Point(5, 3, 6)) and found.solid.at(Point(6, 2, 6))
 }
 
+test "nor near a small pit that's two cubes deep, nor up to its edge" {
+  (at, withdrawn, kept) = each((1, [3, 4][..], 5), (2, [3, 4, 5][..], 6))
+  solid = shape(Point(16, 16, 12), cube => cube.x != at or cube.y != at or cube.z < 10)
+  expect plan_for(solid, Limits { min: 3, max: 6 }, :top, 3).outcomes() == [(copy withdrawn, kept)]
+}
+
 test "a thin wall that gets thinner counts as new" {
   expect newly_thin([4, 4, 9, 16, 16], [4, 1, 8, 9, 0], Limits { min: 3, max: 9 }) == [1, 2]
 }

@@ -320,6 +320,41 @@ test "hollow says why a lump is left solid, and exits with 1" with scenarios {
   })
 }
 
+const hollow_6_to_12 = "hollow - --min 6 --max 12 --from top --slices 0"
+
+test "hollow leaves no thin lip beside a step that's two cubes deep" with scenarios {
+  summary = "7,492 cubes in a grid of 20 x 20 x 20, with walls from 7 to 8.66 thick.\n"
+  with_tool(() => {
+    found = run_on("{hollow_6_to_12} --out cored", Point(20, 20, 20), cube => {
+      cube.x < 19 or cube.z < 18
+    })
+
+    expect found.exit_code == 0
+    expect found.stdout.contains("for walls of 6 leaves a new wall 5 thick")
+    expect found.stdout.contains("for walls of 7, in (7, 7, 7) to (12, 12, 19)")
+    expect run_command("check cored --min 6 --max 12 --slices 0")
+      == CommandResult { stdout: summary + no_trouble }
+  })
+}
+
+test "a lip that's one cube high is a bump, and withdraws nothing" with scenarios {
+  expected = """
+    Before: 7,980 cubes in a grid of 20 x 20 x 20, with walls from 20 to 20 thick.
+    1 heavy lump, 0 thin webs, 0 abrupt changes.
+
+    heavy lump 1: 20 thick at (9, 9, 9), above the maximum of 12
+      proposed: from the top, remove 896 cubes for walls of 6, in (6, 6, 6) to (13, 13, 19)
+
+    After: 7,084 cubes in a grid of 20 x 20 x 20, with walls from 6 to 7 thick.
+    0 heavy lumps, 0 thin webs, 0 abrupt changes.
+
+    """
+  with_tool(() => {
+    expect run_on(hollow_6_to_12, Point(20, 20, 20), cube => cube.x < 19 or cube.z < 19)
+      == CommandResult { stdout: expected }
+  })
+}
+
 test "a part with no lumps needs no hollow" with scenarios {
   with_tool(() => {
     expect run_command("hollow pair --min 1 --max 1 --from left --out same").exit_code == 0
