@@ -1,8 +1,8 @@
 import random
-import ./grid { face_steps }
+import ./grid { Bounds, face_steps }
 import ./limits { Number }
 import ./model
-import ./shapes { Round, Turn, block, carved, notched, roughened, rounded, shape, turned }
+import ./shapes { Round, Turn, block, carved, notched, roughened, rounded, shape, stepped, turned }
 
 fn plan_for(solid: Grid<Bool>, limits: Limits, side: Side, kept: Int) -> Plan {
   plan(Survey(measure(solid), limits), side, kept)
@@ -93,24 +93,39 @@ test "nor does one in a block with bumps and ridges" (seed: u64, side: Side) {
 type Gauge = Int where 2 <= it <= 4
 
 // This counts cubes, as calipers would, and uses none of the program's measurements. It looks in
-// the lowest layer that the notch reaches, so that a thin place is a wall and not just a lip.
+// every layer but the top one, where a thin place may be a lip that's one cube high.
+fn expect_calipers_pass(solid: Grid<Bool>, least: Int) {
+  length = Number.units(least * 1_000_000)
+  left = plan_for(solid, Limits { min: length, max: length + 2 }, :top, least).solid
+  cubes = model.all_cubes(solid.size).filter(cube => cube.z < solid.size.z - 1)
+  notch = cubes.filter(cube => not solid.at(cube))
+
+  // A notch that takes just one row off a side is like a step on a curve.
+  inside = Bounds { low: Point(1, 1, 0), high: solid.size.map(side => side - 2) }
+  has_corners = notch.any(air => inside.nearest(air) == air)
+  for removed in cubes.filter(cube => solid.at(cube) and not left.at(cube)) {
+    for air in notch.filter(cube => cube.z == removed.z) {
+      (x, y) = (max((removed.x - air.x).abs() - 1, 0), max((removed.y - air.y).abs() - 1, 0))
+      slack = if has_corners or min(x, y) == 0 { 0 } else { 1 }
+      expect 4 * (x * x + y * y) >= (2 * least - slack).pow(2)
+    }
+  }
+}
+
 test "by calipers, no hollow leaves less than the minimum beside a notch" (
   seed: u64,
   least: Gauge,
 ) {
   set_time_limit(5m)
-  length = Number.units(least * 1_000_000)
   for number in 0..8 {
-    solid = notched(seed +% u64(number), depth: least + 1)
-    left = plan_for(solid, Limits { min: length, max: length + 2 }, :top, least).solid
-    layer = model.all_cubes(solid.size).filter(cube => cube.z == solid.size.z - least - 1)
-    notch = layer.filter(cube => not solid.at(cube))
-    for removed in layer.filter(cube => solid.at(cube) and not left.at(cube)) {
-      for air in notch {
-        (x, y) = ((removed.x - air.x).abs(), (removed.y - air.y).abs())
-        expect min(x, y) > 1 or max(x, y) - 1 >= least
-      }
-    }
+    expect_calipers_pass(notched(seed +% u64(number), depth: least + 1), least)
+  }
+}
+
+test "nor beside a shallow step, slot or pit" (seed: u64, least: Gauge, depth: Gauge) {
+  set_time_limit(5m)
+  for number in 0..3 {
+    expect_calipers_pass(stepped(seed +% u64(number), depth), least)
   }
 }
 

@@ -134,6 +134,16 @@ pub fn notched(seed: u64, depth: Int) -> Grid<Bool> {
   shape(size, cube => Bounds { low, high }.nearest(cube) != cube)
 }
 
+// A block with a step, a slot or a pit anywhere in its top, which is `depth` cubes deep.
+pub fn stepped(seed: u64, depth: Int) -> Grid<Bool> {
+  var rng = random.new(seed)
+  size = Point(11 + rng.below(5), 11 + rng.below(4), depth + 6 + rng.below(4))
+  low = size.map(side => [0, rng.below(4), rng.below(side)][rng.below(3)])
+  high = Point(low.x + rng.below(3), low.y + [rng.below(3), rng.below(9), 20][rng.below(3)], size.z)
+  notch = Bounds { low: Point { ..low, z: size.z - depth }, high }
+  shape(size, cube => notch.nearest(cube) != cube)
+}
+
 // A block with a few pits in it, and stray cubes up to two away from it.
 pub fn speckled(seed: u64) -> Grid<Bool> {
   var rng = random.new(seed)
