@@ -1,6 +1,7 @@
 # Notes
 
 ## Open questions
+- **Should the steps of a curved or slanted wall count as corners, for a lip?** "Where corner faces corner" is taken as the straight line between a pocket's corner and a notch's, so 2.83 fails `--min 3`. Other corners may count whole cubes along that line, which adds up to 0.42. That goes for a convex curve, a notch that takes just one row off a side, and a cut that has no floor or is roofed over. Holding them all to the exact length would give about half of all round bosses a thicker wall.
 - **May `check` read a neck as thinner than its ball?** It doesn't, since SPEC.md measures by the ball that covers a cube. So two plates that overlap by one cube read 3 there, and pass `--min 3`. `hollow` takes the safer way for rule 6, and holds a new neck to its true width. `check` could do the same, but a wall could then be below its ball.
 - **Should pieces that touch only by an edge or a corner, or not at all, be reported?** They aren't, so such a part can pass as sound.
 - **Should a tilted square edge be judged by the wall behind it?** It often isn't. A bar that's 14 thick and turned by 45 degrees can read 6, and about half of the blocks that were tilted at random had a place that read under 3.
@@ -25,10 +26,11 @@
 - A cube's width, for telling a bump from its wall, is the side of the largest solid block of n x n x n cubes that includes it. A bump is narrower than all the plastic that it touches.
 - A bump may graze a second wall, by an edge or a corner, if that wall joins its own within two cubes. If it has a face on each, or they're joined farther off, it's a neck.
 - A wall is "new" if it's below the minimum after hollowing, and thinner than it was. So a web that was already too thin doesn't block a hollow, unless the hollow makes it worse. The same goes for a neck, by its true width.
+- A lip is the plastic between a removed cube and any that was already empty, in one layer across the pull. So it's measured beside a side wall or a curved face too. It's one cube high if none of its cubes there has plastic in front of it. A pocket that meets a notch only by an edge is reported as leaving a wall 0 thick.
 - Spots of one kind are listed worst first, and then largest first. Of a spot's equally bad cubes, the deepest is named, and then the most central. A tie after that goes by position, so a quarter turn can change which of two equal spots or cubes is named first.
 - A thickness is shown with two more decimal places than `--cube` has, so one that just misses a limit can print the same as the limit, or on its other side if the limit has more places than that.
 - The report always goes to standard output, so `--out /dev/stdout` gives the part and then the report, which can't be read back as a part.
 - Slices show the whole spot and 3 cubes around it. They stand side by side if they fit in 100 columns. A cube with two kinds of trouble shows the spot's own kind, or else heavy or thin before abrupt.
 - Two cubes are joined, for rule 7, only through shared faces. Plastic that hangs by an edge or a corner already counts as a separate piece.
-- All the hollows are cut and measured together, so that the order of the lumps decides nothing. Each new thin cube counts against the nearest hollow, or against all that tie for nearest.
+- All the hollows are cut and measured together, so that the order of the lumps decides nothing. Each new thin cube counts against the nearest hollow, or against all that tie for nearest. A thin lip counts against the hollow that it's beside.
 - A pocket leaves alone any line of cubes that has another wall in front of it, that would run up a rib or a side wall on its way out, or in which no cube to be cored has a ball above the maximum.

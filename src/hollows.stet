@@ -2,6 +2,7 @@
 import ./distance
 import ./grid { Axis, Grid, Point, is_filled, length_at, share_face, steps_apart }
 import ./limits { Limits }
+import ./lips { Lip }
 import ./pockets { Cutter, Side, is_backed, is_plastic, is_pocket }
 import ./survey { Survey }
 import ./thickness { Measurement, measure }
@@ -123,6 +124,7 @@ pub fn plan(survey: Survey, side: Side, kept: Int) -> Plan {
   claim has_no_new_thin_wall(
     survey.measured.narrowest, result.solid, result.measured.narrowest, survey.limits,
   )
+  claim lips.thin(survey.measured.wall, result.solid, side, survey.limits).is_empty()
   claim has_no_undercut(result.hollows, survey.measured, side, result.solid)
   claim breaks_nothing_off(survey.measured, result.solid)
 
@@ -137,7 +139,8 @@ pub fn plan(survey: Survey, side: Side, kept: Int) -> Plan {
     measured = measure(solid)
     harmed = newly_thin(before.cells, measured.wall.cells, limits)
       + newly_thin(survey.measured.narrowest.cells, measured.narrowest.cells, limits)
-    if harmed.is_empty() {
+    thin_lips = lips.thin(before, solid, side, limits)
+    if harmed.is_empty() and thin_lips.is_empty() {
       prove is_left_by(hollows, survey.measured, solid)
       proof none_is_newly_thin(before, solid, measured.wall, limits)
       proof none_is_newly_thin(survey.measured.narrowest, solid, measured.narrowest, limits)
@@ -146,7 +149,13 @@ pub fn plan(survey: Survey, side: Side, kept: Int) -> Plan {
       return Plan { hollows, solid, measured }
     }
 
-    for number, harm in worst_harms(harmed, measured.narrowest, owners) {
+    // A hollow that does both kinds of harm is reported for its thin cube.
+    var harms = worst_lips(thin_lips, owners)
+    if not harmed.is_empty() {
+      for number, harm in worst_harms(harmed, measured.narrowest, owners) { harms[number] = harm }
+    }
+
+    for number, harm in harms {
       invariant hollows.size == lumps.size and are_pockets(hollows, survey.measured, side)
 
       hollows[number].withdraw(harm, cutter, lumps[number].cubes, limits)
@@ -223,6 +232,19 @@ fn newly_thin(before: [u32], after: [u32], limits: Limits) -> List<Int> {
   }
 
   found
+}
+
+// Returns the thinnest lip that each hollow leaves.
+fn worst_lips(thin: [Lip], owners: Grid<u32?>) -> Map<Int, Harm> {
+  var worst = Map<Int, Harm>()
+  for lip in thin {
+    number = owners.at(lip.removed) else panic("a removed cube has an owner")
+    harm = Harm { cube: lip.cube, wall: lip.wall }
+    edit known = worst.get_or_insert(Int(number), harm)
+    if harm.wall < known.wall { known = harm }
+  }
+
+  worst
 }
 
 // Blames each harmed cube on the hollows that are nearest to it, and returns the thinnest for each.

@@ -129,6 +129,19 @@ test "nor beside a shallow step, slot or pit" (seed: u64, least: Gauge, depth: G
   }
 }
 
+test "a quarter turn changes no hollow there" (seed: u64, turns: (Turn, Turn)) {
+  (solid, limits) = (stepped(seed, 2), Limits { min: 3, max: 5 })
+  side = turned_side(turns.1, turned_side(turns.0, :top))
+  expect plan_for(turned(turned(solid, turns.0), turns.1), limits, side, 3).solid
+    == turned(turned(plan_for(solid, limits, :top, 3).solid, turns.0), turns.1)
+}
+
+test "only the hollow that's beside a step is withdrawn" {
+  solid = shape(Point(25, 12, 12), cube => cube.x != 12 and (cube.x < 24 or cube.z < 10))
+  found = plan_for(solid, Limits { min: 4, max: 8 }, :top, 4).outcomes()
+  expect found.size == 2 and found.has(([], 4)) and found.has(([4], 5))
+}
+
 test "hollows open toward their side, and break nothing off" (seed: u64, side: Side, is_lax: Bool) {
   solid = carved(seed, 12, shortest: 7)
   expect_sound(

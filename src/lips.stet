@@ -1,0 +1,104 @@
+// Measures the lips, which are the walls that pockets leave between themselves and the air beside
+// them, in the layers across the pull.
+//
+// A low lip's cubes take the wall of the plastic under it, as a square edge does. So it's measured
+// as calipers would, straight across from a removed cube to one that was already empty.
+import ./grid { Axis, Grid, Point }
+import ./limits { Limits }
+import ./pockets { Side }
+
+// `cube` is in the lip that's beside `removed`. `wall` is the lip's squared thickness, which is 0
+// if the pocket meets the air by an edge.
+pub data Lip { removed: Point, cube: Point, wall: u32 }
+
+// `before` has the original's walls, and `left` is the hollowed part.
+type Hollowed { before: read Grid<u32>, left: read Grid<Bool>, side: Side }
+
+fn Hollowed.was_plastic(self, cube: Point) -> Bool { @before.has(cube) and @before.at(cube) > 0 }
+
+fn Hollowed.is_left(self, cube: Point) -> Bool { @left.has(cube) and @left.at(cube) }
+
+// Whether this air is in a step, a slot or a pit, which has a floor and is open toward the side.
+fn Hollowed.is_in_notch(self, air: Point) -> Bool {
+  [-1, 1].map(direction => {
+    var cube = air
+    while @before.has(cube) and not @was_plastic(cube) { cube = @side.advance(cube, direction) }
+    @was_plastic(cube)
+  }) == [false, true]
+}
+
+// A quarter of the layer around a removed cube. A column and a row are each a step away from it.
+data Quarter { removed: Point, column: Point, row: Point }
+
+fn Quarter.at(self, column: Int, row: Int) -> Point {
+  @removed.plus(@column.map(n => n * column)).plus(@row.map(n => n * row))
+}
+
+// The squared thickness between the removed cube and some air, from corner to corner.
+//
+// The steps of a curved or slanted wall have corners too, which come up to 0.42 nearer to a pocket
+// than the wall that it was shaped to leave. So any corner but a notch's may count whole cubes.
+fn Hollowed.thickness(self, quarter: Quarter, column: Int, row: Int) -> u32 {
+  exact = max(column - 1, 0).pow(2) + max(row - 1, 0).pow(2)
+  is_notch_corner = @was_plastic(quarter.at(column - 1, row + 1))
+    and @was_plastic(quarter.at(column + 1, row - 1))
+    and @is_in_notch(quarter.at(column, row))
+  whole_cubes = (column * column + row * row).isqrt() - 1
+  u32(if is_notch_corner { exact } else { max(exact, whole_cubes * whole_cubes) })
+}
+
+// A cube between the removed one and some air that has more plastic in front of it. If there's
+// none, the lip is one cube high, and so a bump.
+fn Hollowed.tall_cube(self, quarter: Quarter, columns: Int, rows: Int) -> Point? {
+  for row in 0..=rows {
+    for column in 0..=columns {
+      cube = quarter.at(column, row)
+      if @is_left(cube) and @is_left(@side.advance(cube, -1)) { return cube }
+    }
+  }
+
+  none
+}
+
+// Tries each empty cube that has only plastic in the rectangle between it and the removed one.
+// Behind any other, there's a thinner lip.
+fn Hollowed.add_thin(self, quarter: Quarter, limits: Limits, edit found: List<Lip>) {
+  reach = limits.cubes_for(limits.min)
+  var last_column = reach, row = 0
+  while row <= reach and last_column >= 0 {
+    var column = if row == 0 { 1 } else { 0 }
+    while column <= last_column and @is_left(quarter.at(column, row)) { column += 1 }
+    if column <= last_column {
+      last_column = column - 1
+      wall = @thickness(quarter, column, row)
+      if not @was_plastic(quarter.at(column, row))
+          and limits.is_thin(wall)
+          and @tall_cube(quarter, column, row) is some(cube) {
+        found.push(Lip { removed: quarter.removed, cube, wall })
+      }
+    }
+
+    row += 1
+  }
+}
+
+// Returns the lips that are below the minimum and more than one cube high.
+pub fn thin(before: Grid<u32>, left: Grid<Bool>, side: Side, limits: Limits) -> List<Lip> {
+  part = Hollowed { before, left, side }
+  across = Axis.all.filter(axis => axis != side.axis)
+  var found = List<Lip>()
+  for index, wall in before.cells {
+    if wall == 0 or left.cells[index] { continue }
+    for (first, second) in [(-1, -1), (-1, 1), (1, -1), (1, 1)] {
+      quarter = Quarter {
+        removed: before.point(index),
+        column: across[0].moved(Point(0, 0, 0), first),
+        row: across[1].moved(Point(0, 0, 0), second),
+      }
+
+      part.add_thin(quarter, limits, edit found)
+    }
+  }
+
+  found
+}
