@@ -320,6 +320,26 @@ test "hollow says why a lump is left solid, and exits with 1" with scenarios {
   })
 }
 
+test "so it does if a lump is hollowed, but is still heavy" with scenarios {
+  expected = """
+    Before: 1,728 cubes in a grid of 12 x 12 x 12, with walls from 12 to 12 thick.
+    1 heavy lump, 0 thin webs, 0 abrupt changes.
+
+    heavy lump 1: 12 thick at (5, 5, 5), above the maximum of 3
+      proposed: from the top, remove 128 cubes for walls of 4, in (4, 4, 4) to (7, 7, 11)
+
+    After: 1,600 cubes in a grid of 12 x 12 x 12, with walls from 4 to 5 thick.
+    1 heavy lump, 0 thin webs, 0 abrupt changes.
+
+    """
+  with_tool(() => {
+    command = "hollow - --min 2 --max 3 --wall 4 --from top --slices 0 --out cored"
+    expect run_on(command, Point(12, 12, 12), _ => true)
+      == CommandResult { exit_code: 1, stdout: expected }
+    expect read_file("cored")?.count("#") == 1600
+  })
+}
+
 const hollow_6_to_12 = "hollow - --min 6 --max 12 --from top --slices 0"
 
 test "hollow leaves no thin lip beside a step that's two cubes deep" with scenarios {
