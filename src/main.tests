@@ -459,6 +459,26 @@ test "hollow saves the part less the cubes that it reports" (seed: u64, side: Si
     counts = found.stdout.lines()
       .filter_map(line => line.cut_text("{side.name}, remove ").1.map(rest => leading_count(rest)))
     expect counts.sum() == removed
-    expect found.exit_code == if found.stdout.contains("no hollow") { 1 } else { 0 }
+  })
+}
+
+type Wall = Int where 1 <= it <= 4
+type Maximum = Int where 2 <= it <= 6
+
+test "hollow exits with 1 just if measure shows a heavy cube in what it saved" (
+  seed: u64,
+  side: Side,
+  wall: Wall,
+  most: Maximum,
+) with scenarios {
+  part = part_file.format(carved(seed, 12, shortest: 7))
+  if not part.has('#') { return }
+  with_tool(() => {
+    command = "hollow - --min 2 --max {most} --wall {wall} --from {side.name} --out cored"
+    found = run_command(command, input: part)
+    walls =
+      run_command("measure cored").stdout.lines().filter_map(row => row.cut_last(',').1?.to_int())
+    expect not walls.is_empty()
+    expect found.exit_code == if walls.any(squared => squared > most * most) { 1 } else { 0 }
   })
 }
