@@ -5,7 +5,6 @@
 - **May `check` read a neck as thinner than its ball?** It doesn't, since SPEC.md measures by the ball that covers a cube. So two plates that overlap by one cube read 3 there, and pass `--min 3`. `hollow` takes the safer way for rule 6, and holds a new neck to its true width. `check` could do the same, but a wall could then be below its ball.
 - **Should pieces that touch only by an edge or a corner, or not at all, be reported?** They aren't, so such a part can pass as sound.
 - **Should a tilted square edge be judged by the wall behind it?** It often isn't. A bar that's 14 thick and turned by 45 degrees can read 6, and about half of the blocks that were tilted at random had a place that read under 3.
-- **Should `hollow` exit with 1 if a hollowed lump is still heavy?** It exits with 0 if every lump got a hollow, however small.
 - **Is a low ridge that runs into a taller feature a bump?** It's taken as part of that feature, unless the feature is thicker than the ridge is wide. That way a rib that tapers to one cube is still found whole, and the lip of the plate around the boss in samples/bracket.txt is still plate. The cost is that a real web's spot can take in a ridge that touches it.
 
 ## Rules that must always hold
@@ -16,6 +15,7 @@
 5. Every cube in trouble is in exactly one reported spot of that kind.
 6. A hollow that I'm offered never leaves a new wall below my minimum.
 7. A hollow can be reached straight from the side that I chose, and never breaks the part in two.
+8. `hollow` never exits with 0 while a heavy lump is left.
 
 ## Other rules
 - A slanted or curved wall is measured between the inner corners of its steps, and reads thinner than the smooth shape that it stands for.

@@ -67,7 +67,7 @@ fn run_hollow(path: Path?, limits: Limits, options: Hollowing, drawing: Drawing)
 
   after = Survey(plan.measured, limits)
   io.write_stdout(report.hollow_report(before, plan.hollows, after, options.side, drawing.slices))
-  if plan.hollows.all(hollow => hollow.standing is not none) { 0 } else { exit_trouble }
+  if after.has(:heavy) { exit_trouble } else { 0 }
 }
 
 fn run_measure(path: Path?) -> u8 {

@@ -29,6 +29,16 @@ pub fn Survey.spots(self, trouble: Trouble) -> [Spot] {
   @by_trouble[Int(trouble)]
 }
 
+pub fn Survey.has(self, trouble: Trouble) -> Bool {
+  claim result == any cube: Point { trouble.applies(cube, @measured.wall, @limits) }
+
+  prove if @spots(trouble).first() is some(spot) {
+    trouble.applies(spot.worst, @measured.wall, @limits)
+  }
+
+  not @spots(trouble).is_empty()
+}
+
 pub fn Survey.is_sound(self) -> Bool {
   // A part passes just if none of its cubes has any kind of trouble.
   claim result == every trouble: Trouble {
