@@ -2,10 +2,6 @@
 
 ## Open questions
 - **Should the steps of a curved or slanted wall count as corners, for a lip?** "Where corner faces corner" is taken as the straight line between a pocket's corner and a notch's, so 2.83 fails `--min 3`. Other corners may count whole cubes along that line, which adds up to 0.42. That goes for a convex curve, a notch that takes just one row off a side, and a cut that has no floor or is roofed over. Holding them all to the exact length would give about half of all round bosses a thicker wall.
-- **May `check` read a neck as thinner than its ball?** It doesn't, since SPEC.md measures by the ball that covers a cube. So two plates that overlap by one cube read 3 there, and pass `--min 3`. `hollow` takes the safer way for rule 6, and holds a new neck to its true width. `check` could do the same, but a wall could then be below its ball.
-- **Should pieces that touch only by an edge or a corner, or not at all, be reported?** They aren't, so such a part can pass as sound.
-- **Should a tilted square edge be judged by the wall behind it?** It often isn't. A bar that's 14 thick and turned by 45 degrees can read 6, and about half of the blocks that were tilted at random had a place that read under 3.
-- **Is a low ridge that runs into a taller feature a bump?** It's taken as part of that feature, unless the feature is thicker than the ridge is wide. That way a rib that tapers to one cube is still found whole, and the lip of the plate around the boss in samples/bracket.txt is still plate. The cost is that a real web's spot can take in a ridge that touches it.
 
 ## Rules that must always hold
 1. A distance to the outside is exact, and never an estimate.
