@@ -1,7 +1,8 @@
 # Notes
 
 ## Open questions
-- **Should the steps of a curved or slanted wall count as corners, for a lip?** "Where corner faces corner" is taken as the straight line between a pocket's corner and a notch's, so 2.83 fails `--min 3`. Other corners may count whole cubes along that line, which adds up to 0.42. That goes for a convex curve, a notch that takes just one row off a side, and a cut that has no floor or is roofed over. Holding them all to the exact length would give about half of all round bosses a thicker wall.
+- **Should a saved mesh be refused if its grid has empty layers around the cubes?** An STL has no grid, so it reads back without them. I took those as "the same cubes", since each is in the same place, and save it. The grid's size and the positions that count cubes then differ.
+- **Which cube is filled if two films lie between the same two centers?** "That plastic" is taken as all of it together, so just the cube that's nearest to any of it is filled.
 
 ## Rules that must always hold
 1. A distance to the outside is exact, and never an estimate.
@@ -12,6 +13,11 @@
 6. A hollow that I'm offered never leaves a new wall below my minimum.
 7. A hollow can be reached straight from the side that I chose, and never breaks the part in two.
 8. `hollow` never exits with 0 while a heavy lump is left.
+9. No wall of a mesh vanishes: two empty cubes that share a face never have plastic between their centers.
+10. Turning a mesh by a quarter turn, or reordering its triangles, changes no verdict.
+11. A saved mesh reads back, with the same `--cube`, as the same cubes.
+
+For a mesh, rules 1 to 8 are about the cubes that it's turned into.
 
 ## Other rules
 - A slanted or curved wall is measured between the inner corners of its steps, and reads thinner than the smooth shape that it stands for.
@@ -23,6 +29,7 @@
 - A bump may graze a second wall, by an edge or a corner, if that wall joins its own within two cubes. If it has a face on each, or they're joined farther off, it's a neck.
 - A wall is "new" if it's below the minimum after hollowing, and thinner than it was. So a web that was already too thin doesn't block a hollow, unless the hollow makes it worse. The same goes for a neck, by its true width.
 - A lip is the plastic between a removed cube and any that was already empty, in one layer across the pull. So it's measured beside a side wall or a curved face too. It's one cube high if none of its cubes there has plastic in front of it. A pocket that meets a notch only by an edge is reported as leaving a wall 0 thick.
+- Where a pocket's corner faces a notch's, the lip is the straight line between them, so 2.83 fails `--min 3`. Other corners may count whole cubes along that line, which adds up to 0.42.
 - Spots of one kind are listed worst first, and then largest first. Of a spot's equally bad cubes, the deepest is named, and then the most central. A tie after that goes by position, so a quarter turn can change which of two equal spots or cubes is named first.
 - A thickness is shown with two more decimal places than `--cube` has, so one that just misses a limit can print the same as the limit, or on its other side if the limit has more places than that.
 - The report always goes to standard output, so `--out /dev/stdout` gives the part and then the report, which can't be read back as a part.
@@ -30,3 +37,11 @@
 - Two cubes are joined, for rule 7, only through shared faces. Plastic that hangs by an edge or a corner already counts as a separate piece.
 - All the hollows are cut and measured together, so that the order of the lumps decides nothing. Each new thin cube counts against the nearest hollow, or against all that tie for nearest. A thin lip counts against the hollow that it's beside.
 - A pocket leaves alone any line of cubes that has another wall in front of it, that would run up a rib or a side wall on its way out, or in which no cube to be cored has a ball above the maximum.
+- A file is a binary STL if it has just the length that its count of triangles calls for. Otherwise it's a typed part if its first row is all `#` and `.`, a damaged binary STL if there's a zero byte in its first 84, and a text STL if it begins with `solid`. Anything else is refused as a typed part.
+- A text STL's keywords may be in any letter case. A solid's name runs to the end of its line, and a normal is any three words. Nothing but another solid may follow `endsolid`, and nothing may follow a binary STL's last triangle.
+- A coordinate is rounded before anything else is asked of it. So 100000.0000004 is in range, and corners that round alike are one corner.
+- A triangle with no area is still plastic along its length, and counts toward the mesh's extent. A mesh that's inside out is the same part.
+- Of the edges that leave a mesh open, the one with the least coordinates is named.
+- A mesh's `hollow` starts from `--wall` only if that's more than `--min` plus half a cube.
+- `measure` ignores `--cube` for a typed part, and has no `--min` to hold a mesh's to.
+- A saved mesh has two triangles for each cube's face that's in the open. It counts as reading back if each cube that's read has its center inside the cube that was saved, and none is added or lost. It's saved even if `--cube` is above a third of `--min`, as a typed part's may be.
