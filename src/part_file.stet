@@ -40,7 +40,19 @@ fn split_layers(text: [u8]) -> List<List<Row>> {
   layers
 }
 
-const byte_order_mark: [u8] = [0xef, 0xbb, 0xbf]
+pub const byte_order_mark: [u8] = [0xef, 0xbb, 0xbf]
+
+// Whether the first line that isn't blank or a comment is a row of cubes.
+pub fn begins_with_row(text: [u8]) -> Bool {
+  for raw in (text.strip_prefix(byte_order_mark) else text).split('\n') {
+    row = raw.trim_end()
+    if not row.is_empty() and not row.starts_with(";") {
+      return row.all(symbol => symbol is '#' | '.')
+    }
+  }
+
+  false
+}
 
 // A cell is true where the part has a cube.
 pub fn parse(text: [u8]) -> Grid<Bool> {
