@@ -1,0 +1,53 @@
+// Where a grid of cubes lies among a mesh's coordinates.
+import ./grid { Bounds, Point }
+import ./limits { Length }
+
+// These are half millionths, since a grid that's centered on a mesh can lie between two millionths.
+pub data Position { x: i128, y: i128, z: i128 }
+
+// `start` is the grid's left, back, bottom corner. Its rows go from there toward a smaller y.
+pub data Placement { start: Position, cube: Length }
+
+// The whole number of cubes that's nearest to an extent, with halves up, and at least one.
+fn cubes_across(extent: Int, cube: Length) -> Int {
+  require extent >= 0
+  claim result >= 1 and 2 * extent < (2 * result + 1) * cube.units
+  claim result == 1 or 2 * extent >= (2 * result - 1) * cube.units
+
+  max(1, (2 * extent / cube.units + 1) / 2)
+}
+
+pub fn size_for(extent: Bounds, cube: Length) -> Point {
+  extent.high.combine(extent.low, (high, low) => cubes_across(high - low, cube))
+}
+
+// Lays a grid of `size_for` cubes over a mesh.
+pub fn Placement.centered(extent: Bounds, cube: Length) -> Placement {
+  (middle, size) = (extent.low.plus(extent.high), size_for(extent, cube))
+  edge = i128(cube.units)
+  start = Position {
+    x: middle.x - size.x * edge,
+    y: middle.y + size.y * edge,
+    z: middle.z - size.z * edge,
+  }
+
+  Placement { start, cube }
+}
+
+fn Placement.at(self, half_cubes: Point) -> Position {
+  edge = i128(@cube.units)
+  Position {
+    x: @start.x + half_cubes.x * edge,
+    y: @start.y - half_cubes.y * edge,
+    z: @start.z + half_cubes.z * edge,
+  }
+}
+
+pub fn Placement.center(self, cube: Point) -> Position { @at(cube.map(n => 2 * n + 1)) }
+
+// How far a mesh's corner is from the first cube's center, in half millionths along the grid's
+// axes.
+pub fn Placement.offset(self, corner: Point) -> Point {
+  first = @center(Point(0, 0, 0))
+  Point(Int(2 * corner.x - first.x), Int(first.y - 2 * corner.y), Int(2 * corner.z - first.z))
+}
