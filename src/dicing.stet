@@ -131,9 +131,51 @@ fn fill_layer(edit layer: [Bool], size: Point, in_layer: [Reach], z: Int, center
   })
 }
 
+// The gap between two centers has the first one's number, and includes that center.
+fn Centers.gap_of(self, point: Fraction) -> Int { @last_up_to(point.floor()) }
+
+spec fn is_covered(line: [Bool], gap: Int) -> Bool {
+  line.get(gap) == true or line.get(gap + 1) == true
+}
+
 // Says which of a line's cubes to fill, given all that the line touches.
 fn fill_line(met: [Touch], count: Int, centers: Centers) -> List<Bool> {
-  plastic_centers(met, count, centers)
+  // No wall vanishes: wherever the line is on a triangle, a cube on one side or the other is
+  // filled.
+  claim every each in met {
+    every gap in centers.gap_of(each.stretch.from)..=centers.gap_of(each.stretch.to) {
+      is_covered(result, gap)
+    }
+  }
+
+  var filled = plastic_centers(met, count, centers)
+  for gap, film in films(met, filled, centers) {
+    if gap == -1 {
+      filled[0] = true
+    } else if gap == count - 1 {
+      filled[gap] = true
+    } else {
+      // If the line were reversed between the two centers, the film would begin here.
+      mirrored = film.to.taken_from(centers.at(gap) + centers.at(gap + 1))
+      if not mirrored.is_below(film.from) { filled[gap] = true }
+      if not film.from.is_below(mirrored) { filled[gap + 1] = true }
+    }
+  }
+
+  filled
+}
+
+// For each gap with plastic in it but at neither center, where that plastic begins and ends.
+fn films(met: [Touch], plastic: [Bool], centers: Centers) -> Map<Int, Stretch> {
+  var found = Map<Int, Stretch>()
+  for each in met {
+    gap = centers.gap_of(each.stretch.from)
+    if plastic.get(gap) == true or plastic.get(gap + 1) == true { continue }
+    edit film = found.get_or_insert(gap, each.stretch)
+    film = film.widened(each.stretch.from).widened(each.stretch.to)
+  }
+
+  found
 }
 
 // A center is plastic if it's on a triangle, or if the winding number there isn't zero.

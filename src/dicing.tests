@@ -1,9 +1,10 @@
 import random
 import ./bodies { box, inside_out, jumble, moved }
 import ./dicing_model { Model }
+import ./grid { face_steps }
 import ./mesh
 import ./part_file
-import ./shapes { Turn, turned }
+import ./shapes { Turn, shape, turned }
 
 // The edge is in millionths, as the corners are. Returns none if no cube is filled.
 fn cubes(triangles: [Triangle], edge: Int) -> Grid<Bool>? {
@@ -23,13 +24,32 @@ fn row(triangles: [Triangle]) -> Text {
 
 test "overlapping bodies merge, and a cavity stays empty" {
   expect row(bar(0, 30) + bar(10, 40) + bar(60, 70)) == "####..#"
-  expect row(bar(0, 50) + inside_out(box(Point(10, 2, 2), Point(40, 8, 8)))) == "#...#"
   expect row(inside_out(bar(0, 20) + bar(30, 40))) == "##.#"
+  cased =
+    box(Point(0, 0, 0), Point(50, 30, 30)) + inside_out(box(Point(10, 10, 10), Point(40, 20, 20)))
+  expect cubes(cased, 10) == shape(Point(5, 3, 3), at => not (1 <= at.x <= 3 and at.y == 1 == at.z))
 }
 
 test "a center that's on a face is plastic" {
   expect row(bar(0, 15) + bar(35, 50)) == "##.##"
   expect row(bar(0, 14) + bar(36, 50)) == "#...#"
+}
+
+test "a film fills the cube that's nearer to it, or both if they tie" {
+  ends = bar(0, 10) + bar(50, 60)
+  expect row(ends + bar(27, 32)) == "#.#..#"
+  expect row(ends + bar(28, 33)) == "#..#.#"
+  expect row(ends + each(bar(28, 32), bar(30, 30))) == "#.##.#"
+  expect row(ends + bar(26, 27) + bar(32, 33)) == "#.#..#"
+}
+
+test "one that's beside a plastic center fills nothing more" {
+  expect row(bar(0, 10) + bar(13, 14) + bar(30, 40)) == "#..#"
+}
+
+test "one that's beyond the last center fills the last cube" {
+  expect row(bar(0, 1) + bar(43, 44)) == "#..#"
+  expect row(bar(0, 50) + inside_out(box(Point(10, 2, 2), Point(40, 8, 8)))) == "#####"
 }
 
 test "a grid may have 64,000,000 cubes, and one has to be filled" {
@@ -53,6 +73,20 @@ test "the cubes match the slow version's" (seed: u64, edge: Edge) {
   triangles = drawn(seed, edge)
   expected = Model(triangles, edge).cubes()
   expect cubes(triangles, edge) == if expected.cells.has(true) { some(expected) } else { none }
+}
+
+test "no triangle lies between two empty cubes that share a face" (seed: u64, edge: Edge) {
+  triangles = drawn(seed, edge)
+  model = Model(triangles, edge)
+  solid = cubes(triangles, edge) else shape(model.size, _ => false)
+  for index, filled in solid.cells {
+    cube = solid.point(index)
+    for other in face_steps.map(step => cube.plus(step)) {
+      expect filled
+        or (solid.has(other) and solid.at(other))
+        or model.to_surface(cube, other) is none
+    }
+  }
 }
 
 test "a mesh that's as large as allowed has the same cubes as a small one" (seed: u64, edge: Edge) {

@@ -2,7 +2,7 @@
 // and doubles them so that every center is whole.
 import math { pi }
 import ./bodies { moved }
-import ./grid { Axis, Bounds, Grid, Point }
+import ./grid { Axis, Bounds, Grid, Point, face_steps }
 import ./mesh { Triangle }
 import ./shapes { shape }
 
@@ -68,6 +68,46 @@ fn Model.center(self, cube: Point) -> Point {
   @extent.low.plus(@extent.high).plus(Point { ..from_middle, y: -from_middle.y })
 }
 
+// How far along the way between two points, as a numerator and a denominator.
+type Share = (Int, Int)
+
+fn is_less(a: Share, b: Share) -> Bool { a.0 * b.1 < b.0 * a.1 }
+
+// Clips the way by each margin, to find where it first comes to the triangle.
+fn first_on(triangle: Triangle, from: Point, to: Point) -> Share? {
+  var low: Share = (0, 1), high: Share = (1, 1)
+  ends = margins(triangle, to)
+  for at, start in margins(triangle, from) {
+    end = ends[at]
+    if start < 0 and end < 0 { return none }
+    if start < 0 and is_less(low, (-start, end - start)) { low = (-start, end - start) }
+    if end < 0 and is_less((start, start - end), high) { high = (start, start - end) }
+  }
+
+  if is_less(high, low) { none } else { low }
+}
+
+// How far it is from one cube's center to the first triangle on the way to another's.
+pub fn Model.to_surface(self, from: Point, to: Point) -> Share? {
+  var nearest: Share? = none
+  for triangle in @triangles {
+    share = first_on(triangle, @center(from), @center(to)) else continue
+    if is_less(share, nearest else (2, 1)) { nearest = share }
+  }
+
+  nearest
+}
+
 pub fn Model.cubes(self) -> Grid<Bool> {
-  shape(@size, cube => is_plastic(@triangles, @center(cube)))
+  plastic = shape(@size, cube => is_plastic(@triangles, @center(cube)))
+  shape(
+    @size,
+    cube => plastic.at(cube) or face_steps.any(step => {
+      other = cube.plus(step)
+      own = @to_surface(cube, other) else return false
+      if not plastic.has(other) { return true }
+      others = @to_surface(other, cube) else panic("the way back meets it too")
+      not plastic.at(other) and not is_less(others, own)
+    }),
+  )
 }
