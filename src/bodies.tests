@@ -49,3 +49,14 @@ pub fn jumble(seed: u64, span: Int) -> List<Triangle> {
 
   triangles
 }
+
+pub fn as_text(triangles: [Triangle], name: Str = "part") -> Text {
+  var text = "solid {name}\n"
+  for triangle in triangles {
+    text.add("facet normal 0 0 0\nouter loop\n")
+    for at in triangle { text.add("vertex {at.x}e-6 {at.y}e-6 {at.z}e-6\n") }
+    text.add("endloop\nendfacet\n")
+  }
+
+  text + "endsolid {name}\n"
+}

@@ -1,5 +1,4 @@
 // The engineer's limits, and exact comparisons of squared thicknesses with them.
-import cli
 
 pub type Number = Decimal(6)
 pub type Length = Number where it > 0, "has to be more than 0"
@@ -7,17 +6,16 @@ pub type Ratio = Number where it >= 1, "has to be at least 1"
 
 const millionths = 1_000_000
 
+pub const default_ratio: Ratio = 2
+pub const default_cube: Length = 1
+
 // The lengths are in any one unit, such as millimeters.
 pub data Limits {
-  min: Length,       // the thinnest wall that's allowed
-  max: Length,       // the thickest wall that's allowed
-  ratio: Ratio = 2,  // how many times thicker a nearby wall may be
-  cube: Length = 1,  // the edge of one cube, in the same unit as --min and --max
-} where min <= max, "--min is above --max"
-
-pub Limits is cli.Cli {
-  min as "--min LENGTH", max as "--max LENGTH", cube as "--cube LENGTH"
-}
+  min: Length,
+  max: Length,
+  ratio: Ratio = default_ratio,
+  cube: Length = default_cube,
+} where min <= max
 
 fn squared(number: Number) -> i128 { i128(number.units) * i128(number.units) }
 
@@ -48,6 +46,13 @@ pub fn Limits.cubes_for(self, length: Length) -> Int {
   claim (result - 1) * @cube.units < length.units <= result * @cube.units
 
   length.units.ceil_div(@cube.units)
+}
+
+// A mesh's wall can read a cube off, so the minimum has to span three.
+pub fn Limits.suit_a_mesh(self) -> Bool {
+  claim result == (3 * @cube.units <= @min.units)
+
+  @cube.units <= @min.units / 3
 }
 
 // Nobody is told both to thicken a wall and to thin it.

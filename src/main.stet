@@ -2,23 +2,33 @@
 import cli
 import io
 import system { Stdin }
-import ./grid { Grid }
 import ./hollows
-import ./limits { Length, Limits }
+import ./limits { Length, Limits, Ratio, default_cube, default_ratio }
 import ./part_file
 import ./pockets { Side }
+import ./reading { Part }
 import ./report
 import ./survey { Survey }
 import ./thickness
 
-// Measures the walls of a part that's built of cubes.
+// Measures the walls of a part that's built of cubes, or is an STL mesh.
 type Command =
   // find heavy lumps, thin webs and abrupt changes
-  | check(part: cli.FileOrDash, Limits, Drawing)
+  | check(part: cli.FileOrDash, Judging, Scale, Drawing)
   // propose cubes to remove from each heavy lump
-  | hollow(part: cli.FileOrDash, Limits, Hollowing, Drawing)
+  | hollow(part: cli.FileOrDash, Judging, Scale, Hollowing, Drawing)
   // list every cube's measurements as CSV
-  | measure(part: cli.FileOrDash)
+  | measure(part: cli.FileOrDash, Scale)
+
+data Judging {
+  min: Length,                   // the thinnest wall that's allowed
+  max: Length,                   // the thickest wall that's allowed
+  ratio: Ratio = default_ratio,  // how many times thicker a nearby wall may be
+} where min <= max, "--min is above --max"
+
+data Scale {
+  cube: Length?,  // the edge of one cube, in the limits' unit (needed for a mesh, or else 1)
+}
 
 data Hollowing {
   side: Side,      // the side that the hollows open on
@@ -33,13 +43,21 @@ data Drawing {
 type Count = Int where it >= 0, "can't be negative"
 
 Command is cli.Cli
+Judging is cli.Cli { min as "--min LENGTH", max as "--max LENGTH" }
+Scale is cli.Cli { cube as "--cube LENGTH" }
 Hollowing is cli.Cli { side as "--from", wall as "--wall LENGTH" }
 Drawing is cli.Cli
 
 const exit_trouble: u8 = 1
 const exit_failure: u8 = 2
 
-fn read_part(path: Path?) -> Grid<Bool> { part_file.parse(io.reader_or_stdin(path).read_all()) }
+fn Judging.limits(self, scale: Scale) -> Limits {
+  Limits { min: @min, max: @max, ratio: @ratio, cube: scale.cube else default_cube }
+}
+
+fn read_part(path: Path?, scale: Scale, limits: Limits?) -> Part {
+  reading.parse(io.reader_or_stdin(path).read_all(), scale.cube, limits)
+}
 
 // With no path, the part is on standard input, which may be redirected from a file.
 fn is_the_part(file: Path, path: Path?) -> Bool {
@@ -47,19 +65,29 @@ fn is_the_part(file: Path, path: Path?) -> Bool {
   Stdin.stat_file() is :ok(input) and io.stat(file) is some(other) and input.is_same_file(other)
 }
 
-fn run_check(path: Path?, limits: Limits, drawing: Drawing) -> u8 {
-  found = Survey(thickness.measure(read_part(path)), limits)
+fn run_check(path: Path?, judging: Judging, scale: Scale, drawing: Drawing) -> u8 {
+  limits = judging.limits(scale)
+  given = read_part(path, scale, limits)
+  found = Survey(thickness.measure(given.solid), limits)
   io.write_stdout(report.check_report(found, drawing.slices))
   if found.is_sound() { 0 } else { exit_trouble }
 }
 
-fn run_hollow(path: Path?, limits: Limits, options: Hollowing, drawing: Drawing) -> u8 {
+fn run_hollow(
+  path: Path?,
+  judging: Judging,
+  scale: Scale,
+  options: Hollowing,
+  drawing: Drawing,
+) -> u8 {
   out = options.out?.path()
   if out is some(output) and is_the_part(output, path) {
     return io.report(exit_failure, "walls: --out would overwrite the original part")
   }
 
-  before = Survey(thickness.measure(read_part(path)), limits)
+  limits = judging.limits(scale)
+  given = read_part(path, scale, limits)
+  before = Survey(thickness.measure(given.solid), limits)
   plan = hollows.plan(before, options.side, limits.cubes_for(options.wall else limits.min))
   if out is some(output) {
     io.save_or_print(output, add => add(part_file.format(plan.solid)))
@@ -70,8 +98,8 @@ fn run_hollow(path: Path?, limits: Limits, options: Hollowing, drawing: Drawing)
   if after.has(:heavy) { exit_trouble } else { 0 }
 }
 
-fn run_measure(path: Path?) -> u8 {
-  solid = read_part(path)
+fn run_measure(path: Path?, scale: Scale) -> u8 {
+  solid = read_part(path, scale, limits: none).solid
   measured = thickness.measure(solid)
   io.with_stdout(add => {
     add("x,y,z,depth_squared,ball_squared,wall_squared\n")
@@ -89,18 +117,14 @@ fn run_measure(path: Path?) -> u8 {
 
 fn run(command: Command) -> u8 {
   match command {
-    :check(file, limits, drawing) => run_check(file.path(), limits, drawing)
-    :hollow(file, limits, options, drawing) => run_hollow(file.path(), limits, options, drawing)
-    :measure(file) => run_measure(file.path())
+    :check(file, judging, scale, drawing) => run_check(file.path(), judging, scale, drawing)
+    :hollow(file, judging, scale, options, drawing) =>
+      run_hollow(file.path(), judging, scale, options, drawing)
+    :measure(file, scale) => run_measure(file.path(), scale)
   }
 }
 
 fn main() -> u8 {
   command = cli.read<Command>("walls") catch e { return cli.report(e) }
-  run(command) catch e {
-    match e {
-      part_file.Problem(problem) => io.report(exit_failure, "walls: {problem}")
-      io.Error(error) => io.report(exit_failure, "walls: {error}")
-    }
-  }
+  run(command) catch e { io.report(exit_failure, "walls: {e}") }
 }

@@ -1,6 +1,8 @@
 // These tests run the real main on a simulated machine.
 import server/scenarios { CommandResult, check_all_or_nothing, read_file, run_command }
+import ./bodies { as_text, box, inside_out, moved, prism }
 import ./grid { Point }
+import ./mesh { Triangle }
 import ./shapes { carved, shape }
 
 const bracket: Str = embed "../samples/bracket.txt"
@@ -480,5 +482,95 @@ test "hollow exits with 1 just if measure shows a heavy cube in what it saved" (
       run_command("measure cored").stdout.lines().filter_map(row => row.cut_last(',').1?.to_int())
     expect not walls.is_empty()
     expect found.exit_code == if walls.any(squared => squared > most * most) { 1 } else { 0 }
+  })
+}
+
+fn in_tenths(triangles: [Triangle]) -> Text {
+  as_text(moved(triangles, corner => corner.map(n => n * 100_000)))
+}
+
+const brick = box(Point(0, 0, 0), Point(63, 60, 60))
+
+test "measure takes a mesh, whose first row has the largest y" with scenarios {
+  expected = """
+    x,y,z,depth_squared,ball_squared,wall_squared
+    0,0,0,1,1,1 0,1,0,1,1,1 1,1,0,1,1,1 0,2,0,1,1,1 1,2,0,1,1,1 2,2,0,1,1,1
+
+    """
+  with_tool(() => {
+    wedge = in_tenths(prism([(0, 30), (0, 0), (30, 0)], 0, 14))
+    expect run_command("measure - --cube 1", input: wedge)
+      == CommandResult { stdout: expected.replace(" ", "\n") }
+    expect run_command("measure pair --cube 7") == run_command("measure pair")
+  })
+}
+
+test "a mesh's cavity stays empty" with scenarios {
+  cavity = inside_out(box(Point(-30, -30, -30), Point(30, 30, 30)))
+  cased = in_tenths(box(Point(-50, -50, -50), Point(50, 50, 50)) + cavity)
+  summary = "6,272 cubes in a grid of 20 x 20 x 20, with walls from 2 to 2.5 thick.\n"
+  with_tool(() => {
+    input = cased.replace("5000000e-6", "5.000000e+00")
+    expect run_command("check - --min 2 --max 3 --cube 0.5 --slices 0", input: input)
+      == CommandResult { stdout: summary + no_trouble }
+  })
+}
+
+test "a mesh that can't be used is refused, and nothing is saved" with scenarios {
+  whole = in_tenths(brick)
+  specks = in_tenths([[Point(0, 0, 0); 3], [Point(60, 60, 60); 3]])
+  (input, message): (List<u8>, Text) = each(
+    (
+      concat([in_tenths(brick[1..])]),
+      "the mesh isn't closed at the edge from (0, 0, 0) to (6.3, 0, 6)",
+    ),
+    (concat([whole.replace("endloop", "end")]), "line 7: expected endloop"),
+    (
+      concat([whole.replace("endsolid part", "")]),
+      "line 85: the mesh is cut short, with no endsolid",
+    ),
+    (
+      concat([whole.replace("6300000e-6", "nan")]),
+      "line 5: a coordinate isn't a number from -100,000 to 100,000",
+    ),
+    (concat([as_text([])]), "the mesh has no triangles"),
+    (concat([specks]), "the mesh fills no cube"),
+    (List.filled(84, u8(0)), "the mesh has no triangles"),
+    (
+      List.filled(80, u8(0)) + [1, 0, 0, 0],
+      "the binary mesh is cut short: it has 84 bytes, but its header calls for 134",
+    ),
+  )
+  with_tool(() => {
+    limits = "--min 1.5 --max 3 --cube 0.5"
+    for command in [
+      "measure - --cube 0.5",
+      "check - {limits}",
+      "hollow - {limits} --from top --out cored",
+    ] {
+      expect run_command(command, input: input) == refusal(message)
+    }
+
+    expect read_file("cored") is none
+  })
+}
+
+test "so is a --cube that's missing, too coarse or too fine" with scenarios {
+  (command, message) = each(
+    ("measure -", "a mesh needs --cube"),
+    ("check - --min 3 --max 3", "a mesh needs --cube"),
+    ("hollow - --min 3 --max 3 --from top", "a mesh needs --cube"),
+    (
+      "check - --min 1.499999 --max 3 --cube 0.5",
+      "for a mesh, --cube can be at most a third of --min",
+    ),
+    (
+      "hollow - --min 1 --max 3 --cube 0.5 --from top",
+      "for a mesh, --cube can be at most a third of --min",
+    ),
+    ("measure - --cube 0.015", "this --cube makes a grid of over 64,000,000 cubes"),
+  )
+  with_tool(() => {
+    expect run_command(command, input: in_tenths(brick)) == refusal(message)
   })
 }
