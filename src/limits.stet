@@ -55,6 +55,16 @@ pub fn Limits.suit_a_mesh(self) -> Bool {
   @cube.units <= @min.units / 3
 }
 
+// The fewest whole cubes that make up the minimum, even if a mesh's face lies half a cube inside
+// them. If that's beyond an Int, the largest Int leaves no room for a hollow either.
+pub fn Limits.cubes_for_a_mesh(self) -> Int {
+  claim result > 0 and (2 * result - 3) * @cube.units < 2 * @min.units
+  claim result == Int.max_value() or (2 * result - 1) * @cube.units >= 2 * @min.units
+
+  edge = i128(@cube.units)
+  Int.of((2 * i128(@min.units) + 3 * edge - 1) / (2 * edge)) else Int.max_value()
+}
+
 // Nobody is told both to thicken a wall and to thin it.
 pub proof fn never_both_thin_and_heavy(limits: Limits, wall: u32) {
   claim not (limits.is_thin(wall) and limits.is_heavy(wall))
@@ -80,4 +90,6 @@ test "the largest numbers don't overflow" {
   limits = Limits { min: huge, max: huge, ratio: huge, cube: huge }
   widest = u32.max_value()
   expect limits.is_heavy(widest) and not limits.is_thin(widest) and not limits.is_abrupt(1, widest)
+  expect limits.cubes_for_a_mesh() == 2
+  expect Limits { ..limits, cube: 0.000001 }.cubes_for_a_mesh() == Int.max_value()
 }

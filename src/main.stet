@@ -88,7 +88,7 @@ fn run_hollow(
   limits = judging.limits(scale)
   given = read_part(path, scale, limits)
   before = Survey(thickness.measure(given.solid), limits)
-  plan = hollows.plan(before, options.side, limits.cubes_for(options.wall else limits.min))
+  plan = hollows.plan(before, options.side, given.first_wall(options.wall, limits))
   if out is some(output) {
     io.save_or_print(output, add => add(part_file.format(plan.solid)))
   }

@@ -574,3 +574,18 @@ test "so is a --cube that's missing, too coarse or too fine" with scenarios {
     expect run_command(command, input: in_tenths(brick)) == refusal(message)
   })
 }
+
+test "a mesh's hollow starts from at least the minimum and half a cube" with scenarios {
+  (options, kept) = each(
+    ("--min 1.5", "2"),
+    ("--min 1.75", "2"),
+    ("--min 1.750001", "2.5"),
+    ("--min 1.5 --wall 0.5", "2"),
+    ("--min 1.5 --wall 2.1", "2.5"),
+  )
+  with_tool(() => {
+    command = "hollow - {options} --max 3 --cube 0.5 --from top --slices 0"
+    printed = run_command(command, input: in_tenths(brick)).stdout
+    expect printed.contains("for walls of {kept}, in") and not printed.contains("withdrawn")
+  })
+}

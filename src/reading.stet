@@ -21,6 +21,12 @@ pub Problem is Shown {
 // `in_mesh` is none for a typed part.
 pub data Part { solid: Grid<Bool>, in_mesh: Placement? }
 
+// How many cubes the first pockets leave around them.
+pub fn Part.first_wall(self, wall: Length?, limits: Limits) -> Int {
+  asked = limits.cubes_for(wall else limits.min)
+  if @in_mesh is none { asked } else { max(asked, limits.cubes_for_a_mesh()) }
+}
+
 // `limits` are those that the part is to be judged by, if any.
 pub fn parse(bytes: [u8], cube: Length?, limits: Limits?) -> Part {
   triangles = stl_file.parse(bytes)
