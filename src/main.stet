@@ -69,7 +69,7 @@ fn run_check(path: Path?, judging: Judging, scale: Scale, drawing: Drawing) -> u
   limits = judging.limits(scale)
   given = read_part(path, scale, limits)
   found = Survey(thickness.measure(given.solid), limits)
-  io.write_stdout(report.check_report(found, drawing.slices))
+  io.write_stdout(report.check_report(found, drawing.slices, given.in_mesh))
   if found.is_sound() { 0 } else { exit_trouble }
 }
 
@@ -94,7 +94,9 @@ fn run_hollow(
   }
 
   after = Survey(plan.measured, limits)
-  io.write_stdout(report.hollow_report(before, plan.hollows, after, options.side, drawing.slices))
+  io.write_stdout(
+    report.hollow_report(before, plan.hollows, after, options.side, drawing.slices, given.in_mesh)
+  )
   if after.has(:heavy) { exit_trouble } else { 0 }
 }
 

@@ -589,3 +589,67 @@ test "a mesh's hollow starts from at least the minimum and half a cube" with sce
     expect printed.contains("for walls of {kept}, in") and not printed.contains("withdrawn")
   })
 }
+
+test "check says where a spot is in a mesh of several solids" with scenarios {
+  expected = """
+    2,406 cubes in a grid of 24 x 20 x 10, with walls from 2 to 4.5 thick.
+    1 heavy lump, 0 thin webs, 0 abrupt changes.
+
+    heavy lump 1: 4.5 thick at (4, 4, 4), above the maximum of 3
+      in the mesh at (12.25, 21.75, -0.75)
+      804 cubes in (0, 0, 0) to (9, 9, 9)
+
+    """
+  plate = in_tenths(box(Point(100, 140, -30), Point(220, 240, -10)))
+  boss = in_tenths(box(Point(100, 195, -20), Point(145, 240, 20)))
+  with_tool(() => {
+    command = "check - --min 1.5 --max 3 --cube 0.5 --ratio 3 --slices 0"
+    expect run_command(command, input: plate + boss)
+      == CommandResult { exit_code: 1, stdout: expected }
+  })
+}
+
+test "a hinge that lies between two layers of centers is found" with scenarios {
+  expected = """
+    469 cubes in a grid of 19 x 7 x 4, with walls from 0.5 to 2 thick.
+    0 heavy lumps, 1 thin web, 0 abrupt changes.
+
+    thin web 1: 0.5 thick at (9, 3, 0), below the minimum of 1.5
+      in the mesh at (4.75, 1.75, 0.25)
+      21 cubes in (8, 0, 0) to (10, 6, 0)
+
+    """
+  leaves = box(Point(0, 0, 0), Point(40, 35, 20)) + box(Point(55, 0, 0), Point(95, 35, 20))
+  hinged = in_tenths(leaves + box(Point(30, 0, 3), Point(65, 35, 5)))
+  with_tool(() => {
+    command = "check - --min 1.5 --max 3 --cube 0.5 --ratio 9 --slices 0"
+    expect run_command(command, input: hinged) == CommandResult { exit_code: 1, stdout: expected }
+  })
+}
+
+const hollow_brick = "hollow - --min 1.5 --max 3 --cube 0.5 --from top --slices 0"
+const cored_brick = "1,712 cubes in a grid of 13 x 12 x 12, with walls from 2 to 2.5 thick.\n"
+
+test "hollow says where a lump and its pocket are in the mesh" with scenarios {
+  expected = """
+    Before: 1,872 cubes in a grid of 13 x 12 x 12, with walls from 6 to 6 thick.
+    1 heavy lump, 0 thin webs, 0 abrupt changes.
+
+    heavy lump 1: 6 thick at (6, 5, 5), above the maximum of 3
+      in the mesh at (3.15, 3.25, 2.75)
+      proposed: from the top, remove 160 cubes for walls of 2, in (4, 4, 4) to (8, 7, 11)
+      in the mesh from (1.9, 2, 2) to (4.4, 4, 6)
+
+    After: {cored_brick}{no_trouble}
+    """
+  with_tool(() => {
+    expect run_command(hollow_brick, input: in_tenths(brick)) == CommandResult { stdout: expected }
+  })
+}
+
+test "a pocket from the front opens at the mesh's least y" with scenarios {
+  with_tool(() => {
+    printed = run_command(hollow_brick.replace("top", "front"), input: in_tenths(brick)).stdout
+    expect printed.contains("  in the mesh from (1.9, 0, 2) to (4.4, 4, 4)\n")
+  })
+}

@@ -43,7 +43,16 @@ fn Placement.at(self, half_cubes: Point) -> Position {
   }
 }
 
+// A cube's left, back, bottom corner.
+pub fn Placement.corner(self, cube: Point) -> Position { @at(cube.map(n => 2 * n)) }
+
 pub fn Placement.center(self, cube: Point) -> Position { @at(cube.map(n => 2 * n + 1)) }
+
+// The least and greatest coordinates of the faces of a box of cubes.
+pub fn Placement.faces(self, cubes: Bounds) -> (Position, Position) {
+  (near, far) = (@corner(cubes.low), @corner(cubes.high.map(n => n + 1)))
+  (Position { ..near, y: far.y }, Position { ..far, y: near.y })
+}
 
 // How far a mesh's corner is from the first cube's center, in half millionths along the grid's
 // axes.

@@ -2,6 +2,7 @@
 import ./grid { Bounds, Grid, Point }
 import ./hollows { Hollow, Proposal, Withdrawal }
 import ./limits { Length, Limits, Number }
+import ./placement { Placement, Position }
 import ./pockets { Side }
 import ./slices
 import ./spots { Spot }
@@ -21,18 +22,52 @@ fn counted(count: Int, thing: Str) -> Text { count.with_noun(thing, "{thing}s") 
 
 fn number_text(number: Number) -> Text { number.text().without_trailing_zeros() }
 
-// Shows a squared thickness as a length, with two more decimal places than the cube's edge has.
+// A length is shown with two more decimal places than the cube's edge has.
+fn places_for(cube: Length) -> Int { 2 + (number_text(cube).cut('.').1?.size else 0) }
+
+// Shows a squared thickness as a length.
 fn thickness_text(wall: u32, cube: Length) -> Text {
-  edge = number_text(cube)
-  places = 2 + (edge.cut('.').1?.size else 0)
   length = F64(wall).sqrt() * F64(cube.units) / F64(10.pow(Number.places))
-  length.to_fixed(places).without_trailing_zeros()
+  length.to_fixed(places_for(cube)).without_trailing_zeros()
 }
 
 test thickness_text {
   100, 1   => "10"
   2, 1     => "1.41"
   2, 0.005 => "0.00707"
+}
+
+type Coordinate = Decimal(7)
+
+fn coordinate_text(half_millionths: Int, cube: Length) -> Text {
+  rounded = Coordinate.units(5 * half_millionths).round(places_for(cube), :half_up)
+    else panic("a coordinate is near the mesh")
+  rounded.text().without_trailing_zeros()
+}
+
+test coordinate_text {
+  24_500_000, 0.5    => "12.25"
+  10_000, 1          => "0.01"
+  -10_000, 1         => "-0.01"
+  -9_999, 1          => "0"
+  200_000_000_000, 1 => "100000"
+  -1, 0.000001       => "-0.0000005"
+}
+
+fn position_text(at: Position, cube: Length) -> Text {
+  "({[at.x, at.y, at.z].map(n => coordinate_text(Int(n), cube)).join(", ")})"
+}
+
+// These two lines are left out for a typed part.
+fn center_line(in_mesh: Placement?, cube: Point) -> Text {
+  placed = in_mesh else return ""
+  "  in the mesh at {position_text(placed.center(cube), placed.cube)}\n"
+}
+
+fn faces_line(in_mesh: Placement?, cubes: [Point]) -> Text {
+  placed = in_mesh else return ""
+  (least, greatest) = placed.faces(Bounds.around(cubes))
+  "  in the mesh from {position_text(least, placed.cube)} to {position_text(greatest, placed.cube)}\n"
 }
 
 fn summary(survey: Survey) -> Text {
@@ -81,7 +116,7 @@ fn symbol(survey: Survey, cube: Point, preferred: Trouble) -> Char {
 }
 
 // Lists every spot, and draws the worst `drawn` of each kind.
-pub fn check_report(survey: Survey, drawn: Int) -> Text {
+pub fn check_report(survey: Survey, drawn: Int, in_mesh: Placement?) -> Text {
   wall = survey.measured.wall
   var text = summary(survey)
   if drawn > 0 and not survey.is_sound() { text.add("{key}, @ the spot's worst cube.\n") }
@@ -89,6 +124,7 @@ pub fn check_report(survey: Survey, drawn: Int) -> Text {
     for rank, spot in survey.spots(trouble) {
       bounds = Bounds.around(spot.cubes)
       text.add("\n{heading(survey, spot, rank)}\n")
+      text.add(center_line(in_mesh, spot.worst))
       text.add("  {counted(spot.cubes.size, "cube")} in {bounds}\n")
       if rank >= drawn { continue }
       text.add(slices.draw(wall.window(bounds, margin), spot.worst, cube => {
@@ -133,6 +169,7 @@ pub fn hollow_report(
   after: Survey,
   side: Side,
   drawn: Int,
+  in_mesh: Placement?,
 ) -> Text {
   limits = before.limits
   var text = "Before: {summary(before)}", drawn_so_far = 0
@@ -143,6 +180,7 @@ pub fn hollow_report(
   for rank, lump in before.spots(:heavy) {
     hollow = hollows[rank]
     text.add("\n{heading(before, lump, rank)}\n")
+    text.add(center_line(in_mesh, lump.worst))
     for withdrawal in hollow.withdrawn { text.add(withdrawal_text(withdrawal, limits)) }
     proposal = hollow.standing else {
       reason = if hollow.withdrawn.is_empty() {
@@ -156,6 +194,7 @@ pub fn hollow_report(
     }
 
     text.add(proposal_text(proposal, side, limits))
+    text.add(faces_line(in_mesh, proposal.cubes))
     if drawn_so_far < drawn {
       text.add(pocket_slices(proposal, before, after))
       drawn_so_far += 1
