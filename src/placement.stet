@@ -34,6 +34,11 @@ pub fn Placement.centered(extent: Bounds, cube: Length) -> Placement {
   Placement { start, cube }
 }
 
+// Lays a typed part's grid with its least coordinates at the origin.
+pub fn Placement.at_origin(size: Point, cube: Length) -> Placement {
+  Placement { start: Position { x: 0, y: 2 * i128(size.y) * cube.units, z: 0 }, cube }
+}
+
 fn Placement.at(self, half_cubes: Point) -> Position {
   edge = i128(@cube.units)
   Position {
@@ -47,6 +52,14 @@ fn Placement.at(self, half_cubes: Point) -> Position {
 pub fn Placement.corner(self, cube: Point) -> Position { @at(cube.map(n => 2 * n)) }
 
 pub fn Placement.center(self, cube: Point) -> Position { @at(cube.map(n => 2 * n + 1)) }
+
+// The cube that a position is inside, or none if it's on a face.
+pub fn Placement.cube_around(self, at: Position) -> Point? {
+  (x, y, z) = (at.x - @start.x, @start.y - at.y, at.z - @start.z)
+  edge = 2 * i128(@cube.units)
+  if [x, y, z].any(n => n % edge == 0) { return none }
+  Point(Int(x.floor_div(edge)), Int(y.floor_div(edge)), Int(z.floor_div(edge)))
+}
 
 // The least and greatest coordinates of the faces of a box of cubes.
 pub fn Placement.faces(self, cubes: Bounds) -> (Position, Position) {
