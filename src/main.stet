@@ -5,9 +5,11 @@ import system { Stdin }
 import ./hollows
 import ./limits { Length, Limits, Ratio, default_cube, default_ratio }
 import ./part_file
+import ./placement { Placement }
 import ./pockets { Side }
 import ./reading { Part }
 import ./report
+import ./surface
 import ./survey { Survey }
 import ./thickness
 
@@ -33,7 +35,7 @@ data Scale {
 data Hollowing {
   side: Side,      // the side that the hollows open on
   wall: Length?,   // the wall to leave around a hollow (--min by default)
-  out: cli.File?,  // save the hollowed part in this file
+  out: cli.File?,  // save the hollowed part in this file, as a mesh if it ends in .stl
 }
 
 data Drawing {
@@ -53,6 +55,10 @@ const exit_failure: u8 = 2
 
 fn Judging.limits(self, scale: Scale) -> Limits {
   Limits { min: @min, max: @max, ratio: @ratio, cube: scale.cube else default_cube }
+}
+
+fn Hollowing.saves_a_mesh(self) -> Bool {
+  @out is some(file) and file.text().lower_ascii().ends_with(".stl")
 }
 
 fn read_part(path: Path?, scale: Scale, limits: Limits?) -> Part {
@@ -90,7 +96,16 @@ fn run_hollow(
   before = Survey(thickness.measure(given.solid), limits)
   plan = hollows.plan(before, options.side, given.first_wall(options.wall, limits))
   if out is some(output) {
-    io.save_or_print(output, add => add(part_file.format(plan.solid)))
+    contents = if options.saves_a_mesh() {
+      surface.format(
+        plan.solid,
+        given.in_mesh else Placement.at_origin(plan.solid.size, limits.cube),
+      )
+    } else {
+      part_file.format(plan.solid).into_bytes()
+    }
+
+    io.save_or_print(output, add => add(contents))
   }
 
   after = Survey(plan.measured, limits)

@@ -1,8 +1,11 @@
 // These tests run the real main on a simulated machine.
-import server/scenarios { CommandResult, check_all_or_nothing, read_file, run_command }
+import server/scenarios {
+  CommandResult, check_all_or_nothing, read_file, read_file_bytes, run_command,
+}
 import ./bodies { as_text, box, inside_out, moved, prism }
 import ./grid { Point }
-import ./mesh { Triangle }
+import ./mesh { Mesh, Triangle }
+import ./stl_file
 import ./shapes { carved, shape }
 
 const bracket: Str = embed "../samples/bracket.txt"
@@ -393,7 +396,8 @@ test "--out can't name the original part" with scenarios {
 }
 
 test "the hollowed part is saved whole or not at all" with scenarios {
-  with_tool(() => check_all_or_nothing("hollow pair --min 1 --max 1 --from top --out cored"))
+  name = each("cored", "cored.stl")
+  with_tool(() => check_all_or_nothing("hollow pair --min 1 --max 1 --from top --out {name}"))
 }
 
 test "hollow counts a cube once, even if two stretches of core lie behind it" with scenarios {
@@ -651,5 +655,53 @@ test "a pocket from the front opens at the mesh's least y" with scenarios {
   with_tool(() => {
     printed = run_command(hollow_brick.replace("top", "front"), input: in_tenths(brick)).stdout
     expect printed.contains("  in the mesh from (1.9, 0, 2) to (4.4, 4, 4)\n")
+  })
+}
+
+fn saved_extent(name: Str) -> Text {
+  bytes = read_file_bytes(name) else panic("nothing was saved")
+  saved = Mesh(stl_file.parse(bytes) else panic("it's no STL")) catch e { panic("{e}") }
+  "{saved.bounds()}"
+}
+
+test "hollow saves a mesh of the cubes that are left, where they lay" with scenarios {
+  name = each("cored.stl", "CORED.Stl")
+  with_tool(() => {
+    printed = run_command(hollow_brick, input: in_tenths(brick))
+    for out in [name, "stl", "cored.stl.txt"] {
+      expect run_command("{hollow_brick} --out {out}", input: in_tenths(brick)) == printed
+    }
+
+    expect run_command("check {name} --min 1.5 --max 3 --cube 0.5 --slices 0")
+      == CommandResult { stdout: cored_brick + no_trouble }
+    expect saved_extent(name) == "(-100000, 0, 0) to (6400000, 6000000, 6000000)"
+    expect read_file("stl")?.count("#") == 1712 and read_file("cored.stl.txt") == read_file("stl")
+    expect run_command("measure - --cube 0.5", input: read_file_bytes(name) else [])
+      == run_command("measure stl")
+  })
+}
+
+test "a typed part's mesh starts at the origin" with scenarios {
+  with_tool(() => {
+    expect run_command("{hollow_bracket} --wall 1 --out cored.stl")
+      == CommandResult { stdout: hollowed }
+    expect saved_extent("cored.stl") == "(0, 0, 0) to (22000000, 10000000, 8000000)"
+    expect run_command("{hollow_bracket} --wall 1 --out cored").exit_code == 0
+    expect run_command("measure cored.stl --cube 1") == run_command("measure cored")
+  })
+}
+
+test "a mesh that wouldn't read back is refused, and the old file is kept" with scenarios {
+  far = as_text(box(Point(99_999_000_000, 0, 0), Point(99_999_012_000, 12_000, 12_000)))
+  with_tool(() => {
+    scenarios.write_file("cored.stl", "an earlier one")
+    expect run_command(
+      "hollow - --min 0.003 --max 0.006 --cube 0.001 --from top --out cored.stl",
+      input: far,
+    )
+      == refusal(
+        "an STL wouldn't read back as the same cubes: they're too far from the origin, or too many"
+      )
+    expect read_file("cored.stl") == "an earlier one"
   })
 }
