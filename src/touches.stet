@@ -20,11 +20,14 @@ pub fn Fraction.taken_from(self, whole: Int) -> Fraction {
   Fraction { over: i128(whole) * @under - @over, under: @under }
 }
 
-// This divides where its claim multiplies, since those products can be beyond an i128.
 pub fn Fraction.is_below(self, other: Fraction) -> Bool {
   claim result == (@over * other.under < other.over * @under)
 
-  (@over.mul_div(other.under, @under, :floor) else panic("a fraction is in range")) < other.over
+  // A product that's beyond an i128 is slow, so the whole parts are compared first.
+  (whole, other_whole) = (@over.floor_div(@under), other.over.floor_div(other.under))
+  if whole != other_whole { return whole < other_whole }
+  (rest, other_rest) = (@over.floor_mod(@under), other.over.floor_mod(other.under))
+  (other.under.mul_div(rest, @under, :floor) else never) < other_rest
 }
 
 // Both ends are included.
