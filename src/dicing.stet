@@ -52,7 +52,11 @@ data Centers { edge: Int } where edge > 0
 
 fn Centers.at(self, number: Int) -> Int { 2 * (number * @edge) }
 
-fn Centers.last_up_to(self, position: Int) -> Int { position.floor_div(2).floor_div(@edge) }
+fn Centers.last_up_to(self, position: Int) -> Int {
+  claim 2 * result * @edge <= position < 2 * (result + 1) * @edge
+
+  position.floor_div(2).floor_div(@edge)
+}
 
 // Both ends are included.
 data Span { first: Int, last: Int }
@@ -148,8 +152,16 @@ fn fill_line(met: [Touch], count: Int, centers: Centers) -> List<Bool> {
     }
   }
 
-  var filled = plastic_centers(met, count, centers)
-  for gap, film in films(met, filled, centers) {
+  plastic = plastic_centers(met, count, centers)
+  found = films(met, plastic, centers)
+  var filled = copy plastic
+  for gap, film in found {
+    invariant filled.size == count
+    invariant every number in 0..count { filled[number] or not plastic[number] }
+    invariant every done: Int {
+      if found.has(done) and not _rest.has(done) { is_covered(filled, done) }
+    }
+
     if gap == -1 {
       filled[0] = true
     } else if gap == count - 1 {
@@ -162,11 +174,21 @@ fn fill_line(met: [Touch], count: Int, centers: Centers) -> List<Bool> {
     }
   }
 
+  prove every each in met { is_covered(filled, centers.gap_of(each.stretch.from)) }
+  prove every each in met {
+    centers.within(each.stretch).first <= centers.gap_of(each.stretch.from) + 1
+  }
+
   filled
 }
 
 // For each gap with plastic in it but at neither center, where that plastic begins and ends.
 fn films(met: [Touch], plastic: [Bool], centers: Centers) -> Map<Int, Stretch> {
+  claim every each in met {
+    gap = centers.gap_of(each.stretch.from)
+    is_covered(plastic, gap) or result.has(gap)
+  }
+
   var found = Map<Int, Stretch>()
   for each in met {
     gap = centers.gap_of(each.stretch.from)
@@ -180,6 +202,13 @@ fn films(met: [Touch], plastic: [Bool], centers: Centers) -> Map<Int, Stretch> {
 
 // A center is plastic if it's on a triangle, or if the winding number there isn't zero.
 fn plastic_centers(met: [Touch], count: Int, centers: Centers) -> List<Bool> {
+  claim result.size == count
+  claim every each in met {
+    every number in centers.within(each.stretch).first..=centers.within(each.stretch).last {
+      result.get(number) == true
+    }
+  }
+
   var plastic = List.filled(count, false), turns = List.filled(count + 1, 0)
   for each in met {
     on = centers.within(each.stretch)

@@ -31,9 +31,13 @@ spec fn runs(triangles: [Triangle], from: Point, to: Point) -> Int {
 }
 
 spec fn runs_in(corners: Triangle, from: Point, to: Point) -> Int {
-  (if corners[0] == from and corners[1] == to { 1 } else { 0 })
-    + (if corners[1] == from and corners[2] == to { 1 } else { 0 })
-    + (if corners[2] == from and corners[0] == to { 1 } else { 0 })
+  once(corners[0], corners[1], from, to)
+    + once(corners[1], corners[2], from, to)
+    + once(corners[2], corners[0], from, to)
+}
+
+spec fn once(start: Point, end: Point, from: Point, to: Point) -> Int {
+  if start == from and end == to { 1 } else { 0 }
 }
 
 spec fn is_closed(triangles: [Triangle]) -> Bool {
@@ -53,6 +57,7 @@ pub fn Mesh.new(take triangles: List<Triangle>) -> Mesh {
   if triangles.is_empty() { fail Problem.no_triangles }
   open = open_edges(triangles).keys()
   if open.min_by(((from, to)) => (rank(from), rank(to))) is some((from, to)) {
+    prove runs(triangles, from, to) > runs(triangles, to, from)
     fail Problem.open(from, to)
   }
 
@@ -73,18 +78,50 @@ fn rank(point: Point) -> (Int, Int, Int) { (point.x, point.y, point.z) }
 // For each edge that's run along more often one way, how many more times.
 type Surplus = Map<(Point, Point), Int>
 
+spec fn is_one_way(surplus: Surplus) -> Bool {
+  every from: Point {
+    every to: Point {
+      if surplus.get((from, to)) is some(more) { more > 0 and not surplus.has((to, from)) }
+    }
+  }
+}
+
+spec fn net(surplus: Surplus, from: Point, to: Point) -> Int {
+  (surplus.get((from, to)) else 0) - (surplus.get((to, from)) else 0)
+}
+
+spec fn is_surplus_of(triangles: [Triangle], surplus: Surplus) -> Bool {
+  every from: Point {
+    every to: Point {
+      net(surplus, from, to) == runs(triangles, from, to) - runs(triangles, to, from)
+    }
+  }
+}
+
 fn add_run(edit surplus: Surplus, from: Point, to: Point) {
+  proved require is_one_way(surplus)
+  claim is_one_way(surplus)
+  claim every a: Point {
+    every b: Point {
+      net(surplus, a, b) == net(old surplus, a, b) + once(from, to, a, b) - once(from, to, b, a)
+    }
+  }
+
   if from == to { return }
   match surplus.get((to, from)) {
-    none => surplus.increment((from, to))
+    none => surplus.get_or_insert((from, to), 0) += 1
     some(1) => surplus.swap_remove((to, from))
     some(more) => surplus[(to, from)] = more - 1
   }
 }
 
 fn open_edges(triangles: [Triangle]) -> Surplus {
+  claim is_one_way(result) and is_surplus_of(triangles, result)
+
   var surplus = Surplus()
-  for corners in triangles {
+  for at, corners in triangles {
+    invariant is_one_way(surplus) and is_surplus_of(triangles[..at], surplus)
+
     add_run(edit surplus, corners[0], corners[1])
     add_run(edit surplus, corners[1], corners[2])
     add_run(edit surplus, corners[2], corners[0])

@@ -23,6 +23,11 @@ pub data Part { solid: Grid<Bool>, in_mesh: Placement? }
 
 // How many cubes the first pockets leave around them.
 pub fn Part.first_wall(self, wall: Length?, limits: Limits) -> Int {
+  // In a mesh, the minimum is left even if the face lies half a cube inside the cubes.
+  claim @in_mesh is none
+    or result == Int.max_value()
+    or (2 * result - 1) * limits.cube.units >= 2 * limits.min.units
+
   asked = limits.cubes_for(wall else limits.min)
   if @in_mesh is none { asked } else { max(asked, limits.cubes_for_a_mesh()) }
 }

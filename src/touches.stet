@@ -12,9 +12,17 @@ pub fn Fraction.new(over: i128, under: i128 = 1) -> Fraction {
   if under > 0 { Fraction { over, under } } else { Fraction { over: -over, under: -under } }
 }
 
-pub fn Fraction.floor(self) -> Int { Int(@over.floor_div(@under)) }
+pub fn Fraction.floor(self) -> Int {
+  claim result * @under <= @over < (result + 1) * @under
 
-pub fn Fraction.ceiling(self) -> Int { -Int((-@over).floor_div(@under)) }
+  Int(@over.floor_div(@under))
+}
+
+pub fn Fraction.ceiling(self) -> Int {
+  claim (result - 1) * @under < @over <= result * @under
+
+  -Int((-@over).floor_div(@under))
+}
 
 pub fn Fraction.taken_from(self, whole: Int) -> Fraction {
   Fraction { over: i128(whole) * @under - @over, under: @under }
@@ -25,9 +33,32 @@ pub fn Fraction.is_below(self, other: Fraction) -> Bool {
 
   // A product that's beyond an i128 is slow, so the whole parts are compared first.
   (whole, other_whole) = (@over.floor_div(@under), other.over.floor_div(other.under))
+  proof whole_parts_decide(@over, @under, whole, other.over, other.under, other_whole)
+  proof whole_parts_decide(other.over, other.under, other_whole, @over, @under, whole)
   if whole != other_whole { return whole < other_whole }
   (rest, other_rest) = (@over.floor_mod(@under), other.over.floor_mod(other.under))
-  (other.under.mul_div(rest, @under, :floor) else never) < other_rest
+  scaled = other.under.mul_div(rest, @under, :floor) else never
+  proof rests_decide(@over, @under, rest, other.over, other.under, other_rest, whole, scaled)
+  scaled < other_rest
+}
+
+// About the fractions a / b and c / d, whose whole parts are m and n.
+proof fn whole_parts_decide(a: Int, b: Int, m: Int, c: Int, d: Int, n: Int) {
+  require b > 0, d > 0, a < (m + 1) * b, n * d <= c
+  claim if m < n { a * d < c * b } by {
+    prove a < n * b
+    prove a * d < n * b * d <= c * b
+  }
+}
+
+// The same fractions, with one whole part and the rests r and s.
+proof fn rests_decide(a: Int, b: Int, r: Int, c: Int, d: Int, s: Int, whole: Int, scaled: Int) {
+  require b > 0, d > 0, a == whole * b + r, c == whole * d + s
+  require scaled * b <= d * r < (scaled + 1) * b
+  claim (scaled < s) == (a * d < c * b)
+
+  prove a * d - c * b == d * r - s * b
+  prove (scaled < s) == (d * r < s * b)
 }
 
 // Both ends are included.
