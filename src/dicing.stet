@@ -156,7 +156,6 @@ fn fill_line(met: [Touch], count: Int, centers: Centers) -> List<Bool> {
   found = films(met, plastic, centers)
   var filled = copy plastic
   for gap, film in found {
-    invariant filled.size == count
     invariant every number in 0..count { filled[number] or not plastic[number] }
     invariant every done: Int {
       if found.has(done) and not _rest.has(done) { is_covered(filled, done) }

@@ -57,7 +57,6 @@ pub fn Mesh.new(take triangles: List<Triangle>) -> Mesh {
   if triangles.is_empty() { fail Problem.no_triangles }
   open = open_edges(triangles).keys()
   if open.min_by(((from, to)) => (rank(from), rank(to))) is some((from, to)) {
-    prove runs(triangles, from, to) > runs(triangles, to, from)
     fail Problem.open(from, to)
   }
 

@@ -45,10 +45,7 @@ pub fn Fraction.is_below(self, other: Fraction) -> Bool {
 // About the fractions a / b and c / d, whose whole parts are m and n.
 proof fn whole_parts_decide(a: Int, b: Int, m: Int, c: Int, d: Int, n: Int) {
   require b > 0, d > 0, a < (m + 1) * b, n * d <= c
-  claim if m < n { a * d < c * b } by {
-    prove a < n * b
-    prove a * d < n * b * d <= c * b
-  }
+  claim if m < n { a * d < c * b }
 }
 
 // The same fractions, with one whole part and the rests r and s.
@@ -56,9 +53,6 @@ proof fn rests_decide(a: Int, b: Int, r: Int, c: Int, d: Int, s: Int, whole: Int
   require b > 0, d > 0, a == whole * b + r, c == whole * d + s
   require scaled * b <= d * r < (scaled + 1) * b
   claim (scaled < s) == (a * d < c * b)
-
-  prove a * d - c * b == d * r - s * b
-  prove (scaled < s) == (d * r < s * b)
 }
 
 // Both ends are included.
