@@ -1,5 +1,4 @@
 // Turns a mesh into cubes, by following every line of centers along each of the three axes.
-import arrays
 import ./grid { Axis, Grid, Point }
 import ./limits { Length }
 import ./mesh { Mesh, Triangle }
@@ -27,14 +26,19 @@ pub fn dice(mesh: Mesh, cube: Length) -> Diced {
   if i128(size.x) * size.y * size.z > most_cubes { fail Problem.too_many_cubes }
 
   by_axis = Axis.all.map(axis => {
-    triangles =
-      mesh.triangles.map(corners => arrays.map(corners, at => led_by(axis, placement.offset(at))))
+    triangles = mesh.triangles.map(
+      triangle => with_corners(triangle, at => led_by(axis, placement.offset(at)))
+    )
     fill_rows(triangles, led_by(axis, size), Centers { edge: cube.units })
   })
 
   solid = Grid.of(size, at => Axis.all.any(axis => by_axis[Int(axis)].at(led_by(axis, at))))
   if not solid.cells.has(true) { fail Problem.no_cubes }
   Diced { solid, placement }
+}
+
+fn with_corners(triangle: Triangle, change: fn(Point) -> Point) -> Triangle {
+  [change(triangle[0]), change(triangle[1]), change(triangle[2])]
 }
 
 // Turns space so that this axis lies along x.
@@ -70,7 +74,7 @@ fn Centers.within(self, stretch: Stretch) -> Span {
 }
 
 fn Centers.beside(self, triangle: Triangle, axis: Axis) -> Span {
-  [a, b, c] = arrays.map(triangle, corner => axis.of(corner))
+  (a, b, c) = (axis.of(triangle[0]), axis.of(triangle[1]), axis.of(triangle[2]))
   @between(min(a, min(b, c)), max(a, max(b, c)))
 }
 

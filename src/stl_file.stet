@@ -1,5 +1,4 @@
 // Tells an STL file by its content, and reads and writes the binary form.
-import arrays
 import ./grid { Point }
 import ./mesh { Triangle, farthest }
 import ./part_file { byte_order_mark }
@@ -49,21 +48,30 @@ pub fn parse(bytes: [u8]) -> List<Triangle>? {
 // The product is exact, since an F64 has room for an F32's digits and a million's.
 fn millionths(number: F32) -> Int? { (F64(number) * 1e6).round().to_int(-farthest, farthest) }
 
-fn point_at(record: [u8], at: Int) -> Point? {
-  numbers = arrays.map([at, at + 4, at + 8], start => {
-    millionths(F32.from_bits(record.le32(start) else panic("a record is whole")))
-  })
+fn coordinate_at(record: [u8], at: Int) -> Int? {
+  millionths(F32.from_bits(record.le32(at) else panic("a record is whole")))
+}
 
-  Point(try numbers[0], try numbers[1], try numbers[2])
+fn point_at(record: [u8], at: Int) -> Point? {
+  Point(
+    try coordinate_at(record, at),
+    try coordinate_at(record, at + 4),
+    try coordinate_at(record, at + 8),
+  )
+}
+
+fn triangle_in(record: [u8]) -> Triangle? {
+  [
+    try point_at(record, point_size),
+    try point_at(record, 2 * point_size),
+    try point_at(record, 3 * point_size),
+  ]
 }
 
 fn parse_binary(bytes: [u8]) -> List<Triangle> {
   var triangles = List<Triangle>()
   for record in bytes[header_size..].chunks(record_size) {
-    triangle = arrays.map([1, 2, 3], corner => {
-      point_at(record, corner * point_size) else fail Problem.bad_coordinate(triangles.size + 1)
-    })
-
+    triangle = triangle_in(record) else fail Problem.bad_coordinate(triangles.size + 1)
     triangles.push(triangle)
   }
 

@@ -1,5 +1,4 @@
 // The surface of a part's cubes, as a binary STL.
-import arrays
 import ./grid { Grid, Point, face_steps, is_filled }
 import ./placement { Placement }
 import ./reading
@@ -47,18 +46,18 @@ fn face(cube: Point, step: Point, placed: Placement) -> [Facet; 2] {
     (next.map(n => -n), last.map(n => -n))
   }
 
-  [a, b, c, d] = arrays.map(
-    [first, first.plus(side), first.plus(side).plus(up), first.plus(up)],
-    corner => vector(placed, corner),
-  )
+  (a, b) = (vector(placed, first), vector(placed, first.plus(side)))
+  (c, d) = (vector(placed, first.plus(side).plus(up)), vector(placed, first.plus(up)))
   normal = [F32(step.x), F32(-step.y), F32(step.z)]
   [Facet { normal, corners: [a, b, c] }, Facet { normal, corners: [a, c, d] }]
 }
 
 fn vector(placed: Placement, corner: Point) -> Vector {
   at = placed.corner(corner)
-  arrays.map([at.x, at.y, at.z], half_millionths => F32(F64(half_millionths) / 2e6))
+  [number(at.x), number(at.y), number(at.z)]
 }
+
+fn number(half_millionths: i128) -> F32 { F32(F64(half_millionths) / 2e6) }
 
 // The grid that's read has none of the empty layers that may lie around the cubes.
 fn reads_back(bytes: [u8], solid: Grid<Bool>, placed: Placement) -> Bool {
