@@ -1,8 +1,8 @@
 # Notes
 
 ## Open questions
-- **Should a saved mesh be refused if its grid has empty layers around the cubes?** An STL has no grid, so it reads back without them. I took those as "the same cubes", since each is in the same place, and save it. The grid's size and the positions that count cubes then differ.
-- **Which cube is filled if two films lie between the same two centers?** "That plastic" is taken as all of it together, so just the cube that's nearest to any of it is filled.
+- **May the plastic behind a kept cube stay too?** The ticket takes only the kept cubes out of a pocket. But a core can't get past one, and a kept island would fall out, so rule 7 comes first. Whatever is straight behind a kept cube, seen from the chosen side, stays solid. If that leaves nothing of a first pocket, the report says that `--keep` leaves no room.
+- **Is a low kept rib or pad a new wall?** One that's two or three cubes high can read as thick as the floor under it, as a low lip does. For rule 6, I measure it straight across as a lip is, and withdraw the pocket if it's below `--min`, though `check` might pass it.
 
 ## Rules that must always hold
 1. A distance to the outside is exact, and never an estimate.
@@ -16,8 +16,9 @@
 9. No wall of a mesh vanishes: two empty cubes that share a face never have plastic between their centers.
 10. Turning a mesh by a quarter turn, or reordering its triangles, changes no verdict.
 11. A saved mesh reads back, with the same `--cube`, as the same cubes.
+12. No kept cube is ever removed.
 
-For a mesh, rules 1 to 8 are about the cubes that it's turned into.
+For a mesh, rules 1 to 8 and 12 are about the cubes that it's turned into.
 
 ## Other rules
 - A slanted or curved wall is measured between the inner corners of its steps, and reads thinner than the smooth shape that it stands for.
@@ -37,11 +38,17 @@ For a mesh, rules 1 to 8 are about the cubes that it's turned into.
 - Two cubes are joined, for rule 7, only through shared faces. Plastic that hangs by an edge or a corner already counts as a separate piece.
 - All the hollows are cut and measured together, so that the order of the lumps decides nothing. Each new thin cube counts against the nearest hollow, or against all that tie for nearest. A thin lip counts against the hollow that it's beside.
 - A pocket leaves alone any line of cubes that has another wall in front of it, that would run up a rib or a side wall on its way out, or in which no cube to be cored has a ball above the maximum.
+- Only plastic is kept. The air in a `--keep` box doesn't stand in a pocket's way.
+- A `--keep` box may be flat, or just a point. In a mesh it then keeps the cubes that it's inside, and none if it lies along their faces.
+- `--keep`'s numbers are written as the limits are, so `2.0` and `1e3` are whole. One that's written out in digits may be of any size.
+- `--keep` is only blamed for a lump's first pocket. If that's withdrawn, and nothing is left of a later one, the report says that all were withdrawn.
+- A kept rib is the plastic between two removed cubes in a row or a column of one layer across the pull, if `--keep` spared some of it. Where it's below `--min` for less than two cubes of height or of length, it's a bump.
 - A file is a binary STL if it has just the length that its count of triangles calls for. Otherwise it's a typed part if its first row is all `#` and `.`, a damaged binary STL if there's a zero byte in its first 84, and a text STL if it begins with `solid`. Anything else is refused as a typed part.
 - A text STL's keywords may be in any letter case. A solid's name runs to the end of its line, and a normal is any three words. Nothing but another solid may follow `endsolid`, and nothing may follow a binary STL's last triangle.
 - A coordinate is rounded before anything else is asked of it. So 100000.0000004 is in range, and corners that round alike are one corner.
 - A triangle with no area is still plastic along its length, and counts toward the mesh's extent. A mesh that's inside out is the same part.
 - Of the edges that leave a mesh open, the one with the least coordinates is named.
+- If two films lie between the same two centers, only the cube that's nearest to either is filled, or both if they tie.
 - A mesh's `hollow` starts from `--wall` only if that's more than `--min` plus half a cube.
 - `measure` ignores `--cube` for a typed part, and has no `--min` to hold a mesh's to.
-- A saved mesh has two triangles for each cube's face that's in the open. It counts as reading back if each cube that's read has its center inside the cube that was saved, and none is added or lost. It's saved even if `--cube` is above a third of `--min`, as a typed part's may be.
+- A saved mesh has two triangles for each cube's face that's in the open. It counts as reading back if each cube that's read has its center inside the cube that was saved, and none is added or lost. Empty layers around the cubes don't read back, so the grid's size and the positions that count cubes can differ. It's saved even if `--cube` is above a third of `--min`, as a typed part's may be.
