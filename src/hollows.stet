@@ -12,9 +12,9 @@ part proofs/hollows
 // A cube that a hollow left too thin, and its squared thickness.
 pub data Harm { cube: Point, wall: u32 }
 
-// `kept` is how many cubes of plastic the pocket was shaped to leave around it.
-pub data Proposal { kept: Int, cubes: List<Point> }
-pub data Withdrawal { kept: Int, cube_count: Int, harm: Harm }
+// `wall_cubes` is how many cubes of plastic the pocket was shaped to leave around it.
+pub data Proposal { wall_cubes: Int, cubes: List<Point> }
+pub data Withdrawal { wall_cubes: Int, cube_count: Int, harm: Harm }
 
 // What was tried for one lump, and the proposal that still stands.
 pub data Hollow { withdrawn: List<Withdrawal> = [], standing: Proposal? }
@@ -111,10 +111,10 @@ pub spec fn breaks_nothing_off(before: Measurement, solid: Grid<Bool>) -> Bool {
   }
 }
 
-// Starts with pockets that leave `kept` cubes around them. One that's withdrawn is tried again with
-// a cube more, until it has been tried with a wall above the maximum.
-pub fn plan(survey: Survey, side: Side, kept: Int) -> Plan {
-  require kept > 0
+// Starts with pockets that leave `wall_cubes` cubes around them. One that's withdrawn is tried
+// again with a cube more, until it has been tried with a wall above the maximum.
+pub fn plan(survey: Survey, side: Side, wall_cubes: Int) -> Plan {
+  require wall_cubes > 0
   claim result.hollows.size == survey.spots(:heavy).size
   claim is_left_by(result.hollows, survey.measured, result.solid)
   claim result.measured == measure(result.solid)
@@ -130,7 +130,7 @@ pub fn plan(survey: Survey, side: Side, kept: Int) -> Plan {
 
   (before, limits, lumps) = (survey.measured.wall, survey.limits, survey.spots(:heavy))
   cutter = Cutter(survey.measured, limits, side)
-  var hollows = lumps.map(lump => Hollow { standing: propose(cutter, lump.cubes, kept) })
+  var hollows = lumps.map(lump => Hollow { standing: propose(cutter, lump.cubes, wall_cubes) })
   loop {
     invariant hollows.size == lumps.size and are_pockets(hollows, survey.measured, side)
 
@@ -168,18 +168,18 @@ fn Hollow.withdraw(edit self, harm: Harm, cutter: Cutter, lump: [Point], limits:
   claim is_pocket_or_none(@standing, cutter.measured, cutter.side)
 
   failed = @standing.take() else panic("only a standing proposal owns cubes")
-  @withdrawn.push(Withdrawal { kept: failed.kept, cube_count: failed.cubes.size, harm })
-  if not limits.is_heavy(u32(failed.kept * failed.kept)) {
-    @standing = propose(cutter, lump, failed.kept + 1)
+  @withdrawn.push(Withdrawal { wall_cubes: failed.wall_cubes, cube_count: failed.cubes.size, harm })
+  if not limits.is_heavy(u32(failed.wall_cubes * failed.wall_cubes)) {
+    @standing = propose(cutter, lump, failed.wall_cubes + 1)
   }
 }
 
-fn propose(cutter: Cutter, lump: [Point], kept: Int) -> Proposal? {
-  proved require kept > 0
+fn propose(cutter: Cutter, lump: [Point], wall_cubes: Int) -> Proposal? {
+  proved require wall_cubes > 0
   claim is_pocket_or_none(result, cutter.measured, cutter.side)
 
-  cubes = cutter.pocket(lump, kept)
-  if cubes.is_empty() { none } else { Proposal { kept, cubes } }
+  cubes = cutter.pocket(lump, wall_cubes)
+  if cubes.is_empty() { none } else { Proposal { wall_cubes, cubes } }
 }
 
 // For each cube, the number of the hollow that removes it.

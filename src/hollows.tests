@@ -4,13 +4,15 @@ import ./limits { Number }
 import ./model
 import ./shapes { Round, Turn, block, carved, notched, roughened, rounded, shape, stepped, turned }
 
-fn plan_for(solid: Grid<Bool>, limits: Limits, side: Side, kept: Int) -> Plan {
-  plan(Survey(measure(solid), limits), side, kept)
+fn plan_for(solid: Grid<Bool>, limits: Limits, side: Side, wall_cubes: Int) -> Plan {
+  plan(Survey(measure(solid), limits), side, wall_cubes)
 }
 
 // For each lump, the walls that were withdrawn and the one that stands.
 fn Plan.outcomes(self) -> List<(List<Int>, Int?)> {
-  @hollows.map(hollow => (hollow.withdrawn.map(tried => tried.kept), hollow.standing?.kept))
+  @hollows.map(
+    hollow => (hollow.withdrawn.map(tried => tried.wall_cubes), hollow.standing?.wall_cubes)
+  )
 }
 
 test "a block is hollowed to exactly the minimum, rim and all" {
@@ -48,9 +50,10 @@ test "a hollow doesn't come within a cube of a notch's corner, though a ball rea
 }
 
 test "nor near a small pit that's two cubes deep, nor up to its edge" {
-  (at, withdrawn, kept) = each((1, [3, 4][..], 5), (2, [3, 4, 5][..], 6))
+  (at, withdrawn, wall_cubes) = each((1, [3, 4][..], 5), (2, [3, 4, 5][..], 6))
   solid = shape(Point(16, 16, 12), cube => cube.x != at or cube.y != at or cube.z < 10)
-  expect plan_for(solid, Limits { min: 3, max: 6 }, :top, 3).outcomes() == [(copy withdrawn, kept)]
+  expect plan_for(solid, Limits { min: 3, max: 6 }, :top, 3).outcomes()
+    == [(copy withdrawn, wall_cubes)]
 }
 
 test "a thin wall that gets thinner counts as new" {

@@ -136,18 +136,19 @@ pub fn check_report(survey: Survey, drawn: Int, in_mesh: Placement?) -> Text {
   text
 }
 
-fn pocket_text(cube_count: Int, kept: Int, limits: Limits) -> Text {
-  "{counted(cube_count, "cube")} for walls of {thickness_text(u32(kept * kept), limits.cube)}"
+fn pocket_text(cube_count: Int, wall_cubes: Int, limits: Limits) -> Text {
+  wall = thickness_text(u32(wall_cubes * wall_cubes), limits.cube)
+  "{counted(cube_count, "cube")} for walls of {wall}"
 }
 
 fn withdrawal_text(withdrawal: Withdrawal, limits: Limits) -> Text {
-  pocket = pocket_text(withdrawal.cube_count, withdrawal.kept, limits)
+  pocket = pocket_text(withdrawal.cube_count, withdrawal.wall_cubes, limits)
   left = thickness_text(withdrawal.harm.wall, limits.cube)
   "  withdrawn: removing {pocket} leaves a new wall {left} thick at {withdrawal.harm.cube}\n"
 }
 
 fn proposal_text(proposal: Proposal, side: Side, limits: Limits) -> Text {
-  pocket = pocket_text(proposal.cubes.size, proposal.kept, limits)
+  pocket = pocket_text(proposal.cubes.size, proposal.wall_cubes, limits)
   "  proposed: from the {side.name}, remove {pocket}, in {Bounds.around(proposal.cubes)}\n"
 }
 
@@ -156,7 +157,7 @@ fn pocket_slices(proposal: Proposal, before: Survey, after: Survey) -> Text {
   bounds = Bounds.around(proposal.cubes)
   through = proposal.cubes.min_by(cube => cube.squared_distance(bounds.middle()))
     else panic("a proposal has a cube")
-  slices.draw(after.measured.wall.window(bounds, proposal.kept + margin), through, cube => {
+  slices.draw(after.measured.wall.window(bounds, proposal.wall_cubes + margin), through, cube => {
     is_removed = before.measured.wall.at(cube) > 0 and after.measured.wall.at(cube) == 0
     if is_removed { 'o' } else { symbol(after, cube, preferred: :heavy) }
   })

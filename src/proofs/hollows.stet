@@ -5,7 +5,7 @@ spec fn is_owned(owners: Grid<u32?>, cube: Point) -> Bool { owners.get(cube) is 
 
 spec fn is_pocket_or_none(standing: Proposal?, before: Measurement, side: Side) -> Bool {
   proposal = standing else return true
-  proposal.kept > 0
+  proposal.wall_cubes > 0
     and is_pocket(before, side, proposal.cubes)
     and every cube in proposal.cubes { proposal.cubes.count_of(cube) == 1 }
 }
