@@ -85,6 +85,10 @@ pub fn Bounds.around(points: [Point]) -> Bounds {
   Bounds { low, high }
 }
 
+pub fn Bounds.has(self, point: Point) -> Bool {
+  @low.x <= point.x <= @high.x and @low.y <= point.y <= @high.y and @low.z <= point.z <= @high.z
+}
+
 pub fn Bounds.nearest(self, point: Point) -> Point { point.greatest(@low).least(@high) }
 
 pub fn Bounds.middle(self) -> Point { @low.combine(@high, (a, b) => (a + b) / 2) }

@@ -1,9 +1,9 @@
 // Proposes a hollow for each heavy lump, measures the part again, and withdraws those that do harm.
 import ./distance
-import ./grid { Axis, Grid, Point, is_filled, length_at, share_face, steps_apart }
+import ./grid { Axis, Bounds, Grid, Point, is_filled, length_at, share_face, steps_apart }
 import ./limits { Limits }
 import ./lips { Lip }
-import ./pockets { Cutter, Side, is_backed, is_plastic, is_pocket }
+import ./pockets { Cutter, Side, is_backed, is_plastic, is_pocket, trim }
 import ./survey { Survey }
 import ./thickness { Measurement, measure }
 
@@ -17,7 +17,11 @@ pub data Proposal { wall_cubes: Int, cubes: List<Point> }
 pub data Withdrawal { wall_cubes: Int, cube_count: Int, harm: Harm }
 
 // What was tried for one lump, and the proposal that still stands.
-pub data Hollow { withdrawn: List<Withdrawal> = [], standing: Proposal? }
+pub data Hollow {
+  withdrawn: List<Withdrawal> = [],
+  standing: Proposal?,
+  is_kept_solid: Bool,  // there was a first pocket, and the boxes to keep left nothing of it
+}
 
 pub data Plan {
   hollows: List<Hollow>,  // one for each heavy lump, in the survey's order
@@ -112,8 +116,9 @@ pub spec fn breaks_nothing_off(before: Measurement, solid: Grid<Bool>) -> Bool {
 }
 
 // Starts with pockets that leave `wall_cubes` cubes around them. One that's withdrawn is tried
-// again with a cube more, until it has been tried with a wall above the maximum.
-pub fn plan(survey: Survey, side: Side, wall_cubes: Int) -> Plan {
+// again with a cube more, until it has been tried with a wall above the maximum. No cube in the
+// boxes of `keep` is removed.
+pub fn plan(survey: Survey, side: Side, wall_cubes: Int, keep: [Bounds]) -> Plan {
   require wall_cubes > 0
   claim result.hollows.size == survey.spots(:heavy).size
   claim is_left_by(result.hollows, survey.measured, result.solid)
@@ -130,7 +135,7 @@ pub fn plan(survey: Survey, side: Side, wall_cubes: Int) -> Plan {
 
   (before, limits, lumps) = (survey.measured.wall, survey.limits, survey.spots(:heavy))
   cutter = Cutter(survey.measured, limits, side)
-  var hollows = lumps.map(lump => Hollow { standing: propose(cutter, lump.cubes, wall_cubes) })
+  var hollows = lumps.map(lump => first_hollow(cutter, lump.cubes, wall_cubes, keep))
   loop {
     invariant hollows.size == lumps.size and are_pockets(hollows, survey.measured, side)
 
@@ -158,27 +163,41 @@ pub fn plan(survey: Survey, side: Side, wall_cubes: Int) -> Plan {
     for number, harm in harms {
       invariant hollows.size == lumps.size and are_pockets(hollows, survey.measured, side)
 
-      hollows[number].withdraw(harm, cutter, lumps[number].cubes, limits)
+      hollows[number].withdraw(harm, cutter, lumps[number].cubes, limits, keep)
     }
   }
 }
 
-fn Hollow.withdraw(edit self, harm: Harm, cutter: Cutter, lump: [Point], limits: Limits) {
+fn first_hollow(cutter: Cutter, lump: [Point], wall_cubes: Int, keep: [Bounds]) -> Hollow {
+  proved require wall_cubes > 0
+  claim is_pocket_or_none(result.standing, cutter.measured, cutter.side)
+
+  pocket = cutter.pocket(lump, wall_cubes)
+  standing = propose(pocket, wall_cubes, cutter.side, keep)
+  Hollow { is_kept_solid: standing is none and not pocket.is_empty(), standing }
+}
+
+fn Hollow.withdraw(
+  edit self,
+  harm: Harm,
+  cutter: Cutter,
+  lump: [Point],
+  limits: Limits,
+  keep: [Bounds],
+) {
   proved require is_pocket_or_none(@standing, cutter.measured, cutter.side)
   claim is_pocket_or_none(@standing, cutter.measured, cutter.side)
 
   failed = @standing.take() else panic("only a standing proposal owns cubes")
   @withdrawn.push(Withdrawal { wall_cubes: failed.wall_cubes, cube_count: failed.cubes.size, harm })
   if not limits.is_heavy(u32(failed.wall_cubes * failed.wall_cubes)) {
-    @standing = propose(cutter, lump, failed.wall_cubes + 1)
+    thicker = failed.wall_cubes + 1
+    @standing = propose(cutter.pocket(lump, thicker), thicker, cutter.side, keep)
   }
 }
 
-fn propose(cutter: Cutter, lump: [Point], wall_cubes: Int) -> Proposal? {
-  proved require wall_cubes > 0
-  claim is_pocket_or_none(result, cutter.measured, cutter.side)
-
-  cubes = cutter.pocket(lump, wall_cubes)
+fn propose(pocket: [Point], wall_cubes: Int, side: Side, keep: [Bounds]) -> Proposal? {
+  cubes = trim(pocket, side, keep)
   if cubes.is_empty() { none } else { Proposal { wall_cubes, cubes } }
 }
 

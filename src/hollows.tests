@@ -1,11 +1,17 @@
 import random
-import ./grid { Bounds, face_steps }
+import ./grid { face_steps }
 import ./limits { Number }
 import ./model
 import ./shapes { Round, Turn, block, carved, notched, roughened, rounded, shape, stepped, turned }
 
-fn plan_for(solid: Grid<Bool>, limits: Limits, side: Side, wall_cubes: Int) -> Plan {
-  plan(Survey(measure(solid), limits), side, wall_cubes)
+fn plan_for(
+  solid: Grid<Bool>,
+  limits: Limits,
+  side: Side,
+  wall_cubes: Int,
+  keep: [Bounds] = [],
+) -> Plan {
+  plan(Survey(measure(solid), limits), side, wall_cubes, keep)
 }
 
 // For each lump, the walls that were withdrawn and the one that stands.
@@ -217,6 +223,90 @@ test "a quarter turn of the part and the side turns the hollows" (
   solid = carved(seed, 11, shortest: 7)
   expect plan_for(turned(solid, turn), tight, turned_side(turn, side), 1).solid
     == turned(plan_for(solid, tight, side, 1).solid, turn)
+}
+
+fn box(low: Point, high: Point) -> Bounds { Bounds { low, high } }
+
+test "a kept island stands on a pillar, and doesn't fall out" {
+  island = box(Point(5, 5, 6), Point(6, 6, 7))
+  found = plan_for(block(12, 12, 12), Limits { min: 2, max: 6 }, :top, 2, [island])
+  (pocket, pillar) = (box(Point(2, 2, 2), Point(9, 9, 11)), box(Point(5, 5, 0), Point(6, 6, 7)))
+  expect found.solid == shape(Point(12, 12, 12), cube => pillar.has(cube) or not pocket.has(cube))
+}
+
+test "a kept pin that's too thin withdraws each pocket that would leave it standing" {
+  pin = box(Point(4, 4, 0), Point(4, 4, 8))
+  found = plan_for(block(9, 9, 9), tight, :top, 2, [pin])
+  expect found.outcomes() == [([2, 3], none)] and not found.hollows[0].is_kept_solid
+}
+
+test "the boxes are blamed only if there was a first pocket" {
+  lid = box(Point(0, 0, 6), Point(6, 6, 6))
+  (wall_cubes, is_kept_solid) = each((2, true), (4, false))
+  expect plan_for(block(7, 7, 7), tight, :top, wall_cubes, [lid]).hollows
+    == [Hollow { standing: none, is_kept_solid }]
+}
+
+// One to three boxes, which may reach beyond a grid.
+fn scattered_boxes(seed: u64, size: Point) -> List<Bounds> {
+  var rng = random.new(seed +% 1), boxes = List<Bounds>()
+  for _ in 0..=rng.below(3) {
+    corners = [size, size].map(sides => sides.map(side => rng.below(side + 2) - 1))
+    boxes.push(Bounds.around(corners))
+  }
+
+  boxes
+}
+
+test "no kept cube is removed, and the other rules still hold" (
+  seed: u64,
+  side: Side,
+  least: Minimum,
+) {
+  solid = carved(seed, 12, shortest: 9)
+  (keep, length) = (scattered_boxes(seed, solid.size), Number.units(least * 1_000_000))
+  found = plan_for(solid, Limits { min: length, max: 3 }, side, 1, keep)
+  expect_sound(solid, found, side)
+  before = measure(solid).wall
+  for cube in model.all_cubes(solid.size) {
+    if keep.any(kept => kept.nearest(cube) == cube) {
+      expect found.solid.at(cube) == solid.at(cube)
+    }
+
+    after = found.measured.wall.at(cube)
+    expect after == 0 or Int(after) >= least * least or after >= before.at(cube)
+  }
+}
+
+// A slow version, which walks out to the side from each cube of a pocket.
+test "a pocket loses just the cubes that are kept, or behind kept plastic" (seed: u64, side: Side) {
+  solid = carved(seed, 12, shortest: 7)
+  (keep, survey) = (scattered_boxes(seed, solid.size), Survey(measure(solid), tight))
+  for lump in survey.spots(:heavy) {
+    pocket = Cutter(survey.measured, tight, side).pocket(lump.cubes, 1)
+    expect trim(pocket, side, keep) == pocket.filter(cube => {
+      List.filled_by(12, steps => side.advance(cube, -steps)).all(outer => {
+        not (solid.has(outer)
+          and solid.at(outer)
+          and keep.any(kept => kept.nearest(outer) == outer))
+      })
+    })
+  }
+}
+
+fn turned_box(kept: Bounds, size: Point, turn: Turn) -> Bounds {
+  Bounds.around([kept.low, kept.high].map(cube => match turn {
+    :about_x => Point(cube.x, size.z - 1 - cube.z, cube.y)
+    :about_z => Point(size.y - 1 - cube.y, cube.x, cube.z)
+  }))
+}
+
+test "a quarter turn of the boxes too turns the hollows" (seed: u64, side: Side, turn: Turn) {
+  solid = carved(seed, 12, shortest: 9)
+  keep = scattered_boxes(seed, solid.size)
+  turned_keep = keep.map(kept => turned_box(kept, solid.size, turn))
+  expect plan_for(turned(solid, turn), tight, turned_side(turn, side), 1, turned_keep).solid
+    == turned(plan_for(solid, tight, side, 1, keep).solid, turn)
 }
 
 // A few cubes of a grid that belong to one of three hollows.

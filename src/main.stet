@@ -94,7 +94,7 @@ fn run_hollow(
   limits = judging.limits(scale)
   given = read_part(path, scale, limits)
   before = Survey(thickness.measure(given.solid), limits)
-  plan = hollows.plan(before, options.side, given.first_wall(options.wall, limits))
+  plan = hollows.plan(before, options.side, given.first_wall(options.wall, limits), keep: [])
   if out is some(output) {
     contents = if options.saves_a_mesh() {
       surface.format(

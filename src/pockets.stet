@@ -1,7 +1,9 @@
 // Shapes the pocket that a straight core, pushed in from one side, would leave in a lump. Nothing
 // here promises that the walls around it are thick enough. That's decided by measuring again.
 import ./distance { is_transformed, no_site_is_lower }
-import ./grid { Axis, Grid, Point, length_at, share_face, square, square_grows, steps_apart }
+import ./grid {
+  Axis, Bounds, Grid, Point, length_at, share_face, square, square_grows, steps_apart,
+}
 import ./limits { Limits }
 import ./thickness { Measurement }
 
@@ -219,4 +221,23 @@ pub fn Cutter.pocket(self, lump: [Point], wall: Int) -> List<Point> {
   }
 
   pocket.into_list()
+}
+
+// Names the straight line that a core follows to this cube.
+fn Side.line(self, cube: Point) -> Point { @axis.moved(cube, 0) }
+
+fn Side.reach(self, cube: Point) -> Int { @axis.of(cube) * @inward }
+
+// Takes the cubes that are in the boxes out of a pocket. A core can't get past one, so those behind
+// it come out too. The air in a box stops nothing, since a pocket has only plastic.
+pub fn trim(pocket: [Point], side: Side, keep: [Bounds]) -> List<Point> {
+  // How far the core gets along each line that has a kept cube.
+  var stops = Map<Point, Int>()
+  for cube in pocket {
+    if not keep.any(box => box.has(cube)) { continue }
+    edit stop = stops.get_or_insert(side.line(cube), side.reach(cube))
+    stop = min(stop, side.reach(cube))
+  }
+
+  pocket.filter(cube => not (stops.get(side.line(cube)) is some(stop) and side.reach(cube) >= stop))
 }
