@@ -3,6 +3,7 @@ import cli
 import io
 import system { Stdin }
 import ./hollows
+import ./keep { KeptBox }
 import ./limits { Length, Limits, Ratio, default_cube, default_ratio }
 import ./part_file
 import ./placement { Placement }
@@ -33,9 +34,10 @@ data Scale {
 }
 
 data Hollowing {
-  side: Side,      // the side that the hollows open on
-  wall: Length?,   // the wall to leave around a hollow (--min by default)
-  out: cli.File?,  // save the hollowed part in this file, as a mesh if it ends in .stl
+  side: Side,           // the side that the hollows open on
+  wall: Length?,        // the wall to leave around a hollow (--min by default)
+  keep: List<KeptBox>,  // remove nothing in the box that has these opposite corners
+  out: cli.File?,       // save the hollowed part in this file, as a mesh if it ends in .stl
 }
 
 data Drawing {
@@ -47,7 +49,11 @@ type Count = Int where it >= 0, "can't be negative"
 Command is cli.Cli
 Judging is cli.Cli { min as "--min LENGTH", max as "--max LENGTH" }
 Scale is cli.Cli { cube as "--cube LENGTH" }
-Hollowing is cli.Cli { side as "--from", wall as "--wall LENGTH" }
+
+Hollowing is cli.Cli {
+  side as "--from", wall as "--wall LENGTH", keep as "--keep X,Y,Z,X,Y,Z"
+}
+
 Drawing is cli.Cli
 
 const exit_trouble: u8 = 1
@@ -93,8 +99,9 @@ fn run_hollow(
 
   limits = judging.limits(scale)
   given = read_part(path, scale, limits)
+  kept = keep.cubes_in(options.keep, given)
   before = Survey(thickness.measure(given.solid), limits)
-  plan = hollows.plan(before, options.side, given.first_wall(options.wall, limits), keep: [])
+  plan = hollows.plan(before, options.side, given.first_wall(options.wall, limits), kept)
   if out is some(output) {
     contents = if options.saves_a_mesh() {
       surface.format(

@@ -184,7 +184,9 @@ pub fn hollow_report(
     text.add(center_line(in_mesh, lump.worst))
     for withdrawal in hollow.withdrawn { text.add(withdrawal_text(withdrawal, limits)) }
     proposal = hollow.standing else {
-      reason = if hollow.withdrawn.is_empty() {
+      reason = if hollow.is_kept_solid {
+        "--keep leaves no room"
+      } else if hollow.withdrawn.is_empty() {
         "no room, or no straight way in"
       } else {
         "all were withdrawn"
