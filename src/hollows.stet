@@ -3,7 +3,7 @@ import ./distance
 import ./grid { Axis, Bounds, Grid, Point, is_filled, length_at, share_face, steps_apart }
 import ./limits { Limits }
 import ./lips { Lip }
-import ./pockets { Cutter, Side, is_backed, is_plastic, is_pocket, trim }
+import ./pockets { Cutter, Side, Trimmed, is_backed, is_plastic, is_pocket, trim }
 import ./survey { Survey }
 import ./thickness { Measurement, measure }
 
@@ -12,8 +12,9 @@ part proofs/hollows
 // A cube that a hollow left too thin, and its squared thickness.
 pub data Harm { cube: Point, wall: u32 }
 
-// `wall_cubes` is how many cubes of plastic the pocket was shaped to leave around it.
-pub data Proposal { wall_cubes: Int, cubes: List<Point> }
+// `wall_cubes` is how many cubes of plastic the pocket was shaped to leave around it. `spared`
+// is the part of that shape that stays, for the boxes to keep.
+pub data Proposal { wall_cubes: Int, cubes: List<Point>, spared: List<Point> }
 pub data Withdrawal { wall_cubes: Int, cube_count: Int, harm: Harm }
 
 // What was tried for one lump, and the proposal that still stands.
@@ -130,6 +131,13 @@ pub fn plan(survey: Survey, side: Side, wall_cubes: Int, keep: [Bounds]) -> Plan
     survey.measured.narrowest, result.solid, result.measured.narrowest, survey.limits,
   )
   claim lips.thin(survey.measured.wall, result.solid, side, survey.limits).is_empty()
+  claim lips.thin_ribs(
+    spared_by(result.hollows),
+    survey.measured.wall,
+    result.solid,
+    side,
+    survey.limits,
+  ).is_empty()
   claim has_no_undercut(result.hollows, survey.measured, side, result.solid)
   claim breaks_nothing_off(survey.measured, result.solid)
 
@@ -145,6 +153,7 @@ pub fn plan(survey: Survey, side: Side, wall_cubes: Int, keep: [Bounds]) -> Plan
     harmed = newly_thin(before.cells, measured.wall.cells, limits)
       + newly_thin(survey.measured.narrowest.cells, measured.narrowest.cells, limits)
     thin_lips = lips.thin(before, solid, side, limits)
+      + lips.thin_ribs(spared_by(hollows), before, solid, side, limits)
     if harmed.is_empty() and thin_lips.is_empty() {
       prove is_left_by(hollows, survey.measured, solid)
       proof none_is_newly_thin(before, solid, measured.wall, limits)
@@ -197,8 +206,17 @@ fn Hollow.withdraw(
 }
 
 fn propose(pocket: [Point], wall_cubes: Int, side: Side, keep: [Bounds]) -> Proposal? {
-  cubes = trim(pocket, side, keep)
-  if cubes.is_empty() { none } else { Proposal { wall_cubes, cubes } }
+  Trimmed { cubes, spared } = trim(pocket, side, keep)
+  if cubes.is_empty() { none } else { Proposal { wall_cubes, cubes, spared } }
+}
+
+fn spared_by(hollows: [Hollow]) -> List<Point> {
+  var cubes = List<Point>()
+  for hollow in hollows {
+    if hollow.standing is some(proposal) { cubes.extend(proposal.spared) }
+  }
+
+  cubes
 }
 
 // For each cube, the number of the hollow that removes it.

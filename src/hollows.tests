@@ -278,13 +278,50 @@ test "no kept cube is removed, and the other rules still hold" (
   }
 }
 
+test "a low kept rib is held to the minimum, as a lip is, until it's only a bump" {
+  (width, height, withdrawn, wall_cubes): (Int, Int, List<Int>, Int) =
+    each((5, 2, [6], 7), (5, 3, [6, 7], 8), (5, 1, [], 6), (6, 2, [], 6))
+  rib = box(Point(10, 0, 0), Point(9 + width, 19, 5 + height))
+  found = plan_for(block(25, 20, 14), Limits { min: 6, max: 12 }, :top, 6, [rib])
+  expect found.outcomes() == [(withdrawn, wall_cubes)]
+  expect found.hollows[0].withdrawn.all(tried => tried.harm.wall == 25 and rib.has(tried.harm.cube))
+}
+
+test "so is one on a pocket's side" {
+  (length, withdrawn, wall_cubes): (Int, List<Int>, Int) = each((2, [6], 7), (1, [], 6))
+  rib = box(Point(10, 0, 0), Point(14, 5 + length, 13))
+  expect plan_for(block(25, 20, 14), Limits { min: 6, max: 12 }, :top, 6, [rib]).outcomes()
+    == [(withdrawn, wall_cubes)]
+}
+
+// This uses none of the program's measurements. The pad stands on the floor of a block's pocket,
+// against its side or clear of it.
+test "by calipers, no kept pad is below the minimum unless it's a bump" {
+  least = each(3, 4, 6)
+  size = Point(3 * least + 2, 3 * least + 2, least + 4)
+  low = Point(least + 1, least + each(0, 1), least)
+  pad = box(low, low.plus(Point(least - each(1, 2, 3), each(0, 1, least), each(0..3))))
+  length = Number.units(least * 1_000_000)
+  limits = Limits { min: length, max: length }
+  left = plan_for(shape(size, _ => true), limits, :top, least, [pad]).solid
+  flanked = model.all_cubes(size).filter(cube => {
+    cube.x == low.x
+      and left.at(cube)
+      and [low.x - 1, pad.high.x + 1].all(x => not left.at(Point { ..cube, x }))
+  })
+
+  if flanked.is_empty() { return }
+  face = Bounds.around(flanked)
+  expect pad.high.x - low.x + 1 >= least or face.low.y == face.high.y or face.low.z == face.high.z
+}
+
 // A slow version, which walks out to the side from each cube of a pocket.
 test "a pocket loses just the cubes that are kept, or behind kept plastic" (seed: u64, side: Side) {
   solid = carved(seed, 12, shortest: 7)
   (keep, survey) = (scattered_boxes(seed, solid.size), Survey(measure(solid), tight))
   for lump in survey.spots(:heavy) {
     pocket = Cutter(survey.measured, tight, side).pocket(lump.cubes, 1)
-    expect trim(pocket, side, keep) == pocket.filter(cube => {
+    expect trim(pocket, side, keep).cubes == pocket.filter(cube => {
       List.filled_by(12, steps => side.advance(cube, -steps)).all(outer => {
         not (solid.has(outer)
           and solid.at(outer)

@@ -102,3 +102,55 @@ pub fn thin(before: Grid<u32>, left: Grid<Bool>, side: Side, limits: Limits) -> 
 
   found
 }
+
+// The removed cubes on either side of the plastic that runs through `cube` along an axis, if that's
+// below the minimum.
+fn Hollowed.flanks(self, cube: Point, axis: Axis, limits: Limits) -> [Point; 2]? {
+  if not @is_left(cube) { return none }
+  enough = limits.cubes_for(limits.min)
+  var low = axis.of(cube) - 1, high = axis.of(cube) + 1
+  while high - low <= enough and @is_left(axis.moved(cube, low)) { low -= 1 }
+  while high - low <= enough and @is_left(axis.moved(cube, high)) { high += 1 }
+  ends = [axis.moved(cube, low), axis.moved(cube, high)]
+  if high - low <= enough and ends.all(end => @was_plastic(end)) { ends } else { none }
+}
+
+// Whether a rib that's thin `across` is so for two cubes of height and two `along` its length.
+fn Hollowed.is_more_than_a_bump(
+  self,
+  cube: Point,
+  across: Axis,
+  along: Axis,
+  limits: Limits,
+) -> Bool {
+  [(-1, -1), (-1, 1), (1, -1), (1, 1)].any(((sideways, inward)) => {
+    beside = along.moved(cube, along.of(cube) + sideways)
+    [beside, @side.advance(beside, inward), @side.advance(cube, inward)].all(
+      other => @flanks(other, across, limits) is not none
+    )
+  })
+}
+
+// A low rib that `--keep` leaves in a pocket hides as a lip does, but it has removed cubes on both
+// sides. This returns those below the minimum that have a `spared` cube, as a lip of each side.
+pub fn thin_ribs(
+  spared: [Point],
+  before: Grid<u32>,
+  left: Grid<Bool>,
+  side: Side,
+  limits: Limits,
+) -> List<Lip> {
+  part = Hollowed { before, left, side }
+  axes = Axis.all.filter(axis => axis != side.axis)
+  var found = List<Lip>()
+  for cube in spared {
+    for (across, along) in [(axes[0], axes[1]), (axes[1], axes[0])] {
+      ends = part.flanks(cube, across, limits) else continue
+      if not part.is_more_than_a_bump(cube, across, along, limits) { continue }
+      width = across.of(ends[1]) - across.of(ends[0]) - 1
+      for removed in ends { found.push(Lip { removed, cube, wall: u32(width * width) }) }
+    }
+  }
+
+  found
+}

@@ -228,9 +228,12 @@ fn Side.line(self, cube: Point) -> Point { @axis.moved(cube, 0) }
 
 fn Side.reach(self, cube: Point) -> Int { @axis.of(cube) * @inward }
 
+// What's left of a pocket to remove, and what's taken out of it.
+pub data Trimmed { cubes: List<Point>, spared: List<Point> }
+
 // Takes the cubes that are in the boxes out of a pocket. A core can't get past one, so those behind
 // it come out too. The air in a box stops nothing, since a pocket has only plastic.
-pub fn trim(pocket: [Point], side: Side, keep: [Bounds]) -> List<Point> {
+pub fn trim(pocket: [Point], side: Side, keep: [Bounds]) -> Trimmed {
   // How far the core gets along each line that has a kept cube.
   var stops = Map<Point, Int>()
   for cube in pocket {
@@ -239,5 +242,12 @@ pub fn trim(pocket: [Point], side: Side, keep: [Bounds]) -> List<Point> {
     stop = min(stop, side.reach(cube))
   }
 
-  pocket.filter(cube => not (stops.get(side.line(cube)) is some(stop) and side.reach(cube) >= stop))
+  Trimmed {
+    cubes: pocket.filter(cube => not is_stopped(stops, side, cube)),
+    spared: pocket.filter(cube => is_stopped(stops, side, cube)),
+  }
+}
+
+fn is_stopped(stops: Map<Point, Int>, side: Side, cube: Point) -> Bool {
+  stops.get(side.line(cube)) is some(stop) and side.reach(cube) >= stop
 }

@@ -55,13 +55,14 @@ test "a pocket under a boss doesn't flare out into the plate" {
 test "kept cubes shield those behind them, and not those in front" {
   side = each(Side.all)
   (pocket, middle) = (pocket_in(block(7, 7, 7), side, 2), Point(3, 3, 3))
-  left = trim(pocket, side, [Bounds { low: middle, high: middle }])
-  expect Set.of(pocket).difference(Set.of(left)) == Set.of([middle, side.advance(middle, 1)])
+  trimmed = trim(pocket, side, [Bounds { low: middle, high: middle }])
+  expect Set.of(trimmed.spared) == Set.of([middle, side.advance(middle, 1)])
+  expect Set.of(pocket).difference(Set.of(trimmed.cubes)) == Set.of(trimmed.spared)
 }
 
 test "the air in a box shields nothing" {
   walled = shape(Point(9, 7, 10), cube => cube.z < 7 or cube.x == 0)
   pocket = pocket_in(walled, :top, 2)
   expect not pocket.is_empty()
-  expect trim(pocket, :top, [Bounds { low: Point(0, 0, 7), high: Point(8, 6, 9) }]) == pocket
+  expect trim(pocket, :top, [Bounds { low: Point(0, 0, 7), high: Point(8, 6, 9) }]).cubes == pocket
 }
