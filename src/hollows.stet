@@ -3,7 +3,7 @@ import ./distance
 import ./grid { Axis, Bounds, Grid, Point, is_filled, length_at, share_face, steps_apart }
 import ./limits { Limits }
 import ./lips { Lip }
-import ./pockets { Cutter, Side, Trimmed, is_backed, is_plastic, is_pocket, trim }
+import ./pockets { Cutter, Side, Trimmed, is_backed, is_kept, is_plastic, is_pocket, trim }
 import ./survey { Survey }
 import ./thickness { Measurement, measure }
 
@@ -123,6 +123,10 @@ pub fn plan(survey: Survey, side: Side, wall_cubes: Int, keep: [Bounds]) -> Plan
   require wall_cubes > 0
   claim result.hollows.size == survey.spots(:heavy).size
   claim is_left_by(result.hollows, survey.measured, result.solid)
+  claim every cube: Point {
+    if is_kept(keep, cube) and is_plastic(survey.measured, cube) { is_filled(result.solid, cube) }
+  }
+
   claim result.measured == measure(result.solid)
   claim has_no_new_thin_wall(
     survey.measured.wall, result.solid, result.measured.wall, survey.limits,
@@ -145,7 +149,7 @@ pub fn plan(survey: Survey, side: Side, wall_cubes: Int, keep: [Bounds]) -> Plan
   cutter = Cutter(survey.measured, limits, side)
   var hollows = lumps.map(lump => first_hollow(cutter, lump.cubes, wall_cubes, keep))
   loop {
-    invariant hollows.size == lumps.size and are_pockets(hollows, survey.measured, side)
+    invariant hollows.size == lumps.size and are_pockets(hollows, survey.measured, side, keep)
 
     owners = owners_of(hollows, before)
     solid = unowned(before, owners)
@@ -158,8 +162,8 @@ pub fn plan(survey: Survey, side: Side, wall_cubes: Int, keep: [Bounds]) -> Plan
       prove is_left_by(hollows, survey.measured, solid)
       proof none_is_newly_thin(before, solid, measured.wall, limits)
       proof none_is_newly_thin(survey.measured.narrowest, solid, measured.narrowest, limits)
-      proof pockets_are_open(hollows, survey.measured, side, solid)
-      proof pockets_break_nothing(hollows, survey.measured, side, solid)
+      proof pockets_are_open(hollows, survey.measured, side, keep, solid)
+      proof pockets_break_nothing(hollows, survey.measured, side, keep, solid)
       return Plan { hollows, solid, measured }
     }
 
@@ -170,7 +174,7 @@ pub fn plan(survey: Survey, side: Side, wall_cubes: Int, keep: [Bounds]) -> Plan
     }
 
     for number, harm in harms {
-      invariant hollows.size == lumps.size and are_pockets(hollows, survey.measured, side)
+      invariant hollows.size == lumps.size and are_pockets(hollows, survey.measured, side, keep)
 
       hollows[number].withdraw(harm, cutter, lumps[number].cubes, limits, keep)
     }
@@ -179,7 +183,7 @@ pub fn plan(survey: Survey, side: Side, wall_cubes: Int, keep: [Bounds]) -> Plan
 
 fn first_hollow(cutter: Cutter, lump: [Point], wall_cubes: Int, keep: [Bounds]) -> Hollow {
   proved require wall_cubes > 0
-  claim is_pocket_or_none(result.standing, cutter.measured, cutter.side)
+  claim is_pocket_or_none(result.standing, cutter.measured, cutter.side, keep)
 
   pocket = cutter.pocket(lump, wall_cubes)
   standing = propose(pocket, wall_cubes, cutter.side, keep)
@@ -194,8 +198,8 @@ fn Hollow.withdraw(
   limits: Limits,
   keep: [Bounds],
 ) {
-  proved require is_pocket_or_none(@standing, cutter.measured, cutter.side)
-  claim is_pocket_or_none(@standing, cutter.measured, cutter.side)
+  proved require is_pocket_or_none(@standing, cutter.measured, cutter.side, keep)
+  claim is_pocket_or_none(@standing, cutter.measured, cutter.side, keep)
 
   failed = @standing.take() else panic("only a standing proposal owns cubes")
   @withdrawn.push(Withdrawal { wall_cubes: failed.wall_cubes, cube_count: failed.cubes.size, harm })

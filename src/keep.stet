@@ -47,6 +47,22 @@ pub Problem is Shown {
 
 const millionths = 1_000_000
 
+// Whether a stretch reaches inside the cube that starts at `face`, which is in half millionths.
+spec fn overlaps(low: Int, high: Int, face: Int, edge: Int) -> Bool {
+  2 * low < face + 2 * edge and face < 2 * high
+}
+
+spec fn KeptBox.keeps(self, in_mesh: Placement?, cube: Point) -> Bool {
+  placed = in_mesh
+    else return @low.x <= cube.x * millionths <= @high.x
+      and @low.y <= cube.y * millionths <= @high.y
+      and @low.z <= cube.z * millionths <= @high.z
+  edge = placed.cube.units
+  overlaps(@low.x, @high.x, placed.start.x + 2 * cube.x * edge, edge)
+    and overlaps(@low.y, @high.y, placed.start.y - 2 * (cube.y + 1) * edge, edge)
+    and overlaps(@low.z, @high.z, placed.start.z + 2 * cube.z * edge, edge)
+}
+
 fn KeptBox.counted_cubes(self) -> Bounds {
   if [@low, @high].any(corner => corner.map(n => n % millionths) != Point(0, 0, 0)) {
     fail Problem.not_whole(self)
@@ -59,6 +75,9 @@ fn KeptBox.counted_cubes(self) -> Bounds {
 // the first cube's start. If there are no such cubes, the last comes before the first.
 fn reached(from: i128, to: i128, edge: i128, count: Int) -> (Int, Int) {
   require edge > 0, count > 0
+  claim every n: Int {
+    (result.0 <= n <= result.1) == (0 <= n < count and from < (n + 1) * edge and n * edge < to)
+  }
 
   (Int(from.floor_div(edge).clamp(0, count)), Int((to - 1).floor_div(edge).clamp(-1, count - 1)))
 }
@@ -84,15 +103,19 @@ fn has_plastic(solid: Grid<Bool>, cubes: Bounds) -> Bool {
   false
 }
 
-// The cubes that each box keeps. One that keeps no plastic is probably mistyped, and is refused.
-pub fn cubes_in(boxes: [KeptBox], part: Part) -> List<Bounds> {
-  boxes.map(box => {
-    cubes = match part.in_mesh {
-      some(placed) => box.reached_cubes(placed, part.solid.size)
-      none => box.counted_cubes()
+// A box that keeps no plastic is probably mistyped, and is refused.
+pub fn KeptBox.cubes_in(self, part: Part) -> Bounds {
+  claim if succeeds {
+    every cube: Point {
+      if part.solid.has(cube) { result.has(cube) == @keeps(part.in_mesh, cube) }
     }
+  }
 
-    if not has_plastic(part.solid, cubes) { fail Problem.no_cube(box) }
-    cubes
-  })
+  cubes = match part.in_mesh {
+    some(placed) => @reached_cubes(placed, part.solid.size)
+    none => @counted_cubes()
+  }
+
+  if not has_plastic(part.solid, cubes) { fail Problem.no_cube(self) }
+  cubes
 }

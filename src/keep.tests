@@ -4,7 +4,7 @@ import ./shapes { block, shape }
 
 fn kept_in(part: Part, text: Str) -> Bounds {
   box = KeptBox.read(text) else panic("{text} isn't a box")
-  cubes_in([box], part)[0]
+  box.cubes_in(part)
 }
 
 fn typed_part() -> Part {

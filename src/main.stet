@@ -99,7 +99,7 @@ fn run_hollow(
 
   limits = judging.limits(scale)
   given = read_part(path, scale, limits)
-  kept = keep.cubes_in(options.keep, given)
+  kept = options.keep.map(box => box.cubes_in(given))
   before = Survey(thickness.measure(given.solid), limits)
   plan = hollows.plan(before, options.side, given.first_wall(options.wall, limits), kept)
   if out is some(output) {

@@ -3,15 +3,22 @@ part of hollows
 
 spec fn is_owned(owners: Grid<u32?>, cube: Point) -> Bool { owners.get(cube) is some(some(_)) }
 
-spec fn is_pocket_or_none(standing: Proposal?, before: Measurement, side: Side) -> Bool {
+spec fn is_pocket_or_none(
+  standing: Proposal?,
+  before: Measurement,
+  side: Side,
+  keep: [Bounds],
+) -> Bool {
   proposal = standing else return true
   proposal.wall_cubes > 0
     and is_pocket(before, side, proposal.cubes)
-    and every cube in proposal.cubes { proposal.cubes.count_of(cube) == 1 }
+    and every cube in proposal.cubes {
+      proposal.cubes.count_of(cube) == 1 and not is_kept(keep, cube)
+    }
 }
 
-spec fn are_pockets(hollows: [Hollow], before: Measurement, side: Side) -> Bool {
-  every hollow in hollows { is_pocket_or_none(hollow.standing, before, side) }
+spec fn are_pockets(hollows: [Hollow], before: Measurement, side: Side, keep: [Bounds]) -> Bool {
+  every hollow in hollows { is_pocket_or_none(hollow.standing, before, side, keep) }
 }
 
 spec fn is_no_thinner(before: [u32], after: [u32], limits: Limits) -> Bool {
@@ -34,8 +41,14 @@ proof fn none_is_newly_thin(
   claim has_no_new_thin_wall(before, solid, after, limits)
 }
 
-proof fn pockets_are_open(hollows: [Hollow], before: Measurement, side: Side, solid: Grid<Bool>) {
-  require are_pockets(hollows, before, side), is_left_by(hollows, before, solid)
+proof fn pockets_are_open(
+  hollows: [Hollow],
+  before: Measurement,
+  side: Side,
+  keep: [Bounds],
+  solid: Grid<Bool>,
+) {
+  require are_pockets(hollows, before, side, keep), is_left_by(hollows, before, solid)
   claim has_no_undercut(hollows, before, side, solid)
 }
 
@@ -132,9 +145,10 @@ proof fn pockets_break_nothing(
   hollows: [Hollow],
   before: Measurement,
   side: Side,
+  keep: [Bounds],
   solid: Grid<Bool>,
 ) {
-  require are_pockets(hollows, before, side), is_left_by(hollows, before, solid)
+  require are_pockets(hollows, before, side, keep), is_left_by(hollows, before, solid)
   claim breaks_nothing_off(before, solid)
 
   prove is_cored(before, side, solid)
