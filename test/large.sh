@@ -37,6 +37,13 @@ reported=$(tr -d , < out | awk '/proposed:/ { total += $6 } END { print total }'
 check_finds_trouble cored --min 4 --max 8
 expect_line '0 heavy lumps, 1 thin web,'
 
+# These 49 boxes keep a seat in one boss. It stands on a pillar, from z = 10 to the floor at 35.
+seat=$(awk 'BEGIN { for (x = 27; x < 34; x++) for (y = 27; y < 34; y++)
+  print "--keep", x "," y ",10," x "," y ",12" }')
+"$PROGRAM" hollow tray --min 4 --max 12 --wall 5 --from bottom --out plain > out
+"$PROGRAM" hollow tray --min 4 --max 12 --wall 5 --from bottom --out seated $seat > out
+[ "$(($(tr -cd '#' < seated | wc -c) - $(tr -cd '#' < plain | wc -c)))" -eq $((7 * 7 * 25)) ]
+
 "$PROGRAM" measure tray > out
 [ "$(($(wc -l < out) - 1))" -eq "$(tr -cd '#' < tray | wc -c)" ]
 
