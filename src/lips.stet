@@ -2,7 +2,8 @@
 // them, in the layers across the pull.
 //
 // A low lip's cubes take the wall of the plastic under it, as a square edge does. So it's measured
-// as calipers would, straight across from a removed cube to one that was already empty.
+// as calipers would, straight across from a removed cube to one that was already empty. The ribs
+// that `--keep` leaves inside a pocket are measured that way too.
 import ./grid { Axis, Grid, Point }
 import ./limits { Limits }
 import ./pockets { Side }
