@@ -48,3 +48,45 @@ These gaps are named in README.md or NOTES.md. I saw each one, and each could hu
 3. **Should a mesh's report warn that it can be a cube off?** With `--min 1.5 --cube 0.5`, a plate that's 1.25 thick passes, and so does a rib of 1 whose faces lie on cubes' centers. A pin that's 0.3 across and 6 high vanishes, and the part passes. A slit that's 0.3 wide vanishes too, and `hollow` proposes a pocket right across it.
 4. **Should `hollow` give up sooner on a box that's too thin?** Take a mesh block of 12 x 12 x 10, with `--min 1.5 --max 4 --cube 0.1 --from top --keep 5.5,5.5,0,6.5,6.5,10`. It takes 68 s to try 26 walls in turn and withdraw them all, though a thicker wall doesn't make the kept pin any wider.
 5. **Is the limit on pipes safe enough?** `cat part | walls hollow - … --out part` replaces the original without a word.
+
+## 2027-01-09, the same code again (a1a35a8)
+
+The code hasn't changed, so all of the above still stands. I looked at molded shapes, larger minimums, hollows with no `--keep`, and the slices.
+
+**What I tried,** all through the built program:
+- Fillets, chamfers, draft, discs, hinges at an angle, drilled floors and holes near an edge, through `check`. Nothing read far off but sharp edges and narrow notches, which README.md and NOTES.md name.
+- 2,000 random parts made of boxes, rods and balls, each hollowed three times over from random sides, with and without `--wall`. The slices, the spots' order and sizes, the counts removed and the exit codes all agreed with `measure`, and nothing broke off.
+- Calipers on 3,000 random blocks with bosses, pits, cross holes and overhangs, with `--min` from 3 to 9, and on 4,600 plates with a groove or a step. Those gave the bug.
+- Steps, recesses, bosses, counterbores, chamfers and slopes on the side that the pocket opens on.
+- A ball, a cone, a shell, a tilted slab and 29 rings, in grids of 2 to 8 million cubes, and a disc of 200,000 long slivers. Each took under 8 s to check.
+- Meshes that are two-sided or partly inside out, UTF-16, odd names for `--out`, and a report to a full disk. Nothing gave a panic.
+
+### Bugs
+
+**3. With no `--keep`, `hollow` makes a rib that's under half the minimum, square to the grid, and exits with 0.**
+
+- *Input:* a plate of 72 x 40 x 18, with a groove along the whole of its underside that's 3 wide and 3 deep (x from 35 to 37, z from 0 to 2). Run `hollow --min 12 --max 17 --from top`.
+- *Right answer:* no such pocket is offered. It leaves a new rib over the groove that's 5 thick, 3 high and 16 long, with removed cubes on both sides. SPEC.md and rule 6 rule that out, and none of README.md's limits covers it. The program itself calls such a rib a new wall when `--keep` makes it: in a solid plate of 72 x 40 x 16, `--min 12 --max 15 --from top --keep 34,0,0,38,39,17` withdraws the pockets that leave one 5 thick and 2 to 4 high.
+- *What it did:* it proposed removing 3,648 cubes, and said "walls from 12 to 15 thick" and "0 thin webs". `check` passes the saved part too, where `measure` gives (36, 20, 17) a ball of 5 and a wall of 12.08. Here is y = 20, with x from 22 to 50 and z from 17 down to 11:
+
+      oooooooooooo#####oooooooooooo
+      oooooooooooo#####oooooooooooo
+      oooooooooooo#####oooooooooooo
+      ooooooooo###########ooooooooo
+      ooooooo###############ooooooo
+      ooooo###################ooooo
+      #############################
+
+- *As a mesh:* the same plate at a tenth of the size, with `--min 1.2 --max 1.7 --cube 0.1`, gets a rib that's 0.7 thick and 0.2 high, and exits with 0.
+
+This is the kind of rib that `check` passes in bug 2, but here the part had none until `hollow` made it. Of the grooved plates, 382 were left with a rib below the minimum that's two or more high. A cross hole under a shallow pocket, or an overhang above one, can leave one too.
+
+### For the owner to decide
+
+Each of these follows from a rule in README.md or NOTES.md. I saw each one, and each could hurt a user.
+
+6. **Should a small step on the chosen side rule out every hollow?** Take a block of 80 x 60 x 40 whose top is 2 lower for x from 40 on, and run `hollow --min 6 --max 12 --from top`. All eight pockets are withdrawn, since each leaves a fin under the step that's 1 thick and up to 34 high. Yet a plain cup with walls of 6 passes `check`.
+   - Steps from 2 to 6 deep all get no hollow, though 1 and 7 get one. A wide recess or a round boss of those heights gets none either.
+   - Smaller cubes make it worse. A mesh block of 30 x 20 x 10, with half its top raised by 0.5, is hollowed with `--min 1.5 --max 3 --cube 0.5`. With `--cube 0.25` it gets no hollow, and `--cube 0.1` takes 96 s to give none.
+7. **Should a mesh's lips get the extra half cube that its first wall does?** Merge the boxes from (0, 0, 0) to (30, 20, 10) and to (14.76, 20, 12), and run `hollow --min 1.5 --max 3 --cube 0.5 --from top`. The pocket ends at x = 13.5, so the real lip is 1.26 thick and 2 high. It says "for walls of 2" and "walls from 1.5 to 2.5 thick", and exits with 0.
+8. **Should a mesh with one body inside out be refused, or warned of?** Where it overlaps another, the two cancel, though README.md says that bodies that overlap merge. Take the boxes from (0, 0, 0) to (10, 10, 10) and from (2, 2, 2) to (8, 8, 14). `check --min 1.5 --max 7 --cube 0.5` finds a lump that's 10 thick. With the second box's triangles reversed, as a mirrored copy's can be, it passes with "walls from 2 to 4 thick".
