@@ -54,7 +54,7 @@ These gaps are named in README.md or NOTES.md. I saw each one, and each could hu
 The code hasn't changed, so all of the above still stands. I looked at molded shapes, larger minimums, hollows with no `--keep`, and the slices.
 
 **What I tried,** all through the built program:
-- Fillets, chamfers, draft, discs, hinges at an angle, drilled floors and holes near an edge, through `check`. Nothing read far off but sharp edges and narrow notches, which README.md and NOTES.md name.
+- Fillets, chamfers, draft, discs, hinges at an angle, drilled floors and holes near an edge, through `check`. Only tilted sharp edges, which README.md names, and narrow V-grooves read far off. See question 9.
 - 2,000 random parts made of boxes, rods and balls, each hollowed three times over from random sides, with and without `--wall`. The slices, the spots' order and sizes, the counts removed and the exit codes all agreed with `measure`, and nothing broke off.
 - Calipers on 3,000 random blocks with bosses, pits, cross holes and overhangs, with `--min` from 3 to 9, and on 4,600 plates with a groove or a step. Those gave the bug.
 - Steps, recesses, bosses, counterbores, chamfers and slopes on the side that the pocket opens on.
@@ -90,3 +90,4 @@ Each of these follows from a rule in README.md or NOTES.md. I saw each one, and 
    - Smaller cubes make it worse. A mesh block of 30 x 20 x 10, with half its top raised by 0.5, is hollowed with `--min 1.5 --max 3 --cube 0.5`. With `--cube 0.25` it gets no hollow, and `--cube 0.1` takes 96 s to give none.
 7. **Should a mesh's lips get the extra half cube that its first wall does?** Merge the boxes from (0, 0, 0) to (30, 20, 10) and to (14.76, 20, 12), and run `hollow --min 1.5 --max 3 --cube 0.5 --from top`. The pocket ends at x = 13.5, so the real lip is 1.26 thick and 2 high. It says "for walls of 2" and "walls from 1.5 to 2.5 thick", and exits with 0.
 8. **Should a mesh with one body inside out be refused, or warned of?** Where it overlaps another, the two cancel, though README.md says that bodies that overlap merge. Take the boxes from (0, 0, 0) to (10, 10, 10) and from (2, 2, 2) to (8, 8, 14). `check --min 1.5 --max 7 --cube 0.5` finds a lump that's 10 thick. With the second box's triangles reversed, as a mirrored copy's can be, it passes with "walls from 2 to 4 thick".
+9. **Should the steps at the bottom of a narrow V-groove count as thin webs?** Take a mesh plate of 20 x 20 x 6, with a V-groove across its middle that's 1.6 wide and 3 deep. It passes `check --min 2 --max 8 --ratio 9 --cube 0.5`. Turned 30 degrees about z, it fails with six thin webs of about 1.5 along the groove's bottom, where there's 3 of solid plastic below. Smaller cubes make those read thinner, 0.75 with `--cube 0.25` and 0.375 with 0.125. Grooves of 45 degrees or wider had none.
