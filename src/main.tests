@@ -380,6 +380,45 @@ test "a lip that's one cube high is a bump, and withdraws nothing" with scenario
   })
 }
 
+test "hollow withdraws a pocket that leaves a thin rib over a groove" with scenarios {
+  set_time_limit(5m)
+  with_tool(() => {
+    found = run_on("hollow - --min 12 --max 17 --from top --slices 0", Point(72, 40, 18), cube => {
+      not (35 <= cube.x <= 37 and cube.z <= 2)
+    })
+
+    expect found.exit_code == 1
+    for wall in [12, 13] {
+      expect found.stdout.contains("for walls of {wall} leaves a new wall 5 thick")
+    }
+  })
+}
+
+test "a sleeve's rounded side is no rib" with scenarios {
+  set_time_limit(5m)
+  expected = """
+    Before: 110,880 cubes in a grid of 71 x 71 x 22, with walls from 22 to 22 thick.
+    1 heavy lump, 0 thin webs, 0 abrupt changes.
+
+    heavy lump 1: 22 thick at (35, 24, 10), above the maximum of 21
+      in the mesh at (35.5, 46.5, 10.5)
+      proposed: from the top, remove 3,792 cubes for walls of 16, in (16, 16, 16) to (54, 54, 21)
+      in the mesh from (16, 16, 16) to (55, 55, 22)
+
+    After: 107,088 cubes in a grid of 71 x 71 x 22, with walls from 16.55 to 20 thick.
+    0 heavy lumps, 0 thin webs, 0 abrupt changes.
+
+    """
+  bored = box(Point(0, 0, 0), Point(350, 710, 220))
+    + box(Point(360, 0, 0), Point(710, 710, 220))
+    + box(Point(350, 0, 0), Point(360, 350, 220))
+    + box(Point(350, 360, 0), Point(360, 710, 220))
+  with_tool(() => {
+    command = "hollow - --min 15.5 --max 21 --cube 1 --from top --slices 0"
+    expect run_command(command, input: in_tenths(bored)) == CommandResult { stdout: expected }
+  })
+}
+
 test "a part with no lumps needs no hollow" with scenarios {
   with_tool(() => {
     expect run_command("hollow pair --min 1 --max 1 --from left --out same").exit_code == 0
