@@ -2,7 +2,9 @@ import random
 import ./grid { face_steps }
 import ./limits { Number }
 import ./model
-import ./shapes { Round, Turn, block, carved, notched, roughened, rounded, shape, stepped, turned }
+import ./shapes {
+  Round, Turn, block, carved, notched, roughened, rounded, shape, stepped, turned, undermined,
+}
 
 fn plan_for(
   solid: Grid<Bool>,
@@ -313,6 +315,40 @@ test "by calipers, no kept pad is below the minimum unless it's a bump" {
   if flanked.is_empty() { return }
   face = Bounds.around(flanked)
   expect pad.high.x - low.x + 1 >= least or face.low.y == face.high.y or face.low.z == face.high.z
+}
+
+// Tries every two faces of 2 x 2 removed cubes that have only plastic between them. This uses none
+// of the program's measurements.
+fn expect_no_thin_rib(solid: Grid<Bool>, left: Grid<Bool>, least: Int) {
+  removed = Set.of(model.all_cubes(solid.size).filter(cube => solid.at(cube) and not left.at(cube)))
+  for corner in removed {
+    for across in [Axis.x, :y] {
+      face = model.all_cubes(across.moved(Point(2, 2, 2), 1)).map(step => corner.plus(step))
+      if not face.all(cube => removed.has(cube)) { continue }
+      var beyond = across.of(corner) + 1
+      while face.all(cube => left.at(across.moved(cube, beyond))) { beyond += 1 }
+      width = beyond - across.of(corner) - 1
+      if width > 0 and face.all(cube => removed.has(across.moved(cube, beyond))) {
+        expect width >= least
+      }
+    }
+  }
+}
+
+type WideGauge = Int where 6 <= it <= 12
+
+test "by calipers, no rib in a pocket is below the minimum, whatever left it" (
+  seed: u64,
+  least: WideGauge,
+) {
+  set_time_limit(5m)
+  length = Number.units(least * 1_000_000)
+  for number in 0..4 {
+    solid = undermined(seed +% u64(number), least)
+    limits = Limits { min: length, max: Number.units((solid.size.z - 1) * 1_000_000) }
+    keep = scattered_boxes(seed, solid.size).first_items(number % 2)
+    expect_no_thin_rib(solid, plan_for(solid, limits, :top, least, keep).solid, least)
+  }
 }
 
 // A slow version, which walks out to the side from each cube of a pocket.

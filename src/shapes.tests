@@ -144,6 +144,20 @@ pub fn stepped(seed: u64, depth: Int) -> Grid<Bool> {
   shape(size, cube => notch.nearest(cube) != cube)
 }
 
+// A plate with grooves, cross holes and blind holes in its lowest layers. A pocket from the top
+// with walls of `wall` has room to pass on either side of them.
+pub fn undermined(seed: u64, wall: Int) -> Grid<Bool> {
+  var rng = random.new(seed), cuts = List<Bounds>()
+  size = Point(5 * wall + 6, 2 * wall + 2 + rng.below(6), wall + 5 + rng.below(3))
+  for _ in 0..=rng.below(2) {
+    low = Point(2 * wall + rng.below(wall), [0, wall][rng.below(2)], rng.below(2))
+    reach = Point(rng.below(4), [size.y, rng.below(4)][rng.below(2)], rng.below(4))
+    cuts.push(Bounds { low, high: low.plus(reach) })
+  }
+
+  shape(size, cube => not cuts.any(cut => cut.has(cube)))
+}
+
 // A block with a few pits in it, and stray cubes up to two away from it.
 pub fn speckled(seed: u64) -> Grid<Bool> {
   var rng = random.new(seed)
