@@ -135,6 +135,7 @@ pub fn plan(survey: Survey, side: Side, wall_cubes: Int, keep: [Bounds]) -> Plan
     survey.measured.narrowest, result.solid, result.measured.narrowest, survey.limits,
   )
   claim lips.thin(survey.measured.wall, result.solid, side, survey.limits).is_empty()
+  claim lips.thin_inner_walls(survey.measured.wall, result.solid, side, survey.limits).is_empty()
   claim lips.thin_ribs(
     spared_by(result.hollows),
     survey.measured.wall,
@@ -158,6 +159,7 @@ pub fn plan(survey: Survey, side: Side, wall_cubes: Int, keep: [Bounds]) -> Plan
       + newly_thin(survey.measured.narrowest.cells, measured.narrowest.cells, limits)
     thin_lips = lips.thin(before, solid, side, limits)
       + lips.thin_ribs(spared_by(hollows), before, solid, side, limits)
+      + lips.thin_inner_walls(before, solid, side, limits)
     if harmed.is_empty() and thin_lips.is_empty() {
       prove is_left_by(hollows, survey.measured, solid)
       proof none_is_newly_thin(before, solid, measured.wall, limits)

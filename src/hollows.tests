@@ -326,7 +326,7 @@ fn expect_no_thin_rib(solid: Grid<Bool>, left: Grid<Bool>, least: Int) {
       face = model.all_cubes(across.moved(Point(2, 2, 2), 1)).map(step => corner.plus(step))
       if not face.all(cube => removed.has(cube)) { continue }
       var beyond = across.of(corner) + 1
-      while face.all(cube => left.at(across.moved(cube, beyond))) { beyond += 1 }
+      while face.all(cube => model.is_filled(left, across.moved(cube, beyond))) { beyond += 1 }
       width = beyond - across.of(corner) - 1
       if width > 0 and face.all(cube => removed.has(across.moved(cube, beyond))) {
         expect width >= least

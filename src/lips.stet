@@ -2,8 +2,8 @@
 // them, in the layers across the pull.
 //
 // A low lip's cubes take the wall of the plastic under it, as a square edge does. So it's measured
-// as calipers would, straight across from a removed cube to one that was already empty. The ribs
-// that `--keep` leaves inside a pocket are measured that way too.
+// as calipers would, straight across from a removed cube to one that was already empty. The walls
+// that are left standing inside a pocket are measured that way too.
 import ./grid { Axis, Grid, Point }
 import ./limits { Limits }
 import ./pockets { Side }
@@ -18,6 +18,8 @@ type Hollowed { before: read Grid<u32>, left: read Grid<Bool>, side: Side }
 fn Hollowed.was_plastic(self, cube: Point) -> Bool { @before.has(cube) and @before.at(cube) > 0 }
 
 fn Hollowed.is_left(self, cube: Point) -> Bool { @left.has(cube) and @left.at(cube) }
+
+fn Hollowed.is_removed(self, cube: Point) -> Bool { @was_plastic(cube) and not @is_left(cube) }
 
 // Whether this air is in a step, a slot or a pit, which has a floor and is open toward the side.
 fn Hollowed.is_in_notch(self, air: Point) -> Bool {
@@ -35,12 +37,19 @@ fn Quarter.at(self, column: Int, row: Int) -> Point {
   @removed.plus(@column.map(n => n * column)).plus(@row.map(n => n * row))
 }
 
+fn Quarter.transposed(self) -> Quarter { Quarter { ..self, column: @row, row: @column } }
+
+// The squared distance between the nearest corners of two cubes in a layer.
+fn between_corners(columns: Int, rows: Int) -> Int {
+  max(columns - 1, 0).pow(2) + max(rows - 1, 0).pow(2)
+}
+
 // The squared thickness between the removed cube and some air, from corner to corner.
 //
 // The steps of a curved or slanted wall have corners too, which come up to 0.42 nearer to a pocket
 // than the wall that it was shaped to leave. So any corner but a notch's may count whole cubes.
 fn Hollowed.thickness(self, quarter: Quarter, column: Int, row: Int) -> u32 {
-  exact = max(column - 1, 0).pow(2) + max(row - 1, 0).pow(2)
+  exact = between_corners(column, row)
   is_notch_corner = @was_plastic(quarter.at(column - 1, row + 1))
     and @was_plastic(quarter.at(column + 1, row - 1))
     and @is_in_notch(quarter.at(column, row))
@@ -61,45 +70,97 @@ fn Hollowed.tall_cube(self, quarter: Quarter, columns: Int, rows: Int) -> Point?
   none
 }
 
-// Tries each empty cube that has only plastic in the rectangle between it and the removed one.
-// Behind any other, there's a thinner lip.
-fn Hollowed.add_thin(self, quarter: Quarter, limits: Limits, edit found: List<Lip>) {
-  reach = limits.cubes_for(limits.min)
+// Visits the column and row of each empty cube within reach that has only plastic in the rectangle
+// between it and the removed one. Behind any other, there's a thinner wall.
+fn Hollowed.each_facing(self, quarter: Quarter, reach: Int, visit: fn(Int, Int)) {
   var last_column = reach, row = 0
   while row <= reach and last_column >= 0 {
     var column = if row == 0 { 1 } else { 0 }
     while column <= last_column and @is_left(quarter.at(column, row)) { column += 1 }
     if column <= last_column {
       last_column = column - 1
-      wall = @thickness(quarter, column, row)
-      if not @was_plastic(quarter.at(column, row))
-          and limits.is_thin(wall)
-          and @tall_cube(quarter, column, row) is some(cube) {
-        found.push(Lip { removed: quarter.removed, cube, wall })
-      }
+      visit(column, row)
     }
 
     row += 1
   }
 }
 
-// Returns the lips that are below the minimum and more than one cube high.
-pub fn thin(before: Grid<u32>, left: Grid<Bool>, side: Side, limits: Limits) -> List<Lip> {
-  part = Hollowed { before, left, side }
-  across = Axis.all.filter(axis => axis != side.axis)
-  var found = List<Lip>()
-  for index, wall in before.cells {
-    if wall == 0 or left.cells[index] { continue }
+// Visits the four quarters around each removed cube.
+fn Hollowed.each_quarter(self, visit: fn(Quarter)) {
+  across = Axis.all.filter(axis => axis != @side.axis)
+  for index, wall in @before.cells {
+    if wall == 0 or @left.cells[index] { continue }
     for (first, second) in [(-1, -1), (-1, 1), (1, -1), (1, 1)] {
-      quarter = Quarter {
-        removed: before.point(index),
+      visit(Quarter {
+        removed: @before.point(index),
         column: across[0].moved(Point(0, 0, 0), first),
         row: across[1].moved(Point(0, 0, 0), second),
-      }
-
-      part.add_thin(quarter, limits, edit found)
+      })
     }
   }
+}
+
+// Returns the lips that are below the minimum and more than one cube high.
+pub fn thin(before: Grid<u32>, left: Grid<Bool>, side: Side, limits: Limits) -> List<Lip> {
+  (part, reach) = (Hollowed { before, left, side }, limits.cubes_for(limits.min))
+  var found = List<Lip>()
+  part.each_quarter(quarter => part.each_facing(quarter, reach, (column, row) => {
+    if part.was_plastic(quarter.at(column, row)) { return }
+    wall = part.thickness(quarter, column, row)
+    if limits.is_thin(wall) and part.tall_cube(quarter, column, row) is some(cube) {
+      found.push(Lip { removed: quarter.removed, cube, wall })
+    }
+  }))
+
+  found
+}
+
+// Whether a row has plastic all the way between the removed cube's column and this one.
+fn Hollowed.is_filled_between(self, quarter: Quarter, columns: Int, row: Int) -> Bool {
+  for column in 1..columns {
+    if not @is_left(quarter.at(column, row)) { return false }
+  }
+
+  true
+}
+
+// Whether the plastic in the removed cube's row lies between two faces of 2 x 2 removed cubes. No
+// two rows of a sleeve's rounded side are that alike.
+fn Hollowed.is_rib(self, quarter: Quarter, columns: Int) -> Bool {
+  [quarter, Quarter { ..quarter, removed: @side.advance(quarter.removed, 1) }].all(layer => {
+    [0, 1].all(row => {
+      @is_removed(layer.at(0, row))
+        and @is_removed(layer.at(columns, row))
+        and @is_filled_between(layer, columns, row)
+    })
+  })
+}
+
+// Returns the walls below the minimum that have removed cubes on both sides, as a lip of each side.
+pub fn thin_inner_walls(
+  before: Grid<u32>,
+  left: Grid<Bool>,
+  side: Side,
+  limits: Limits,
+) -> List<Lip> {
+  (part, reach) = (Hollowed { before, left, side }, limits.cubes_for(limits.min))
+  var found = List<Lip>()
+  part.each_quarter(quarter => part.each_facing(quarter, reach, (column, row) => {
+    if column + row == 1 or not part.was_plastic(quarter.at(column, row)) { return }
+
+    // A wall that's square to the grid is turned to be measured along a row.
+    (turned, columns, rows) = if column > 0 {
+      (quarter, column, row)
+    } else {
+      (quarter.transposed(), row, 0)
+    }
+
+    wall = u32(between_corners(columns, rows))
+    if limits.is_thin(wall) and rows == 0 and part.is_rib(turned, columns) {
+      found.push(Lip { removed: quarter.removed, cube: turned.at(1, 0), wall })
+    }
+  }))
 
   found
 }
@@ -132,8 +193,8 @@ fn Hollowed.is_more_than_a_bump(
   })
 }
 
-// A low rib that `--keep` leaves in a pocket hides as a lip does, but it has removed cubes on both
-// sides. This returns those below the minimum that have a `spared` cube, as a lip of each side.
+// A rib that `--keep` leaves is no sleeve, so it counts even if its sides aren't flat. This returns
+// those below the minimum that have a `spared` cube, as a lip of each side.
 pub fn thin_ribs(
   spared: [Point],
   before: Grid<u32>,

@@ -388,8 +388,8 @@ test "hollow withdraws a pocket that leaves a thin rib over a groove" with scena
     })
 
     expect found.exit_code == 1
-    for wall in [12, 13] {
-      expect found.stdout.contains("for walls of {wall} leaves a new wall 5 thick")
+    for (wall, rib) in [(12, 5), (13, 7)] {
+      expect found.stdout.contains("for walls of {wall} leaves a new wall {rib} thick")
     }
   })
 }

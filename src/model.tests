@@ -51,7 +51,7 @@ pub fn all_cubes(size: Point) -> List<Point> {
   )
 }
 
-fn is_filled(solid: Grid<Bool>, cube: Point) -> Bool { solid.has(cube) and solid.at(cube) }
+pub fn is_filled(solid: Grid<Bool>, cube: Point) -> Bool { solid.has(cube) and solid.at(cube) }
 
 // Tries every solid block, and returns the side of the largest that includes each cube.
 pub fn blocks(solid: Grid<Bool>) -> List<Int> {
