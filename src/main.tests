@@ -419,6 +419,29 @@ test "a sleeve's rounded side is no rib" with scenarios {
   })
 }
 
+test "hollow withdraws a pocket that leaves a thin web on a diagonal" with scenarios {
+  (most, exit_code) = each((10, 0), (8, 1))
+  with_tool(() => {
+    command = "hollow - --min 5 --max {most} --from top --slices 0"
+    found = run_on(command, Point(48, 48, 16), cube => {
+      not [(12, 12), (23, 20)].any(((x, y)) => 0 <= cube.x - x < 2 and 0 <= cube.y - y < 2)
+    })
+
+    expect found.stdout.contains("for walls of 5 leaves a new wall 2.24 thick")
+    expect found.stdout.contains("for walls of 6, in") and found.exit_code == exit_code
+  })
+}
+
+test "so it does where kept boxes overlap by a corner, or meet by an edge" with scenarios {
+  (second, web) = each(("9,9,0,13,13,9", "1.41"), ("10,10,0,14,14,9", "0"))
+  with_tool(() => {
+    command = "hollow - --min 3 --max 7 --from top --slices 0 --keep 5,5,0,9,9,9 --keep {second}"
+    found = run_on(command, Point(20, 20, 10), _ => true)
+    expect found.stdout.contains("for walls of 3 leaves a new wall {web} thick")
+    expect found.exit_code == 1
+  })
+}
+
 test "a part with no lumps needs no hollow" with scenarios {
   with_tool(() => {
     expect run_command("hollow pair --min 1 --max 1 --from left --out same").exit_code == 0
