@@ -351,6 +351,71 @@ test "by calipers, no rib in a pocket is below the minimum, whatever left it" (
   }
 }
 
+fn cubes_in(bounds: Bounds) -> List<Point> {
+  size = bounds.high.combine(bounds.low, (high, low) => high - low + 1)
+  model.all_cubes(size).map(step => bounds.low.plus(step))
+}
+
+// Tries every two removed cubes on a diagonal that have only plastic between them. If they're
+// nearer than the minimum, air has to join them in the layer above. This uses none of the program's
+// measurements.
+fn expect_no_thin_web(solid: Grid<Bool>, left: Grid<Bool>, least: Int) {
+  beside_plastic = model.all_cubes(solid.size).filter(cube => {
+    solid.at(cube)
+      and not left.at(cube)
+      and face_steps.any(step => step.z == 0 and model.is_filled(left, cube.plus(step)))
+  })
+
+  for _, layer in beside_plastic.group_by(cube => cube.z) {
+    for first in layer {
+      for second in layer.filter(cube => cube.x > first.x and cube.y != first.y) {
+        (x, y) = (second.x - first.x - 1, (second.y - first.y).abs() - 1)
+        if x * x + y * y >= least * least { continue }
+        between = cubes_in(Bounds.around([first, second]))
+        if between.count(cube => not left.at(cube)) > 2 { continue }
+        above = between.map(cube => cube.plus(Point(0, 0, 1)))
+        expect model.pieces(above.filter(cube => not model.is_filled(left, cube)), 1).any(air => {
+          [first, second].all(end => air.has(end.plus(Point(0, 0, 1))))
+        })
+      }
+    }
+  }
+}
+
+test "nor is a web on a diagonal, between sleeves or kept boxes of any height" (
+  seed: u64,
+  least: Gauge,
+) {
+  set_time_limit(5m)
+  var rng = random.new(seed)
+  (size, length) = (Point(8 * least, 8 * least, least + 5), Number.units(least * 1_000_000))
+  for _ in 0..4 {
+    var holes = List<Bounds>(), keep = List<Bounds>()
+    for _ in 0..6 {
+      low = Point(2 * least + rng.below(4 * least), 2 * least + rng.below(4 * least), 0)
+      top = [size.z, rng.below(size.z)][rng.below(2)]
+      if rng.below(2) == 0 {
+        holes.push(box(low, low.plus(Point(rng.below(2), rng.below(2), top))))
+      } else {
+        keep.push(box(low, low.plus(Point(least, least, top))))
+      }
+    }
+
+    solid = shape(size, cube => not holes.any(hole => hole.has(cube)))
+    limits = Limits { min: length, max: length + 1 }
+    expect_no_thin_web(solid, plan_for(solid, limits, :top, least, keep).solid, least)
+  }
+}
+
+test "two kept boxes withdraw a pocket just if the web at their corners is thin and two high" {
+  (x, y, height) = (each(0..=4), each(0, 3, 4), each(1, 2, 4))
+  first = box(Point(0, 0, 0), Point(11, 11, 20))
+  second = box(Point(12 - x, 12 - y, 0), Point(23, 23, 4 + height))
+  found = plan_for(block(24, 24, 10), Limits { min: 5, max: 9 }, :top, 5, [first, second])
+  expect found.hollows[0].withdrawn.first().map(tried => Int(tried.harm.wall))
+    == if x * x + y * y < 25 and height > 1 { x * x + y * y } else { none }
+}
+
 // A slow version, which walks out to the side from each cube of a pocket.
 test "a pocket loses just the cubes that are kept, or behind kept plastic" (seed: u64, side: Side) {
   solid = carved(seed, 12, shortest: 7)
