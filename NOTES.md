@@ -42,6 +42,8 @@ For a mesh, rules 1 to 8 and 12 are about the cubes that it's turned into.
 - A `--keep` box may be flat, or just a point. In a mesh it then keeps the cubes that it's inside, and none if it lies along their faces.
 - `--keep`'s numbers are written as the limits are, so `2.0` and `1e3` are whole. One that's written out in digits may be of any size.
 - `--keep` is only blamed for a lump's first pocket. If that's withdrawn, and nothing is left of a later one, the report says that all were withdrawn.
+- A web is the plastic between two removed cubes in one layer across the pull. On a diagonal, it fills the rest of the rectangle that they span. Along a row, it gets wider at both ends. It's two cubes high if plastic still parts the two in the layer in front.
+- A web that slopes back at both sides is taken for a sleeve's rounded top, if its squared width in cubes is at least 12 times `--min` in whole cubes. So that only matters when `--min` is over 12 cubes.
 - Whatever left it, plastic between two opposite faces of 2 x 2 removed cubes is a rib, and is held to `--min`.
 - A kept rib's sides needn't be flat. It's the plastic between two removed cubes in a row or a column of one layer across the pull, if `--keep` spared some of it. Where it's below `--min` for less than two cubes of height or of length, it's a bump.
 - A file is a binary STL if it has just the length that its count of triangles calls for. Otherwise it's a typed part if its first row is all `#` and `.`, a damaged binary STL if there's a zero byte in its first 84, and a text STL if it begins with `solid`. Anything else is refused as a typed part.
