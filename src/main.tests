@@ -185,6 +185,17 @@ test "a taller rib is found, down to its foot" with scenarios {
   })
 }
 
+test "a wide low rib reads its width" with scenarios {
+  summary = "17,120 cubes in a grid of 40 x 40 x 14, with walls from 7 to 11 thick.\n"
+  ribbed = part_file.format(shape(Point(40, 40, 14), cube => cube.z < 10 or 16 <= cube.x <= 22))
+  with_tool(() => {
+    expect run_command("check - --min 7 --max 25 --slices 0", input: ribbed)
+      == CommandResult { stdout: summary + no_trouble }
+    found = run_command("check - --min 9 --max 25 --slices 0", input: ribbed)
+    expect found.exit_code == 1 and found.stdout.contains("0 heavy lumps, 1 thin web,")
+  })
+}
+
 test "a hinge is found" with scenarios {
   expected = """
     438 cubes in a grid of 13 x 6 x 6, with walls from 1 to 6 thick.
@@ -690,6 +701,16 @@ test "a hinge that lies between two layers of centers is found" with scenarios {
   with_tool(() => {
     command = "check - --min 1.5 --max 3 --cube 0.5 --ratio 9 --slices 0"
     expect run_command(command, input: hinged) == CommandResult { exit_code: 1, stdout: expected }
+  })
+}
+
+test "smaller cubes don't hide a mesh's rib" with scenarios {
+  cube = each("0.2", "0.1")
+  ribbed = box(Point(0, 0, 0), Point(60, 60, 16)) + box(Point(26, 0, 16), Point(34, 60, 20))
+  with_tool(() => {
+    command = "check - --min 1.2 --max 2.5 --cube {cube} --ratio 9 --slices 0"
+    found = run_command(command, input: in_tenths(ribbed))
+    expect found.exit_code == 1 and found.stdout.contains("0 heavy lumps, 1 thin web,")
   })
 }
 
