@@ -1,4 +1,5 @@
-import ./grid { Point }
+import random
+import ./grid { Bounds, Point }
 import ./model
 import ./shapes {
   Round, Turn, assorted, block, carved, cornered, grooved, joined, roughened, rounded, shape,
@@ -152,6 +153,45 @@ test "a rib or a pin that's two cubes proud is found, down to its foot" {
 test "so is one on a slope" {
   solid = shape(Point(14, 7, 14), cube => cube.z <= cube.x + if cube.y == 3 { 2 } else { 0 })
   for x in 5..9 { expect_found(solid, Point(x, 3, x + 1), Point(x, 3, x + 2)) }
+}
+
+type RibWidth = Int where 1 <= it <= 12
+type RibHeight = Int where 2 <= it <= 7
+
+// The rib may be a stub or cross the whole plate, and may have a chamfer on its top.
+test "a rib of any size reads its width along the middle of its top, and nowhere less" (
+  seed: u64,
+  width: RibWidth,
+  height: RibHeight,
+  turns: (Turn?, Turn?),
+) {
+  var rng = random.new(seed)
+  (plate, length) = (width + 1 + rng.below(6), 2 * width + rng.below(4))
+  low = Point(2 + rng.below(6), [0, 3][rng.below(2)], plate)
+  rib = Bounds { low, high: low.plus(Point(width - 1, length - 1, height - 1)) }
+  chamfer = if width >= 3 { rng.below(2) } else { 0 }
+  size = rib.high.plus(Point(2 + rng.below(6), [1, 4][rng.below(2)], 2))
+  var solid = shape(size, cube => {
+    is_crown = cube.z == rib.high.z + chamfer and low.x < cube.x < rib.high.x
+    cube.z < plate or rib.has(cube) or (is_crown and low.y <= cube.y <= rib.high.y)
+  })
+
+  var middle = shape(size, cube => {
+    solid.at(cube)
+      and cube.z == rib.high.z + chamfer
+      and (2 * cube.x - low.x - rib.high.x).abs() <= 1
+  })
+
+  for turn in [turns.0, turns.1].filter_map(turn => turn) {
+    (solid, middle) = (turned(solid, turn), turned(middle, turn))
+  }
+
+  measured = measure(solid)
+  for index, before in ungrooved_walls(solid, measured).cells {
+    (wall, ball) = (Int(measured.wall.cells[index]), Int(measured.ball.cells[index]))
+    expect wall >= min(Int(before), width * width)
+    expect if middle.cells[index] { wall <= max(width * width, ball) } else { wall == Int(before) }
+  }
 }
 
 test "a hinge or a neck is found, though each of its cubes touches a block" {
