@@ -25,10 +25,11 @@ For a mesh, rules 1 to 8 and 12 are about the cubes that it's turned into.
 - A cube's wall is the largest of its own ball and the walls of the neighbors that lie at least a whole cube deeper. The middle of a thin web has no such neighbor, so it keeps its ball. The floor of a narrow notch can read thicker than it is, since the balls on either side reach into it.
 - A neck is where a ball spans the plastic along an axis, from an inside corner to the surface opposite, with the bumps shaved off. It doesn't count if the ball could roll a cube one way along some axis but not the other, as in a ridge's tip. If all the cubes at the ball's center and its two ends would read over a third thicker than it, each reads the neck's width instead, or its own ball if that's larger.
 - A neck is also any group of touching cubes in one layer that has a groove beside it, on one side or all round. The groove is air that's two cubes from the neck and touches no plastic in that layer. Along the axis it has a wall at each end, and a straight line of the neck's cubes joins those. If all the group's cubes would read over a third thicker than its circle, each reads that width instead, or its own ball if that's larger. The circle is centered at a whole or half cube.
+- Of a low rib, only the one or two cubes in the middle of its top take its width, so its spot is a line. Its top may have any shape that stays within its sides.
 - A square edge that's under a bump is judged again, as if the bump were shaved off, and keeps the thicker wall. Each cube of the bump then takes the wall of the nearest cube that's left, or the thickest of those, if that's more than its own.
 - A cube's width, for telling a bump from its wall, is the side of the largest solid block of n x n x n cubes that includes it. A bump is narrower than all the plastic that it touches.
 - A bump may graze a second wall, by an edge or a corner, if that wall joins its own within two cubes. If it has a face on each, or they're joined farther off, it's a neck.
-- A wall is "new" if it's below the minimum after hollowing, and thinner than it was. So a web that was already too thin doesn't block a hollow, unless the hollow makes it worse. The same goes for a neck, by its true width.
+- A wall is "new" if it's below the minimum after hollowing, and thinner than it was. So a web that was already too thin doesn't block a hollow, unless the hollow makes it worse. The same goes for a neck or a low rib, by its true width.
 - A lip is the plastic between a removed cube and any that was already empty, in one layer across the pull. So it's measured beside a side wall or a curved face too. It's one cube high if none of its cubes there has plastic in front of it. A pocket that meets a notch only by an edge is reported as leaving a wall 0 thick.
 - Where a pocket's corner faces a notch's, the lip is the straight line between them, so 2.83 fails `--min 3`. Other corners may count whole cubes along that line, which adds up to 0.42.
 - Spots of one kind are listed worst first, and then largest first. Of a spot's equally bad cubes, the deepest is named, and then the most central. A tie after that goes by position, so a quarter turn can change which of two equal spots or cubes is named first.

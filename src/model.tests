@@ -233,6 +233,67 @@ pub fn grooved_necks(solid: Grid<Bool>) -> List<(Int, List<Point>)> {
   found
 }
 
+// Tries every box that's two cubes high and could be the foot of a rib. Returns the squared width
+// and the cube for each cube in the middle of a rib's top.
+pub fn ribs(solid: Grid<Bool>) -> List<(Int, Point)> {
+  var found = List<(Int, Point)>()
+  for corner in all_cubes(solid.size).filter(cube => solid.at(cube)) {
+    for up in Axis.all {
+      for across in Axis.all.filter(axis => axis != up) {
+        along = Axis.all.filter(axis => axis != up and axis != across)[0]
+        for sign in [-1, 1] {
+          found.append(ribs_from(solid, across.of(solid.size), along.of(solid.size), (x, y, z) => {
+            shifted(shifted(shifted(corner, across, x), along, y), up, sign * z)
+          }))
+        }
+      }
+    }
+  }
+
+  found
+}
+
+// `at` gives the cube that's x across, y along and z up from the box's corner.
+fn ribs_from(
+  solid: Grid<Bool>,
+  widest: Int,
+  longest: Int,
+  at: fn(Int, Int, Int) -> Point,
+) -> List<(Int, Point)> {
+  var found = List<(Int, Point)>()
+  if is_filled(solid, at(-1, 0, 0)) { return found }
+  for width in 1..=widest {
+    // Each slice's two layers, from one cube outside the box to one cube outside it again.
+    upright = List.filled_by(2 * (width + 2), n => 0 < n / 2 <= width)
+    slices = List.filled_by(longest + 2, y => {
+      List.filled_by(upright.size, n => is_filled(solid, at(n / 2 - 1, y - 1, n % 2)))
+    })
+
+    if slices[0] == upright { continue }
+    length = slices[1..].find_where(slice => slice != upright) else panic("the grid ends")
+    ends = [-1, length].map(y => {
+      List.filled_by(2 * (width + 4), n => is_filled(solid, at(n / 2 - 2, y, n % 2)))
+    })
+
+    is_stub = ends.any(end => not end.has(true)) and ends.any(end => not end.has(false))
+    if length < 2 or (length < width and not is_stub) { continue }
+    for y in 0..length {
+      face = [-2, -1, width, width + 1].map(x => is_filled(solid, at(x, y, -1)))
+      if not (face[1] and face[2] and (face[0] or face[3])) { continue }
+      for x in [(width - 1) / 2, width / 2] {
+        var z = 0
+        while is_filled(solid, at(x, y, z + 1)) { z += 1 }
+        beside = List.filled_by(z + 1, level => [at(-1, y, level), at(width, y, level)])
+        if beside.all(pair => not pair.any(cube => is_filled(solid, cube))) {
+          found.push((width * width, at(x, y, z)))
+        }
+      }
+    }
+  }
+
+  found
+}
+
 fn shifted(point: Point, axis: Axis, gap: Int) -> Point { axis.moved(point, axis.of(point) + gap) }
 
 // Passes each wall outward to the neighbors that are a cube shallower, until nothing changes.
@@ -263,7 +324,8 @@ fn take_back(solid: Grid<Bool>, at: [(Int, List<Point>)], own: [Int], edit found
 }
 
 // Passes the balls outward with the bumps on and with them off, takes that back at the necks that
-// it hides, passes the walls into the bumps, and takes them back at the necks under a groove.
+// it hides, passes the walls into the bumps, and takes them back at the necks under a groove and on
+// top of the ribs.
 pub fn walls(solid: Grid<Bool>) -> List<Int> {
   (cubes, is_bump) = (all_cubes(solid.size), bumps(solid))
   shaved = Grid {
@@ -286,5 +348,10 @@ pub fn walls(solid: Grid<Bool>) -> List<Int> {
   }
 
   take_back(solid, grooved_necks(solid), own, edit found)
+  for (ball, cube) in ribs(solid) {
+    index = solid.index(cube)
+    found[index] = min(found[index], max(ball, own[index]))
+  }
+
   found
 }

@@ -158,6 +158,18 @@ pub fn undermined(seed: u64, wall: Int) -> Grid<Bool> {
   shape(size, cube => not cuts.any(cut => cut.has(cube)))
 }
 
+// A plate with a few ribs, pads and walls on it, which may cross, overhang or stand on each other.
+pub fn ribbed(seed: u64) -> Grid<Bool> {
+  var rng = random.new(seed), boxes = List<Bounds>()
+  for _ in 0..=rng.below(4) {
+    low = Point(rng.below(7), rng.below(7), [0, 0, 0, 4][rng.below(4)])
+    reach = Point(0, 0, 0).map(_ => [rng.below(5), 9][rng.below(4) / 3])
+    boxes.push(Bounds { low, high: Point { ..low.plus(reach), z: 3 + rng.below(4) } })
+  }
+
+  shape(Point(9, 9, 7), cube => cube.z < 3 or boxes.any(box => box.has(cube)))
+}
+
 // A block with a few pits in it, and stray cubes up to two away from it.
 pub fn speckled(seed: u64) -> Grid<Bool> {
   var rng = random.new(seed)

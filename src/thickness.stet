@@ -5,6 +5,7 @@ import ./distance { center, is_distance, is_field_of, to_cube }
 import ./grid { Grid, Point, is_filled, length_at, neighbor_steps, share_face }
 import ./grooves
 import ./necks { Neck }
+import ./ribs
 
 // Each grid has a whole squared length for every cube, which is 0 for an empty one.
 pub type Measurement {
@@ -12,8 +13,8 @@ pub type Measurement {
   pub readonly ball: Grid<u32>,   // the diameter of the largest ball that covers the cube, in cubes
   pub readonly wall: Grid<u32>,   // the thickness that the cube is judged by, in cubes
 
-  // The wall, or the width of a neck at the cube if that's less. Unlike the wall, it can be below
-  // the ball. A hollow is held to this too.
+  // The wall, or the width of a neck or a rib at the cube if that's less. Unlike the wall, it can
+  // be below the ball. A hollow is held to this too.
   pub readonly narrowest: Grid<u32>,
 }
   claim @depth.size == @wall.size and @ball.size == @wall.size and @narrowest.size == @wall.size
@@ -69,10 +70,12 @@ pub fn measure(solid: Grid<Bool>) -> Measurement {
 
   wall = fill_bumps(uncover_necks(wall, ball, pinches), proud, shaved)
 
-  // This comes last, since the rim of a neck in a narrow groove can pass for a bump.
+  // This comes after the bumps, since the rim of a neck in a narrow groove can pass for a bump.
   grooved = grooves.hidden_necks(solid, depth, wall)
   wall = uncover_necks(wall, ball, grooved)
-  Measurement { depth, ball, wall, narrowest: narrowed(wall, pinches) }
+  low_ribs = ribs.hidden(solid, depth, wall)
+  wall = uncover(wall, ball, low_ribs)
+  Measurement { depth, ball, wall, narrowest: narrowed(wall, pinches + low_ribs) }
 }
 
 fn depths(solid: Grid<Bool>, field: Grid<u32>) -> Grid<u32> {
@@ -182,6 +185,13 @@ fn uncover_necks(take wall: Grid<u32>, ball: Grid<u32>, pinches: [Neck]) -> Grid
   claim is_thickened(ball, result, cube => length_at(ball, cube) > 0)
 
   hidden = pinches.filter(neck => necks.hides(wall, neck.cubes, neck.ball))
+  uncover(wall, ball, hidden)
+}
+
+fn uncover(take wall: Grid<u32>, ball: Grid<u32>, hidden: [Neck]) -> Grid<u32> {
+  proved require is_thickened(ball, wall, cube => length_at(ball, cube) > 0)
+  claim is_thickened(ball, result, cube => length_at(ball, cube) > 0)
+
   for neck in hidden {
     invariant is_thickened(ball, wall, cube => length_at(ball, cube) > 0)
 

@@ -2,8 +2,8 @@ import random
 import ./grid { Bounds, Point }
 import ./model
 import ./shapes {
-  Round, Turn, assorted, block, carved, cornered, grooved, joined, roughened, rounded, shape,
-  tilted, turned,
+  Round, Turn, assorted, block, carved, cornered, grooved, joined, ribbed, roughened, rounded,
+  shape, tilted, turned,
 }
 
 test is_a_cube_deeper {
@@ -21,6 +21,12 @@ test "the walls are the model's" (seed: u64, is_rough: Bool) {
 
 test "so are those at a neck, and a quarter turn changes none" (seed: u64, turn: Turn) {
   solid = joined(seed, 4, 1 + Int(seed % 3))
+  expect measure(solid).wall.cells.map(wall => Int(wall)) == model.walls(solid)
+  expect_turn_changes_nothing(solid, turn)
+}
+
+test "and those of a plate with ribs" (seed: u64, turn: Turn) {
+  solid = ribbed(seed)
   expect measure(solid).wall.cells.map(wall => Int(wall)) == model.walls(solid)
   expect_turn_changes_nothing(solid, turn)
 }
@@ -88,7 +94,7 @@ test "a round part is nowhere 3 cubes thinner than its smooth shape" (
   expect thinnest(rounded(seed, kind, wall)) > (wall - 3) * (wall - 3)
 }
 
-// The walls as they'd be if nothing were known of grooves.
+// The walls as they'd be if nothing were known of grooves or of low ribs.
 fn ungrooved_walls(solid: Grid<Bool>, measured: Measurement) -> Grid<u32> {
   proud = bumps.find(solid)
   shaved = without(solid, proud)
