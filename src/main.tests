@@ -453,6 +453,15 @@ test "so it does where kept boxes overlap by a corner, or meet by an edge" with 
   })
 }
 
+test "a small step doesn't rule out a hollow" with scenarios {
+  set_time_limit(5m)
+  with_tool(() => {
+    found = run_on(hollow_6_to_12, Point(80, 60, 40), cube => cube.x < 40 or cube.z < 38)
+    expect found.exit_code == 0 and not found.stdout.contains("withdrawn")
+    expect found.stdout.contains("for walls of 6, in (6, 6, 6) to (73, 53, 39)")
+  })
+}
+
 test "a part with no lumps needs no hollow" with scenarios {
   with_tool(() => {
     expect run_command("hollow pair --min 1 --max 1 --from left --out same").exit_code == 0
@@ -731,6 +740,15 @@ test "hollow says where a lump and its pocket are in the mesh" with scenarios {
     """
   with_tool(() => {
     expect run_command(hollow_brick, input: in_tenths(brick)) == CommandResult { stdout: expected }
+  })
+}
+
+test "smaller cubes don't turn a mesh's step into a reason for no hollow" with scenarios {
+  set_time_limit(5m)
+  stepped = box(Point(0, 0, 0), Point(300, 200, 100)) + box(Point(0, 0, 0), Point(150, 200, 105))
+  with_tool(() => {
+    found = run_command(hollow_brick.replace("0.5", "0.25"), input: in_tenths(stepped))
+    expect found.exit_code == 0 and not found.stdout.contains("withdrawn")
   })
 }
 
