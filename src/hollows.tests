@@ -3,7 +3,8 @@ import ./grid { face_steps }
 import ./limits { Number }
 import ./model
 import ./shapes {
-  Round, Turn, block, carved, notched, roughened, rounded, shape, stepped, turned, undermined,
+  Outline, Round, Turn, block, carved, notched, roughened, rounded, shape, stepped, terraced,
+  turned, undermined,
 }
 
 fn plan_for(
@@ -413,6 +414,38 @@ test "two kept boxes withdraw a pocket just if the web at their corners is thin"
   second = box(Point(12 - x, 12 - y, 0), Point(23, 23, 4 + height))
   found = plan_for(block(24, 24, 10), Limits { min: 5, max: 9 }, :top, 5, [first, second])
   expect found.hollows[0].withdrawn.is_empty() == (x * x + y * y >= 25)
+}
+
+type Rise = Int where 1 <= it <= 6
+
+// A plan that offered nothing would keep every other rule.
+test "a block is hollowed whatever step, recess or boss its top has" (
+  seed: u64,
+  outline: Outline,
+  height: Rise,
+  is_sunk: Bool,
+  least: Gauge,
+) {
+  set_time_limit(5m)
+  solid = terraced(seed, outline, if is_sunk { -height } else { height }, least)
+  length = Number.units(least * 1_000_000)
+  found = plan_for(solid, Limits { min: length, max: length * 2 + 1 }, :top, least)
+  expect_sound(solid, found, :top)
+  expect_no_thin_rib(solid, found.solid, least)
+  expect_no_thin_web(solid, found.solid, least)
+  offered = found.hollows[0].standing?.wall_cubes
+  expect offered == least or (outline is not :straight and offered == least + 1)
+  expect found.measured.wall.cells.all(wall => Int(wall) <= (2 * least + 1).pow(2))
+}
+
+test "a rib beside the step is left whole, or else rules out the hollow" {
+  (width, height) = (each(1, 3, 4, 7), each(2, 3))
+  rib = box(Point(20, 0, 10), Point(19 + width, 13, 9 + height))
+  solid =
+    shape(Point(36, 14, 13), cube => cube.z < (if cube.x < 10 { 12 } else { 10 }) or rib.has(cube))
+  found = plan_for(solid, Limits { min: 4, max: 9 }, :top, 4)
+  expect cubes_in(rib).all(cube => found.solid.at(cube))
+  expect (found.hollows[0].standing is not none) == (width >= 4)
 }
 
 // A slow version, which walks out to the side from each cube of a pocket.

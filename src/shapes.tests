@@ -144,6 +144,27 @@ pub fn stepped(seed: u64, depth: Int) -> Grid<Bool> {
   shape(size, cube => notch.nearest(cube) != cube)
 }
 
+pub type Outline = straight | slanted | square | round
+
+// A block whose top is `rise` higher on one side of an outline, or lower if that's negative. Both
+// levels are wide enough for a pocket with walls of `wall`.
+pub fn terraced(seed: u64, outline: Outline, rise: Int, wall: Int) -> Grid<Bool> {
+  var rng = random.new(seed)
+  (side, radius) = (11 * wall + rng.below(2), 2 * wall + rng.below(wall))
+  (slope, top) = (1 + rng.below(4), 2 * wall + 2 + rise.abs())
+  shape(Point(side, side, top + max(rise, 0)), cube => {
+    (x, y) = (cube.x - side / 2, cube.y - side / 2)
+    is_inside = match outline {
+      :straight => x < 0
+      :slanted => 4 * x < slope * y
+      :square => max(x.abs(), y.abs()) <= radius
+      :round => x * x + y * y <= radius * radius
+    }
+
+    cube.z < top + if is_inside { rise } else { 0 }
+  })
+}
+
 // A plate with grooves, cross holes and blind holes in its lowest layers. A pocket from the top
 // with walls of `wall` has room to pass on either side of them.
 pub fn undermined(seed: u64, wall: Int) -> Grid<Bool> {
