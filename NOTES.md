@@ -39,6 +39,7 @@ For a mesh, rules 1 to 8 and 12 are about the cubes that it's turned into.
 - Two cubes are joined, for rule 7, only through shared faces. Plastic that hangs by an edge or a corner already counts as a separate piece.
 - All the hollows are cut and measured together, so that the order of the lumps decides nothing. Each new thin cube counts against the nearest hollow, or against all that tie for nearest. A thin lip counts against the hollow that it's beside.
 - A pocket leaves alone any line of cubes that has another wall in front of it, that would run up a rib or a side wall on its way out, or in which no cube to be cored has a ball above the maximum.
+- A fin is a rib or a web below `--min`, in lines that were left alone because they'd run up the side of a step. A pocket that would leave one isn't reported. It loses each line that reaches the level of that step's top and is nearer than its wall to any air one layer down, from corner to corner. What's left is then tried, with the same wall.
 - Only plastic is kept. The air in a `--keep` box doesn't stand in a pocket's way.
 - A `--keep` box may be flat, or just a point. In a mesh it then keeps the cubes that it's inside, and none if it lies along their faces.
 - `--keep`'s numbers are written as the limits are, so `2.0` and `1e3` are whole. One that's written out in digits may be of any size.

@@ -116,9 +116,9 @@ pub spec fn breaks_nothing_off(before: Measurement, solid: Grid<Bool>) -> Bool {
   }
 }
 
-// Starts with pockets that leave `wall_cubes` cubes around them. One that's withdrawn is tried
-// again with a cube more, until it has been tried with a wall above the maximum. No cube in the
-// boxes of `keep` is removed.
+// Starts with pockets that leave `wall_cubes` cubes around them. One that would leave a fin under a
+// step leaves a full wall there instead. One that's withdrawn is tried again with a cube more,
+// until it has been tried with a wall above the maximum. No cube in the boxes of `keep` is removed.
 pub fn plan(survey: Survey, side: Side, wall_cubes: Int, keep: [Bounds]) -> Plan {
   require wall_cubes > 0
   claim result.hollows.size == survey.spots(:heavy).size
@@ -154,12 +154,21 @@ pub fn plan(survey: Survey, side: Side, wall_cubes: Int, keep: [Bounds]) -> Plan
 
     owners = owners_of(hollows, before)
     solid = unowned(before, owners)
+    inner_walls = lips.thin_inner_walls(before, solid, side, limits)
+    var is_reshaped = false
+    for number, walls in inner_walls.group_by(lip => owner_of(lip, owners)) {
+      invariant hollows.size == lumps.size and are_pockets(hollows, survey.measured, side, keep)
+
+      if hollows[number].thicken_fins(walls, cutter, keep) { is_reshaped = true }
+    }
+
+    if is_reshaped { continue }
     measured = measure(solid)
     harmed = newly_thin(before.cells, measured.wall.cells, limits)
       + newly_thin(survey.measured.narrowest.cells, measured.narrowest.cells, limits)
     thin_lips = lips.thin(before, solid, side, limits)
       + lips.thin_ribs(spared_by(hollows), before, solid, side, limits)
-      + lips.thin_inner_walls(before, solid, side, limits)
+      + inner_walls
     if harmed.is_empty() and thin_lips.is_empty() {
       prove is_left_by(hollows, survey.measured, solid)
       proof none_is_newly_thin(before, solid, measured.wall, limits)
@@ -209,6 +218,19 @@ fn Hollow.withdraw(
     thicker = failed.wall_cubes + 1
     @standing = propose(cutter.pocket(lump, thicker), thicker, cutter.side, keep)
   }
+}
+
+// Makes a full wall of each of these thin ones that's a fin under a step. Returns false if none is.
+fn Hollow.thicken_fins(edit self, thin: [Lip], cutter: Cutter, keep: [Bounds]) -> Bool {
+  proved require is_pocket_or_none(@standing, cutter.measured, cutter.side, keep)
+  claim is_pocket_or_none(@standing, cutter.measured, cutter.side, keep)
+
+  edit proposal = @standing else panic("only a standing proposal owns cubes")
+  tops = thin.filter_map(lip => cutter.step_over(lip.removed, lip.cube, proposal.wall_cubes))
+  cubes = cutter.clear_of_steps(proposal.cubes, Set.of(tops), proposal.wall_cubes)
+  if cubes.is_empty() or cubes.size == proposal.cubes.size { return false }
+  proposal.cubes = cubes
+  true
 }
 
 fn propose(pocket: [Point], wall_cubes: Int, side: Side, keep: [Bounds]) -> Proposal? {
@@ -277,13 +299,16 @@ fn newly_thin(before: [u32], after: [u32], limits: Limits) -> List<Int> {
   found
 }
 
+fn owner_of(lip: Lip, owners: Grid<u32?>) -> Int {
+  Int(owners.at(lip.removed) else panic("a removed cube has an owner"))
+}
+
 // Returns the thinnest lip that each hollow leaves.
 fn worst_lips(thin: [Lip], owners: Grid<u32?>) -> Map<Int, Harm> {
   var worst = Map<Int, Harm>()
   for lip in thin {
-    number = owners.at(lip.removed) else panic("a removed cube has an owner")
     harm = Harm { cube: lip.cube, wall: lip.wall }
-    edit known = worst.get_or_insert(Int(number), harm)
+    edit known = worst.get_or_insert(owner_of(lip, owners), harm)
     if harm.wall < known.wall { known = harm }
   }
 

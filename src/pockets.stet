@@ -2,7 +2,8 @@
 // here promises that the walls around it are thick enough. That's decided by measuring again.
 import ./distance { is_transformed, no_site_is_lower }
 import ./grid {
-  Axis, Bounds, Grid, Point, length_at, share_face, square, square_grows, steps_apart,
+  Axis, Bounds, Grid, Point, length_at, neighbor_steps, share_face, square, square_grows,
+  steps_apart,
 }
 import ./limits { Limits }
 import ./thickness { Measurement }
@@ -104,6 +105,8 @@ fn Cutter.is_heavy(self, cube: Point) -> Bool {
   @measured.wall.has(cube) and @limits.is_heavy(@measured.wall.at(cube))
 }
 
+fn Cutter.beside(self, cube: Point) -> Int { Int(@sideways.at(cube.map(n => n + 1))) }
+
 // A core cube is heavy, and has `wall` cubes of plastic beside it and ahead of it.
 fn Cutter.is_core(self, cube: Point, wall: Int) -> Bool {
   proved require wall > 0
@@ -115,7 +118,7 @@ fn Cutter.is_core(self, cube: Point, wall: Int) -> Bool {
   for ahead in 0..=wall {
     invariant ahead <= 1 or is_backed(@measured, @side, cube)
 
-    beside = Int(@sideways.at(@side.advance(cube, ahead).map(n => n + 1)))
+    beside = @beside(@side.advance(cube, ahead))
     if (beside + ahead * ahead).isqrt() <= wall { return false }
     prove if ahead == 1 { is_backed(@measured, @side, cube) } by {
       prove beside > 1
@@ -227,6 +230,60 @@ pub fn Cutter.pocket(self, lump: [Point], wall: Int) -> List<Point> {
 fn Side.line(self, cube: Point) -> Point { @axis.moved(cube, 0) }
 
 fn Side.reach(self, cube: Point) -> Int { @axis.of(cube) * @inward }
+
+// The last cube of plastic on the way out from this one.
+fn Cutter.surface_over(self, cube: Point) -> Point {
+  var last = cube, outer = @side.advance(cube, -1)
+  while @measured.wall.has(outer) and @measured.wall.at(outer) > 0 {
+    (last, outer) = (outer, @side.advance(outer, -1))
+  }
+
+  last
+}
+
+// Whether this cube would be cored, but for its way out.
+fn Cutter.is_blocked(self, cube: Point, wall: Int) -> Bool {
+  proved require wall > 0
+
+  if not @is_core(cube, wall) { return false }
+  var first = cube
+  while @is_core(@side.advance(first, -1), wall) { first = @side.advance(first, -1) }
+  @way_out(first) is none
+}
+
+// The ways out that are just inside a step run up its side, as those under a rib do. If the step is
+// low, those farther in don't, and the pocket leaves a fin. Given a cube of a thin wall and the
+// removed one beside it, this returns the level of the step's top, if they're under one.
+pub fn Cutter.step_over(self, removed: Point, fin: Point, wall: Int) -> Int? {
+  proved require wall > 0
+
+  top = @surface_over(removed)
+  is_near_step = @beside(@side.advance(top, 1)).isqrt() <= wall
+  is_under_rib = @side.reach(@surface_over(fin)) < @side.reach(top)
+  if is_near_step and not is_under_rib and @is_blocked(fin, wall) { @side.reach(top) } else { none }
+}
+
+// Whether a cube has `wall` cubes of plastic all round it in its layer, from corner to corner.
+fn Cutter.has_full_wall(self, cube: Point, wall: Int) -> Bool {
+  neighbor_steps.all(step => @side.axis.of(step) != 0 or @beside(cube.plus(step)).isqrt() >= wall)
+}
+
+// Takes whole lines out of a pocket, so as to leave a full wall under the steps whose tops are at
+// these levels.
+pub fn Cutter.clear_of_steps(self, pocket: [Point], tops: Set<Int>, wall: Int) -> List<Point> {
+  proved require is_pocket(@measured, @side, pocket)
+  claim is_pocket(@measured, @side, result)
+  claim every cube: Point { result.count_of(cube) <= pocket.count_of(cube) }
+
+  var walled = Set<Point>()
+  for cube in pocket {
+    if tops.has(@side.reach(cube)) and not @has_full_wall(@side.advance(cube, 1), wall) {
+      walled.add(@side.line(cube))
+    }
+  }
+
+  pocket.filter(cube => not walled.has(@side.line(cube)))
+}
 
 pub spec fn is_kept(keep: [Bounds], cube: Point) -> Bool {
   any box in keep {
