@@ -74,6 +74,23 @@ test "check passes a part that's exactly at its limits, in the cube's unit" with
   })
 }
 
+const knob = ".#.\n###\n.#.\n\n###\n###\n###\n\n.#.\n###\n.#.\n"
+
+test "a heading rounds away from a limit that it would otherwise reach or cross" with scenarios {
+  expected = """
+    19 cubes in a grid of 3 x 3 x 3, with walls from 1 to 1.73 thick.
+    1 heavy lump, 0 thin webs, 0 abrupt changes.
+
+    heavy lump 1: 1.74 thick at (1, 1, 1), above the maximum of 1.731
+      1 cube in (1, 1, 1) to (1, 1, 1)
+
+    """
+  with_tool(() => {
+    expect run_command("check - --min 0.5 --max 1.731 --slices 0", input: knob)
+      == CommandResult { exit_code: 1, stdout: expected }
+  })
+}
+
 test "limits that make no sense are refused" with scenarios {
   (options, message) = each(
     ("--min 3 --max 2", "--min is above --max"),
