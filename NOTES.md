@@ -33,7 +33,7 @@ For a mesh, rules 1 to 8 and 12 are about the cubes that it's turned into.
 - A lip is the plastic between a removed cube and any that was already empty, in one layer across the pull. So it's measured beside a side wall or a curved face too. It's one cube high if none of its cubes there has plastic in front of it. A pocket that meets a notch only by an edge is reported as leaving a wall 0 thick.
 - Where a pocket's corner faces a notch's, the lip is the straight line between them, so 2.83 fails `--min 3`. Other corners may count whole cubes along that line, which adds up to 0.42.
 - Spots of one kind are listed worst first, and then largest first. Of a spot's equally bad cubes, the deepest is named, and then the most central. A tie after that goes by position, so a quarter turn can change which of two equal spots or cubes is named first.
-- A thickness is shown with two more decimal places than `--cube` has, so one that just misses a limit can print the same as the limit, or on its other side if the limit has more places than that.
+- A thickness is shown with two more decimal places than `--cube` has. A heavy or thin spot's heading rounds away from the limit where rounding would reach or cross it. Any other figure that just misses a limit can print the same as the limit, or on its other side if the limit has more places than that.
 - The report always goes to standard output, so `--out /dev/stdout` gives the part and then the report, which can't be read back as a part.
 - Slices show the whole spot and 3 cubes around it. They stand side by side if they fit in 100 columns. A cube with two kinds of trouble shows the spot's own kind, or else heavy or thin before abrupt.
 - Two cubes are joined, for rule 7, only through shared faces. Plastic that hangs by an edge or a corner already counts as a separate piece.

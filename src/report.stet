@@ -25,16 +25,45 @@ fn number_text(number: Number) -> Text { number.text().without_trailing_zeros() 
 // A length is shown with two more decimal places than the cube's edge has.
 fn places_for(cube: Length) -> Int { 2 + (number_text(cube).cut('.').1?.size else 0) }
 
+fn thickness_of(wall: u32, cube: Length) -> F64 {
+  F64(wall).sqrt() * F64(cube.units) / F64(10.pow(Number.places))
+}
+
 // Shows a squared thickness as a length.
 fn thickness_text(wall: u32, cube: Length) -> Text {
-  length = F64(wall).sqrt() * F64(cube.units) / F64(10.pow(Number.places))
-  length.to_fixed(places_for(cube)).without_trailing_zeros()
+  thickness_of(wall, cube).to_fixed(places_for(cube)).without_trailing_zeros()
 }
 
 test thickness_text {
   100, 1   => "10"
   2, 1     => "1.41"
   2, 0.005 => "0.00707"
+}
+
+// Shows a wall that breaks a limit, by being above it if `sign` is 1 or below it if that's -1.
+// Where rounding would reach or cross the limit, it rounds away from it instead.
+fn breach_text(wall: u32, limit: Length, sign: Int, cube: Length) -> Text {
+  places = places_for(cube)
+  scale = 10.pow(places)
+
+  // These count the last decimal place.
+  digits = thickness_of(wall, cube).to_fixed(places).replace(".", "")
+  nearest = i128.parse(digits) catch _ { panic("a thickness is a number") }
+  first_beyond = (sign * i128(limit.units) * scale).floor_div(10.pow(Number.places)) + 1
+  shown = sign * max(sign * nearest, first_beyond)
+  "{shown / scale}.{Int(shown % scale).zero_pad(places)}".without_trailing_zeros()
+}
+
+test breach_text {
+  3, 1.731, 1, 1                                    => "1.74"
+  3, 1.73, 1, 1                                     => "1.74"
+  3, 1.729, 1, 1                                    => "1.73"
+  5, 2.24, -1, 1                                    => "2.23"
+  5, 2.237, -1, 1                                   => "2.23"
+  5, 2.241, -1, 1                                   => "2.24"
+  4, 2.000001, -1, 1                                => "2"
+  10_001, 100, 1, 1                                 => "100.01"
+  1, 9_000_000_000_000, 1, 9_000_000_000_000.000001 => "9000000000000.00000001"
 }
 
 type Coordinate = Decimal(7)
@@ -85,7 +114,13 @@ fn summary(survey: Survey) -> Text {
 fn heading(survey: Survey, spot: Spot, rank: Int) -> Text {
   walls = survey.measured.wall
   limits = survey.limits
-  own = thickness_text(walls.at(spot.worst), limits.cube)
+  wall = walls.at(spot.worst)
+  own = match spot.trouble {
+    :heavy => breach_text(wall, limits.max, 1, limits.cube)
+    :thin => breach_text(wall, limits.min, -1, limits.cube)
+    :abrupt => thickness_text(wall, limits.cube)
+  }
+
   breach = match spot.trouble {
     :heavy => "above the maximum of {number_text(limits.max)}"
     :thin => "below the minimum of {number_text(limits.min)}"
