@@ -444,6 +444,24 @@ test "a block is hollowed whatever step, recess or boss its top has" (
   expect found.measured.wall.cells.all(wall => Int(wall) <= (2 * offered + 1).pow(2))
 }
 
+test "a quarter turn changes no hollow where the steps are on a slope" (
+  seed: u64,
+  outline: Outline,
+) {
+  set_time_limit(5m)
+  limits = Limits { min: 3, max: 6 }
+  for number in 0..4 {
+    flat = terraced(seed +% u64(number), outline, 2 + number, 2)
+    solid = shape(flat.size.plus(Point(0, 0, 12)), cube => {
+      lift = (4 * cube.x + number * cube.y) / 16
+      model.is_filled(flat, Point { ..cube, z: max(cube.z - lift, 0) })
+    })
+
+    expect plan_for(turned(solid, :about_z), limits, :top, 3).solid
+      == turned(plan_for(solid, limits, :top, 3).solid, :about_z)
+  }
+}
+
 test "a rib beside the step is left whole, or else rules out the hollow" {
   (width, height) = (each(1, 3, 4, 7), each(2, 3))
   rib = box(Point(20, 0, 10), Point(19 + width, 13, 9 + height))

@@ -201,7 +201,11 @@ pub fn thin_inner_walls(
     wall = u32(between_corners(columns, rows))
     if not limits.is_thin(wall) { return }
     if (rows == 0 and part.is_rib(turned, columns)) or part.is_web(turned, columns, rows, reach) {
+      // On a diagonal, two of its cubes are beside the removed one, and neither may be favored.
       found.push(Lip { removed: quarter.removed, cube: turned.at(1, 0), wall })
+      if rows > 0 {
+        found.push(Lip { removed: quarter.removed, cube: turned.at(0, 1), wall })
+      }
     }
   }))
 
