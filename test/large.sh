@@ -74,6 +74,16 @@ part 240 240 5 'x % 6 < 5 && y % 6 < 5' > blocks
 [ "$(grep -c withdrawn: out)" -eq 1600 ]
 [ "$(grep -c proposed: out)" -eq 1600 ]
 
+# A plate with 20 wide, low ribs.
+part 400 300 14 'z < 10 || (x % 20 >= 6 && x % 20 < 13)' > ribbed
+check_finds_trouble ribbed --min 9 --max 25 --slices 0
+expect_line '0 heavy lumps, 20 thin webs,'
+
+# 225 blocks, each with a step in its top.
+part 300 300 14 'x % 20 < 19 && y % 20 < 19 && (z < 12 || x % 20 < 9)' > steps
+"$PROGRAM" hollow steps --min 3 --max 6 --from top --slices 0 > out
+[ "$(grep -c 'proposed: .* for walls of 3,' out)" -eq 225 ]
+
 # A pocket at one end makes a web of the bead that runs the whole length of this rail.
 part 4000 12 12 'z < 5 || x < 12 || (y == 5 && (z == 5 || x == 12))' > rail
 timeout 90 "$PROGRAM" hollow rail --min 3 --max 7 --wall 1 --from bottom > out ||
