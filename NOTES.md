@@ -1,8 +1,8 @@
 # Notes
 
 ## Open questions
-- **May the plastic behind a kept cube stay too?** The ticket takes only the kept cubes out of a pocket. But a core can't get past one, and a kept island would fall out, so rule 7 comes first. Whatever is straight behind a kept cube, seen from the chosen side, stays solid. If that leaves nothing of a first pocket, the report says that `--keep` leaves no room.
-- **Is a low kept rib or pad a new wall?** One that's two or three cubes high can read as thick as the floor under it, as a low lip does. For rule 6, I measure it straight across as a lip is, and withdraw the pocket if it's below `--min`, though `check` might pass it.
+- **Is a square boss or a wide pad a rib?** The ticket gives a rib two upright sides, but no length or greatest width. I count anything that's at least as long as it's wide, and a stub on a wall. So a pad of 30 x 40 on a thicker block can read 30 along its middle, and a round boss reads as before.
+- **Should a step near the part's edge get a full wall too?** With no pocket beyond it, it leaves a thin lip and no fin. The ticket lets only pockets with a fin change shape, so this one is still withdrawn until its walls are thick enough all round.
 
 ## Rules that must always hold
 1. A distance to the outside is exact, and never an estimate.

@@ -125,8 +125,8 @@ fn Hollowed.is_filled_between(self, quarter: Quarter, columns: Int, row: Int) ->
   true
 }
 
-// Whether the plastic in the removed cube's row lies between two faces of 2 x 2 removed cubes. No
-// two rows of a sleeve's rounded side are that alike.
+// Whether the plastic in the removed cube's row lies between two faces of 2 x 2 removed cubes.
+// Where a sleeve's rounded side is thin, no two of its rows are that alike.
 fn Hollowed.is_rib(self, quarter: Quarter, columns: Int) -> Bool {
   [quarter, Quarter { ..quarter, removed: @side.advance(quarter.removed, 1) }].all(layer => {
     [0, 1].all(row => {
