@@ -444,22 +444,32 @@ test "a block is hollowed whatever step, recess or boss its top has" (
   expect found.measured.wall.cells.all(wall => Int(wall) <= (2 * offered + 1).pow(2))
 }
 
+fn expect_turn_changes_no_hollow_on_slope(seed: u64, outline: Outline, tilt: Int) {
+  (flat, limits) = (terraced(seed, outline, 2 + tilt, 2), Limits { min: 3, max: 6 })
+  solid = shape(flat.size.plus(Point(0, 0, 12)), cube => {
+    lift = (4 * cube.x + tilt * cube.y) / 16
+    model.is_filled(flat, Point { ..cube, z: max(cube.z - lift, 0) })
+  })
+
+  expect plan_for(turned(solid, :about_z), limits, :top, 3).solid
+    == turned(plan_for(solid, limits, :top, 3).solid, :about_z)
+}
+
+type Tilt = Int where 0 <= it <= 3
+
 test "a quarter turn changes no hollow where the steps are on a slope" (
   seed: u64,
   outline: Outline,
+  tilt: Tilt,
 ) {
   set_time_limit(5m)
-  limits = Limits { min: 3, max: 6 }
-  for number in 0..4 {
-    flat = terraced(seed +% u64(number), outline, 2 + number, 2)
-    solid = shape(flat.size.plus(Point(0, 0, 12)), cube => {
-      lift = (4 * cube.x + number * cube.y) / 16
-      model.is_filled(flat, Point { ..cube, z: max(cube.z - lift, 0) })
-    })
+  expect_turn_changes_no_hollow_on_slope(seed, outline, tilt)
+}
 
-    expect plan_for(turned(solid, :about_z), limits, :top, 3).solid
-      == turned(plan_for(solid, limits, :top, 3).solid, :about_z)
-  }
+test "nor where a fin is on just one side of a diagonal web's end" {
+  set_time_limit(5m)
+  tilt = each(0..4)
+  expect_turn_changes_no_hollow_on_slope(u64(1 + tilt), :slanted, tilt)
 }
 
 test "a rib beside the step is left whole, or else rules out the hollow" {
