@@ -8,7 +8,7 @@ test "each cube gets the ball that trying every ball gives" (seed: u64) {
   expect balls_of(solid).cells.map(ball => Int(ball)) == model.balls(solid)
 }
 
-test "so does each cube of a larger, curved part" {
+test "each cube of a larger, curved part gets the ball that trying every ball gives" {
   solid = shape(
     Point(13, 11, 11),
     cube => cube.squared_distance(Point(5, 5, 5)) <= 30

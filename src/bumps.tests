@@ -11,7 +11,7 @@ test "the bumps are the model's" (seed: u64) {
   expect marked(solid) == model.bumps(solid)
 }
 
-test "so are those in an inside corner" (seed: u64) {
+test "the bumps in an inside corner are the model's" (seed: u64) {
   solid = cornered(seed, 2 + Int(seed % 2))
   expect marked(solid) == model.bumps(solid)
 }
@@ -20,7 +20,9 @@ test "shaving the bumps off parts nothing, opens no cavity, and takes one layer"
   expect_safe_to_shave(assorted(seed))
 }
 
-test "nor does it in an inside corner" (seed: u64) { expect_safe_to_shave(cornered(seed, 3)) }
+test "the bumps in an inside corner are safe to shave off" (seed: u64) {
+  expect_safe_to_shave(cornered(seed, 3))
+}
 
 fn expect_safe_to_shave(solid: Grid<Bool>) {
   found = find(solid)
@@ -68,7 +70,7 @@ test "a ridge that's taller anywhere is no bump" {
   expect find(solid).is_empty()
 }
 
-test "nor is a cube or a strip that hangs by an edge" {
+test "a cube or a strip that hangs by an edge is no bump" {
   length = each(1, 4)
   solid = shape(Point(5, 4, 5), cube => {
     max(cube.x, cube.z) < 4 or (min(cube.x, cube.z) == 4 and cube.y < length)
@@ -77,12 +79,12 @@ test "nor is a cube or a strip that hangs by an edge" {
   expect find(solid).is_empty()
 }
 
-test "nor is a bridge over a slot, though the slot's sides are joined just below it" {
+test "a bridge over a slot is no bump, though the slot's sides are joined just below it" {
   solid = shape(Point(9, 5, 6), cube => cube.x != 4 or cube.z < 4 or cube == Point(4, 2, 5))
   expect not find(solid).has(Point(4, 2, 5))
 }
 
-test "nor is a cube on one block that holds another by an edge or a corner" {
+test "a cube on one block that holds another by an edge or a corner is no bump" {
   y = each(2, 3)
   solid = shape(Point(9, 7, 9), cube => {
     (cube.x < 5 and cube.z < 4)

@@ -43,11 +43,11 @@ test "a film fills the cube that's nearer to it, or both if they tie" {
   expect row(ends + bar(26, 27) + bar(32, 33)) == "#.#..#"
 }
 
-test "one that's beside a plastic center fills nothing more" {
+test "a film that's beside a plastic center fills nothing more" {
   expect row(bar(0, 10) + bar(13, 14) + bar(30, 40)) == "#..#"
 }
 
-test "one that's beyond the last center fills the last cube" {
+test "a film that's beyond the last center fills the last cube" {
   expect row(bar(0, 1) + bar(43, 44)) == "#..#"
   expect row(bar(0, 50) + inside_out(box(Point(10, 2, 2), Point(40, 8, 8)))) == "#####"
 }

@@ -11,7 +11,7 @@ fn in_order(solid: Grid<Bool>, found: [(Int, List<Point>)]) -> List<(Int, List<I
   found.map(((ball, cubes)) => (ball, cubes.map(cube => solid.index(cube)).sorted())).sorted()
 }
 
-test "the necks are the model's" (seed: u64, is_grooved: Bool) {
+test "the necks under a groove are the model's" (seed: u64, is_grooved: Bool) {
   solid = if is_grooved { grooved(seed, 11, 3, 1 + Int(seed % 3)) } else { assorted(seed) }
   expect in_order(solid, all_necks(solid).map(neck => (Int(neck.ball), neck.cubes)))
     == in_order(solid, model.grooved_necks(solid))

@@ -58,7 +58,7 @@ test "a hollow doesn't come within a cube of a notch's corner, though a ball rea
   expect found.solid.at(Point(5, 3, 6)) and found.solid.at(Point(6, 2, 6))
 }
 
-test "nor near a small pit that's two cubes deep, nor up to its edge" {
+test "a hollow doesn't come near a small pit that's two cubes deep, or up to its edge" {
   (at, withdrawn, wall_cubes) = each((1, [3, 4][..], 5), (2, [3, 4, 5][..], 6))
   solid = shape(Point(16, 16, 12), cube => cube.x != at or cube.y != at or cube.z < 10)
   expect plan_for(solid, Limits { min: 3, max: 6 }, :top, 3).outcomes()
@@ -95,7 +95,10 @@ test "by the slow model, no hollow leaves a new thin wall" (seed: u64, side: Sid
   }
 }
 
-test "nor does one in a block with bumps and ridges" (seed: u64, side: Side) {
+test "by the slow model, no hollow leaves a thin wall in a block with bumps and ridges" (
+  seed: u64,
+  side: Side,
+) {
   solid = roughened(seed, Point(6, 6, 6))
   for after in model.walls(plan_for(solid, tight, side, 1).solid) {
     expect after == 0 or after >= 4
@@ -134,14 +137,21 @@ test "by calipers, no hollow leaves less than the minimum beside a notch" (
   }
 }
 
-test "nor beside a shallow step, slot or pit" (seed: u64, least: Gauge, depth: Gauge) {
+test "by calipers, no hollow leaves a thin lip beside a shallow step, slot or pit" (
+  seed: u64,
+  least: Gauge,
+  depth: Gauge,
+) {
   set_time_limit(5m)
   for number in 0..3 {
     expect_calipers_pass(stepped(seed +% u64(number), depth), least)
   }
 }
 
-test "a quarter turn changes no hollow there" (seed: u64, turns: (Turn, Turn)) {
+test "a quarter turn changes no hollow beside a shallow step, slot or pit" (
+  seed: u64,
+  turns: (Turn, Turn),
+) {
   (solid, limits) = (stepped(seed, 2), Limits { min: 3, max: 5 })
   side = turned_side(turns.1, turned_side(turns.0, :top))
   expect plan_for(turned(turned(solid, turns.0), turns.1), limits, side, 3).solid
@@ -185,7 +195,7 @@ fn expect_sound(solid: Grid<Bool>, found: Plan, side: Side) {
 type RoundWall = Int where 6 <= it <= 9
 type Minimum = Int where 1 <= it <= 3
 
-test "so do those in round and drafted parts, and they leave no new thin wall" (
+test "hollows in round and drafted parts are sound, and leave no new thin wall" (
   seed: u64,
   kind: Round,
   wall: RoundWall,
@@ -243,7 +253,7 @@ test "a kept pin that's too thin withdraws each pocket that would leave it stand
   expect found.outcomes() == [([2, 3], none)] and not found.hollows[0].is_kept_solid
 }
 
-test "the boxes are blamed only if there was a first pocket" {
+test "the kept boxes are blamed for a solid lump only if it had a first pocket" {
   lid = box(Point(0, 0, 6), Point(6, 6, 6))
   (wall_cubes, is_kept_solid) = each((2, true), (4, false))
   expect plan_for(block(7, 7, 7), tight, :top, wall_cubes, [lid]).hollows
@@ -290,7 +300,7 @@ test "a low kept rib is held to the minimum, as a lip is, until it's only a bump
   expect found.hollows[0].withdrawn.all(tried => tried.harm.wall == 25 and rib.has(tried.harm.cube))
 }
 
-test "so is one on a pocket's side" {
+test "a kept rib on a pocket's side is held to the minimum, until it's only a bump" {
   (length, withdrawn, wall_cubes): (Int, List<Int>, Int) = each((2, [6], 7), (1, [], 6))
   rib = box(Point(10, 0, 0), Point(14, 5 + length, 13))
   expect plan_for(block(25, 20, 14), Limits { min: 6, max: 12 }, :top, 6, [rib]).outcomes()
@@ -383,7 +393,7 @@ fn expect_no_thin_web(solid: Grid<Bool>, left: Grid<Bool>, least: Int) {
   }
 }
 
-test "nor is a web on a diagonal, between sleeves or kept boxes of any height" (
+test "by calipers, no diagonal web between sleeves or kept boxes is below the minimum" (
   seed: u64,
   least: Gauge,
 ) {
@@ -466,13 +476,13 @@ test "a quarter turn changes no hollow where the steps are on a slope" (
   expect_turn_changes_no_hollow_on_slope(seed, outline, tilt)
 }
 
-test "nor where a fin is on just one side of a diagonal web's end" {
+test "a quarter turn changes no hollow where a fin is on one side of a diagonal web's end" {
   set_time_limit(5m)
   tilt = each(0..4)
   expect_turn_changes_no_hollow_on_slope(u64(1 + tilt), :slanted, tilt)
 }
 
-test "a rib beside the step is left whole, or else rules out the hollow" {
+test "a rib beside a step is left whole, or else rules out the hollow" {
   (width, height) = (each(1, 3, 4, 7), each(2, 3))
   rib = box(Point(20, 0, 10), Point(19 + width, 13, 9 + height))
   solid =
@@ -505,7 +515,11 @@ fn turned_box(kept: Bounds, size: Point, turn: Turn) -> Bounds {
   }))
 }
 
-test "a quarter turn of the boxes too turns the hollows" (seed: u64, side: Side, turn: Turn) {
+test "a quarter turn of the part, the side and the kept boxes turns the hollows" (
+  seed: u64,
+  side: Side,
+  turn: Turn,
+) {
   solid = carved(seed, 12, shortest: 9)
   keep = scattered_boxes(seed, solid.size)
   turned_keep = keep.map(kept => turned_box(kept, solid.size, turn))
@@ -536,7 +550,7 @@ test "a thin cube counts against the nearest hollows, and no other" (seed: u64) 
   }
 }
 
-test "that's quick, however far off they are and whichever way the part lies" (
+test "finding the nearest hollows is quick, however far off they are along any axis" (
   seed: u64,
   axis: Axis,
 ) {

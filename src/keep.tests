@@ -25,7 +25,7 @@ test "a box is six numbers, with up to six decimal places" {
   expect KeptBox.read(each("", "1,2,3,4,5", "1,2,3,4,5,6,7", "1,2,3,4,5,6,", "1 2 3 4 5 6")) is none
 }
 
-test "nothing else passes for one of them" {
+test "a box is refused if one of its six words isn't such a number" {
   word = each("", "x", " 1", "-", ".", "--1", "-+1", "1.2.3", "nan", "inf", "0.0000001", "1.0e-9")
   expect KeptBox.read("0,0,0,1,1,{word}") is none
 }
@@ -35,7 +35,7 @@ test "a typed part's box counts cubes, from any two opposite corners" {
   expect kept_in(typed_part(), text) == Bounds { low: Point(1, -2, 0), high: Point(3, 9, 1) }
 }
 
-test "its numbers have to be whole" {
+test "a typed part's box has to have whole numbers" {
   text = each("0,0,0,1,1,1.5", "-0.000001,0,0,1,1,1", "0,0,0,1,99999999999999999999.5,1")
   expect kept_in(typed_part(), text) fails :not_whole(_)
 }
@@ -62,7 +62,7 @@ test "in a mesh, a box keeps the cubes that it reaches inside by any amount" {
   expect kept_in(mesh_part(), text) == Bounds { low, high }
 }
 
-test "and none that it only touches" {
+test "in a mesh, a box keeps no cube that it only touches" {
   text = each("4,0,10,6,5,14", "-9,5,0,9,9,20", "-9,-9,0,9,9,10", "0,-9,0,0,9,20")
   expect kept_in(mesh_part(), text) fails :no_cube(_)
 }
@@ -70,7 +70,7 @@ test "and none that it only touches" {
 type Edge = Int where 1 <= it <= 5
 
 // Everything is a few millionths across, so faces often meet, and can lie between two millionths.
-test "those are the cubes whose faces, as a report gives them, overlap the box" (
+test "in a mesh, a box keeps the cubes whose faces, as a report gives them, overlap it" (
   seed: u64,
   edge: Edge,
 ) {

@@ -49,7 +49,7 @@ test "no notch that's one cube deep leaves a thin lip" (seed: u64, least: Minimu
   expect lips_of_first_pocket(stepped(seed, 1), least).is_empty()
 }
 
-test "nor do the steps around a round boss on a plate" (seed: u64, least: Minimum) {
+test "the steps around a round boss on a plate leave no thin lip" (seed: u64, least: Minimum) {
   boss = rounded(seed, :boss, 12)
   solid = shape(boss.size, cube => cube.z < 2 or boss.at(Point { ..cube, z: 0 }))
   expect lips_of_first_pocket(solid, least).is_empty()

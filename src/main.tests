@@ -139,7 +139,7 @@ test "check judges a ridge that's one cube proud by its wall" with scenarios {
   })
 }
 
-test "so it does where the ridge grazes a pad in an inside corner" with scenarios {
+test "check judges a ridge by its wall where it grazes a pad in an inside corner" with scenarios {
   summary = "2,273 cubes in a grid of 14 x 14 x 14, with walls from 6 to 7 thick.\n"
   with_tool(() => {
     found = run_on(check_3_to_8, Point(14, 14, 14), cube => {
@@ -184,7 +184,7 @@ test "hollow judges a ridge that's one cube proud by its wall" with scenarios {
   })
 }
 
-test "a taller rib is found, down to its foot" with scenarios {
+test "a rib that's three cubes proud is found, down to its foot" with scenarios {
   expected = """
     456 cubes in a grid of 9 x 8 x 9, with walls from 1 to 6 thick.
     0 heavy lumps, 1 thin web, 1 abrupt change.
@@ -252,7 +252,7 @@ test "a neck between two blocks is found" with scenarios {
   })
 }
 
-test "so is one that has no length, where two plates overlap by a cube" with scenarios {
+test "a neck that has no length is found, where two plates overlap by a cube" with scenarios {
   with_tool(() => {
     found = run_on("check - --min 4 --max 8 --slices 0", Point(12, 6, 11), cube => {
       if cube.x < 6 { cube.z < 6 } else { cube.z >= 5 }
@@ -280,7 +280,7 @@ test "a round neck under a narrow groove is a thin web" with scenarios {
   })
 }
 
-test "one that's 12 across fails a minimum of 16, and passes one of 8" with scenarios {
+test "a round neck that's 12 across fails a minimum of 16, and passes one of 8" with scenarios {
   (least, exit_code) = each((16, 1), (8, 0))
   with_tool(() => {
     command = "check - --min {least} --max 24 --ratio 9 --slices 0"
@@ -353,7 +353,7 @@ test "hollow says why a lump is left solid, and exits with 1" with scenarios {
   })
 }
 
-test "so it does if a lump is hollowed, but is still heavy" with scenarios {
+test "hollow exits with 1 if a lump is hollowed, but is still heavy" with scenarios {
   expected = """
     Before: 1,728 cubes in a grid of 12 x 12 x 12, with walls from 12 to 12 thick.
     1 heavy lump, 0 thin webs, 0 abrupt changes.
@@ -460,7 +460,8 @@ test "hollow withdraws a pocket that leaves a thin web on a diagonal" with scena
   })
 }
 
-test "so it does where kept boxes overlap by a corner, or meet by an edge" with scenarios {
+test "hollow withdraws a pocket where kept boxes overlap by a corner, or meet by an edge"
+    with scenarios {
   (second, web) = each(("9,9,0,13,13,9", "1.41"), ("10,10,0,14,14,9", "0"))
   with_tool(() => {
     command = "hollow - --min 3 --max 7 --from top --slices 0 --keep 5,5,0,9,9,9 --keep {second}"
@@ -658,7 +659,7 @@ test "a mesh that can't be used is refused, and nothing is saved" with scenarios
   })
 }
 
-test "so is a --cube that's missing, too coarse or too fine" with scenarios {
+test "a mesh's --cube is refused if it's missing, too coarse or too fine" with scenarios {
   (command, message) = each(
     ("measure -", "a mesh needs --cube"),
     ("check - --min 3 --max 3", "a mesh needs --cube"),
@@ -887,7 +888,7 @@ test "hollow says which lump --keep leaves no room in" with scenarios {
   })
 }
 
-test "nor is there room under a kept face" with scenarios {
+test "--keep leaves no room for a hollow under a kept face" with scenarios {
   with_tool(() => {
     found = run_on("{hollow_2_to_5} --keep 0,0,7,7,7,7", Point(8, 8, 8), _ => true)
     expect found.exit_code == 1

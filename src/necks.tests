@@ -10,7 +10,7 @@ fn narrowest(solid: Grid<Bool>, necks: [(Int, List<Point>)]) -> List<Int?> {
     .map(cube => necks.filter(((_, cubes)) => cubes.has(cube)).map(((ball, _)) => ball).min())
 }
 
-test "the necks are the model's" (seed: u64, is_joined: Bool) {
+test "the square necks are the model's" (seed: u64, is_joined: Bool) {
   solid = if is_joined { joined(seed, 4, 1 + Int(seed % 3)) } else { assorted(seed) }
   found = necks_of(solid).map(neck => (Int(neck.ball), neck.cubes))
   expected = model.necks(solid)
@@ -27,14 +27,14 @@ test "two plates that overlap have a neck as wide as the overlap" {
   expect necks_of(solid).map(neck => Int(neck.ball)).min() == width * width
 }
 
-test "a plain wall has none" { expect necks_of(block(6, 7, each(1..=4))).is_empty() }
+test "a plain wall has no neck" { expect necks_of(block(6, 7, each(1..=4))).is_empty() }
 
-test "the wall at a ridge's foot is one, but the ridge's tip isn't" {
+test "the wall at a ridge's foot is a neck, but the ridge's tip isn't" {
   ridged = shape(Point(12, 9, 6), cube => cube.z < 5 or 5 <= cube.x <= 6)
   expect necks_of(ridged).map(neck => neck.ball).min() == 25
 }
 
-test "nor is the place where two low pads overlap" {
+test "the place where two low pads overlap is no neck" {
   padded = shape(Point(13, 13, 4), cube => {
     cube.z < 3 or (cube.x < 6 and cube.y <= 6) or (cube.x >= 6 and cube.y >= 6)
   })

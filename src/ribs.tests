@@ -7,19 +7,19 @@ fn all_ribs(solid: Grid<Bool>) -> List<Neck> {
   hidden(solid, measure(solid).depth, solid.map(_ => u32.max_value()))
 }
 
-test "the ribs are the model's" (seed: u64, is_ribbed: Bool) {
+test "the low ribs are the model's" (seed: u64, is_ribbed: Bool) {
   solid = if is_ribbed { ribbed(seed) } else { assorted(seed) }
   found = all_ribs(solid).flat_map(rib => rib.cubes.map(cube => (Int(rib.ball), cube)))
   expect Set.of(found) == Set.of(model.ribs(solid))
 }
 
-test "a smooth ball, rod, boss, cup or pipe has none" (seed: u64, kind: Round?) {
+test "a smooth ball, rod, boss, cup or pipe has no low rib" (seed: u64, kind: Round?) {
   expect all_ribs(if kind is some(round) { rounded(seed, round, 6) } else { tilted(seed) })
     .is_empty()
 }
 
 // One that's 6 cubes across or less can come out square.
-test "nor has a low round boss on a plate" {
+test "a low round boss on a plate is no rib" {
   (half_cubes, shift) = (each(13..=36), each(0, 1, 2))
   solid = shape(Point(22, 22, 5), cube => {
     (x, y) = (2 * cube.x - 21 + shift / 2, 2 * cube.y - 21 + shift % 2)

@@ -16,7 +16,7 @@ test "a binary file is told by its length, whatever its title" {
   expect parse(bytes) == [triangle, triangle]
 }
 
-test "one that's cut short or runs on is refused" {
+test "a binary file that's cut short or runs on is refused" {
   bytes = binary(each("", "solid part\n", "# a part"))
   for size in 84..184 {
     expect parse(bytes[..size]) fails Problem.wrong_size(size, 184)
@@ -26,7 +26,7 @@ test "one that's cut short or runs on is refused" {
   expect parse(bytes + [0]) fails Problem.wrong_size(185, 184)
 }
 
-test "so is a coordinate that's out of range, or no number" {
+test "a binary coordinate that's out of range, or no number, is refused" {
   x = each(F32.nan(), F32.infinity(), -F32.max_value(), 100_000.01)
   expect parse(binary("", x)) fails Problem.bad_coordinate(1)
 }

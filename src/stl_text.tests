@@ -63,7 +63,7 @@ test coordinate {
   "1e99999999999999999999"        => none
 }
 
-test "these aren't numbers" {
+test "a word that isn't a decimal number is no coordinate" {
   word = each("", ".", "-", "e5", "1e", "1e+", "1e1.5", "--1", "1.2.3", "1,5", "inf", "0x10", "1_0")
   expect coordinate(word) is none
 }

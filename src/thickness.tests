@@ -19,19 +19,25 @@ test "the walls are the model's" (seed: u64, is_rough: Bool) {
   expect measure(solid).wall.cells.map(wall => Int(wall)) == model.walls(solid)
 }
 
-test "so are those at a neck, and a quarter turn changes none" (seed: u64, turn: Turn) {
+test "the walls at a neck are the model's, and a quarter turn changes none" (
+  seed: u64,
+  turn: Turn,
+) {
   solid = joined(seed, 4, 1 + Int(seed % 3))
   expect measure(solid).wall.cells.map(wall => Int(wall)) == model.walls(solid)
   expect_turn_changes_nothing(solid, turn)
 }
 
-test "and those of a plate with ribs" (seed: u64, turn: Turn) {
+test "the walls of a plate with ribs are the model's, and a quarter turn changes none" (
+  seed: u64,
+  turn: Turn,
+) {
   solid = ribbed(seed)
   expect measure(solid).wall.cells.map(wall => Int(wall)) == model.walls(solid)
   expect_turn_changes_nothing(solid, turn)
 }
 
-test "and so are those of a round neck that a groove would hide" {
+test "the walls of a round neck that a groove would hide are the model's" {
   solid = shape(Point(9, 9, 17), cube => {
     cube.z != 8 or (cube.x - 4).pow(2) + (cube.y - 4).pow(2) <= 5
   })
@@ -50,7 +56,11 @@ test "a quarter turn changes no measurement" (seed: u64, turn: Turn, is_rough: B
   expect_turn_changes_nothing(solid, turn)
 }
 
-test "nor does it in a round part or an inside corner" (seed: u64, turn: Turn, kind: Round?) {
+test "a quarter turn changes nothing in a round part or an inside corner" (
+  seed: u64,
+  turn: Turn,
+  kind: Round?,
+) {
   solid = if kind is some(round) { rounded(seed, round, 6) } else { cornered(seed, 4) }
   expect_turn_changes_nothing(solid, turn)
 }
@@ -117,7 +127,7 @@ test "nothing that's one cube proud makes a plate read thinner" (seed: u64, wall
 
 type CornerWall = Int where 2 <= it <= 6
 
-test "nor the walls of an inside corner, unless it shuts in some air" (
+test "nothing that's one cube proud thins an inside corner, unless it shuts in some air" (
   seed: u64,
   wall: CornerWall,
 ) {
@@ -131,7 +141,7 @@ test "bumps that shut in some air are the walls of a cavity, and are found" {
   expect thinnest(solid) == 1
 }
 
-test "so is a bump that plugs the gap between two pads" {
+test "a bump that plugs the gap between two pads is found" {
   solid = shape(Point(14, 14, 14), cube => {
     is_pad = cube.x >= 7 and ((cube.y == 6 and cube.z >= 7) or (cube.z == 6 and cube.y >= 7))
     min(cube.x, min(cube.y, cube.z)) < 6 or is_pad or cube == Point(7, 6, 6)
@@ -156,7 +166,7 @@ test "a rib or a pin that's two cubes proud is found, down to its foot" {
   expect_found(solid, low, high)
 }
 
-test "so is one on a slope" {
+test "a rib that's two cubes proud of a slope is found" {
   solid = shape(Point(14, 7, 14), cube => cube.z <= cube.x + if cube.y == 3 { 2 } else { 0 })
   for x in 5..9 { expect_found(solid, Point(x, 3, x + 1), Point(x, 3, x + 2)) }
 }
@@ -210,7 +220,7 @@ test "a hinge or a neck is found, though each of its cubes touches a block" {
   expect_found(solid, low, high)
 }
 
-test "so is a neck where two blocks meet at an edge" {
+test "a neck is found where two blocks meet at an edge" {
   fillers = each([Point(5, 0, 4)][..], [Point(5, 0, 4), Point(4, 0, 5)][..])
   solid = shape(Point(10, 5, 10), cube => {
     (cube.x < 5) == (cube.z < 5) or fillers.has(Point(cube.x, 0, cube.z))
@@ -238,7 +248,7 @@ test "a neck of any length reads at most a third too thick, however thick its bl
 type ShaftSide = Int where 10 <= it <= 18
 type GrooveLength = Int where 1 <= it <= 4
 
-test "so does one of any shape under a groove, by the circle that fits in it" (
+test "a neck of any shape under a groove reads at most a third thicker than its circle" (
   seed: u64,
   side: ShaftSide,
   length: GrooveLength,
@@ -259,7 +269,10 @@ test "so does one of any shape under a groove, by the circle that fits in it" (
   }
 }
 
-test "finding it makes no cube read thinner than that circle" (seed: u64, length: GrooveLength) {
+test "finding a neck under a groove makes no cube read thinner than its circle" (
+  seed: u64,
+  length: GrooveLength,
+) {
   solid = grooved(seed, 16, 14, length)
   layer = model.all_cubes(solid.size).filter(cube => cube.z == 14 and solid.at(cube))
   width = model.pieces(layer, 2).map(island => model.circle(island)).min() else return

@@ -8,7 +8,7 @@ test "a line crosses a slanted triangle at one point" {
   expect (found.stretch.from.floor(), found.stretch.from.ceiling(), found.turn) == (2, 3, -1)
 }
 
-test "one that lies in its plane runs along it" {
+test "a line that lies in a triangle's plane runs along it" {
   (triangle, y, z) = each(
     ([Point(-1, 0, 5), Point(4, 0, 5), Point(0, 2, 5)], 1, 5),
     ([Point(-1, 5, 0), Point(4, 5, 0), Point(0, 5, 2)], 5, 1),

@@ -26,7 +26,7 @@ test "a step to three times the thickness is abrupt, however finely it's built" 
   expect not abrupt.at(Point(n, n, n)) and not abrupt.at(Point(6 * n - 1, n, 0))
 }
 
-test "a gentle taper to three times the thickness isn't" {
+test "a gentle taper to three times the thickness isn't abrupt" {
   taper = shape(Point(36, 8, 6), cube => cube.z < 2 + cube.x / 6)
   expect not has_trouble(:abrupt, taper, loose)
 }
