@@ -27,7 +27,7 @@ pub fn prism(outline: [(Int, Int)], bottom: Int, top: Int) -> List<Triangle> {
   triangles
 }
 
-pub fn box(low: Point, high: Point) -> List<Triangle> {
+pub fn box_mesh(low: Point, high: Point) -> List<Triangle> {
   prism([(low.x, low.y), (high.x, low.y), (high.x, high.y), (low.x, high.y)], low.z, high.z)
 }
 
@@ -39,7 +39,7 @@ pub fn jumble(seed: u64, span: Int) -> List<Triangle> {
     drawn = List.filled_by(4, _ => Point(0, 0, 0).map(_ => rng.below(span + 1)))
     (a, b, c, d) = (drawn[0], drawn[1], drawn[2], drawn[3])
     triangles.extend(match rng.below(8) {
-      0 | 1 => box(a, b)
+      0 | 1 => box_mesh(a, b)
       2 => prism([(a.x, a.y), (b.x, b.y), (c.x, c.y)], a.z, b.z)
       3 => [[a, b, c], [a, c, b]]
       4 => [[a, b, [a, b][rng.below(2)]], [d, d, d]]

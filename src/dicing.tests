@@ -1,5 +1,5 @@
 import random
-import ./bodies { box, inside_out, jumble, moved }
+import ./bodies { box_mesh, inside_out, jumble, moved }
 import ./dicing_model { Model }
 import ./grid { face_steps }
 import ./mesh
@@ -16,7 +16,7 @@ fn cubes(triangles: [Triangle], edge: Int) -> Grid<Bool>? {
   diced.solid
 }
 
-fn bar(from: Int, to: Int) -> List<Triangle> { box(Point(from, 0, 0), Point(to, 10, 10)) }
+fn bar(from: Int, to: Int) -> List<Triangle> { box_mesh(Point(from, 0, 0), Point(to, 10, 10)) }
 
 fn row(triangles: [Triangle]) -> Text {
   part_file.format(cubes(triangles, 10) else return "").lines()[1]
@@ -25,8 +25,8 @@ fn row(triangles: [Triangle]) -> Text {
 test "overlapping bodies merge, and a cavity stays empty" {
   expect row(bar(0, 30) + bar(10, 40) + bar(60, 70)) == "####..#"
   expect row(inside_out(bar(0, 20) + bar(30, 40))) == "##.#"
-  cased =
-    box(Point(0, 0, 0), Point(50, 30, 30)) + inside_out(box(Point(10, 10, 10), Point(40, 20, 20)))
+  cased = box_mesh(Point(0, 0, 0), Point(50, 30, 30))
+    + inside_out(box_mesh(Point(10, 10, 10), Point(40, 20, 20)))
   expect cubes(cased, 10) == shape(Point(5, 3, 3), at => not (1 <= at.x <= 3 and at.y == 1 == at.z))
 }
 
@@ -49,7 +49,7 @@ test "a film that's beside a plastic center fills nothing more" {
 
 test "a film that's beyond the last center fills the last cube" {
   expect row(bar(0, 1) + bar(43, 44)) == "#..#"
-  expect row(bar(0, 50) + inside_out(box(Point(10, 2, 2), Point(40, 8, 8)))) == "#####"
+  expect row(bar(0, 50) + inside_out(box_mesh(Point(10, 2, 2), Point(40, 8, 8)))) == "#####"
 }
 
 test "a grid may have 64,000,000 cubes, and one has to be filled" {
@@ -59,7 +59,8 @@ test "a grid may have 64,000,000 cubes, and one has to be filled" {
 }
 
 test "the largest cube holds the largest mesh" {
-  largest = box(Point(0, 0, 0).map(_ => -mesh.farthest), Point(0, 0, 0).map(_ => mesh.farthest))
+  largest =
+    box_mesh(Point(0, 0, 0).map(_ => -mesh.farthest), Point(0, 0, 0).map(_ => mesh.farthest))
   expect cubes(largest, Int.max_value())?.cells == [true]
   expect dice(Mesh(largest), 0.000001) fails Problem.too_many_cubes
 }

@@ -1,10 +1,10 @@
 import random
 import ./grid { face_steps }
-import ./limits { Number }
+import ./limits { LargeMinimum, Minimum, SmallMinimum, whole_limits }
 import ./model
 import ./shapes {
-  Outline, Round, Turn, block, carved, notched, roughened, rounded, shape, stepped, terraced,
-  turned, undermined,
+  Outline, Round, Turn, block, carved, roughened, rounded, shape, turned, undermined,
+  with_narrow_notch, with_two_levels, with_wide_notch,
 }
 
 fn plan_for(
@@ -76,7 +76,7 @@ fn piece_count(take solid: Grid<Bool>) -> Int {
     count += 1
     var pending: List<Point> = [solid.point(first)]
     while pending.pop() is some(cube) {
-      if not solid.has(cube) or not solid.at(cube) { continue }
+      if not model.is_filled(solid, cube) { continue }
       solid.cells[solid.index(cube)] = false
       for step in face_steps { pending.push(cube.plus(step)) }
     }
@@ -105,19 +105,16 @@ test "by the slow model, no hollow leaves a thin wall in a block with bumps and 
   }
 }
 
-type Gauge = Int where 2 <= it <= 4
-
 // This counts cubes, as calipers would, and uses none of the program's measurements. It looks in
 // every layer but the top one, where a thin place may be a lip that's one cube high.
 fn expect_calipers_pass(solid: Grid<Bool>, least: Int) {
-  length = Number.units(least * 1_000_000)
-  left = plan_for(solid, Limits { min: length, max: length + 2 }, :top, least).solid
+  left = plan_for(solid, whole_limits(least, least + 2), :top, least).solid
   cubes = model.all_cubes(solid.size).filter(cube => cube.z < solid.size.z - 1)
   notch = cubes.filter(cube => not solid.at(cube))
 
   // A notch that takes just one row off a side is like a step on a curve.
   inside = Bounds { low: Point(1, 1, 0), high: solid.size.map(side => side - 2) }
-  has_corners = notch.any(air => inside.nearest(air) == air)
+  has_corners = notch.any(air => inside.has(air))
   for removed in cubes.filter(cube => solid.at(cube) and not left.at(cube)) {
     for air in notch.filter(cube => cube.z == removed.z) {
       (x, y) = (max((removed.x - air.x).abs() - 1, 0), max((removed.y - air.y).abs() - 1, 0))
@@ -129,22 +126,24 @@ fn expect_calipers_pass(solid: Grid<Bool>, least: Int) {
 
 test "by calipers, no hollow leaves less than the minimum beside a notch" (
   seed: u64,
-  least: Gauge,
+  least: Minimum,
 ) {
   set_time_limit(5m)
   for number in 0..8 {
-    expect_calipers_pass(notched(seed +% u64(number), depth: least + 1), least)
+    expect_calipers_pass(with_wide_notch(seed +% u64(number), depth: least + 1), least)
   }
 }
 
+type NotchDepth = Int where 2 <= it <= 4
+
 test "by calipers, no hollow leaves a thin lip beside a shallow step, slot or pit" (
   seed: u64,
-  least: Gauge,
-  depth: Gauge,
+  least: Minimum,
+  depth: NotchDepth,
 ) {
   set_time_limit(5m)
   for number in 0..3 {
-    expect_calipers_pass(stepped(seed +% u64(number), depth), least)
+    expect_calipers_pass(with_narrow_notch(seed +% u64(number), depth), least)
   }
 }
 
@@ -152,7 +151,7 @@ test "a quarter turn changes no hollow beside a shallow step, slot or pit" (
   seed: u64,
   turns: (Turn, Turn),
 ) {
-  (solid, limits) = (stepped(seed, 2), Limits { min: 3, max: 5 })
+  (solid, limits) = (with_narrow_notch(seed, 2), Limits { min: 3, max: 5 })
   side = turned_side(turns.1, turned_side(turns.0, :top))
   expect plan_for(turned(turned(solid, turns.0), turns.1), limits, side, 3).solid
     == turned(turned(plan_for(solid, limits, :top, 3).solid, turns.0), turns.1)
@@ -193,18 +192,16 @@ fn expect_sound(solid: Grid<Bool>, found: Plan, side: Side) {
 }
 
 type RoundWall = Int where 6 <= it <= 9
-type Minimum = Int where 1 <= it <= 3
 
 test "hollows in round and drafted parts are sound, and leave no new thin wall" (
   seed: u64,
   kind: Round,
   wall: RoundWall,
   side: Side,
-  least: Minimum,
+  least: SmallMinimum,
 ) {
   solid = rounded(seed, kind, wall)
-  length = Number.units(least * 1_000_000)
-  found = plan_for(solid, Limits { min: length, max: 3 }, side, least)
+  found = plan_for(solid, whole_limits(least, 3), side, least)
   expect_sound(solid, found, side)
   expect found.measured.wall.cells.all(after => after == 0 or Int(after) >= least * least)
 }
@@ -274,17 +271,15 @@ fn scattered_boxes(seed: u64, size: Point) -> List<Bounds> {
 test "no kept cube is removed, and the other rules still hold" (
   seed: u64,
   side: Side,
-  least: Minimum,
+  least: SmallMinimum,
 ) {
   solid = carved(seed, 12, shortest: 9)
-  (keep, length) = (scattered_boxes(seed, solid.size), Number.units(least * 1_000_000))
-  found = plan_for(solid, Limits { min: length, max: 3 }, side, 1, keep)
+  keep = scattered_boxes(seed, solid.size)
+  found = plan_for(solid, whole_limits(least, 3), side, 1, keep)
   expect_sound(solid, found, side)
   before = measure(solid).wall
   for cube in model.all_cubes(solid.size) {
-    if keep.any(kept => kept.nearest(cube) == cube) {
-      expect found.solid.at(cube) == solid.at(cube)
-    }
+    if model.is_kept(keep, cube) { expect found.solid.at(cube) == solid.at(cube) }
 
     after = found.measured.wall.at(cube)
     expect after == 0 or Int(after) >= least * least or after >= before.at(cube)
@@ -314,8 +309,7 @@ test "by calipers, no kept pad is below the minimum unless it's a bump" {
   size = Point(3 * least + 2, 3 * least + 2, least + 4)
   low = Point(least + 1, least + each(0, 1), least)
   pad = box(low, low.plus(Point(least - each(1, 2, 3), each(0, 1, least), each(0..3))))
-  length = Number.units(least * 1_000_000)
-  limits = Limits { min: length, max: length }
+  limits = whole_limits(least, least)
   left = plan_for(shape(size, _ => true), limits, :top, least, [pad]).solid
   flanked = model.all_cubes(size).filter(cube => {
     cube.x == low.x
@@ -346,17 +340,14 @@ fn expect_no_thin_rib(solid: Grid<Bool>, left: Grid<Bool>, least: Int) {
   }
 }
 
-type WideGauge = Int where 6 <= it <= 12
-
 test "by calipers, no rib in a pocket is below the minimum, whatever left it" (
   seed: u64,
-  least: WideGauge,
+  least: LargeMinimum,
 ) {
   set_time_limit(5m)
-  length = Number.units(least * 1_000_000)
   for number in 0..4 {
     solid = undermined(seed +% u64(number), least)
-    limits = Limits { min: length, max: Number.units((solid.size.z - 1) * 1_000_000) }
+    limits = whole_limits(least, solid.size.z - 1)
     keep = scattered_boxes(seed, solid.size).first_items(number % 2)
     expect_no_thin_rib(solid, plan_for(solid, limits, :top, least, keep).solid, least)
   }
@@ -395,11 +386,11 @@ fn expect_no_thin_web(solid: Grid<Bool>, left: Grid<Bool>, least: Int) {
 
 test "by calipers, no diagonal web between sleeves or kept boxes is below the minimum" (
   seed: u64,
-  least: Gauge,
+  least: Minimum,
 ) {
   set_time_limit(5m)
   var rng = random.new(seed)
-  (size, length) = (Point(8 * least, 8 * least, least + 5), Number.units(least * 1_000_000))
+  size = Point(8 * least, 8 * least, least + 5)
   for _ in 0..4 {
     var holes = List<Bounds>(), keep = List<Bounds>()
     for _ in 0..6 {
@@ -413,7 +404,7 @@ test "by calipers, no diagonal web between sleeves or kept boxes is below the mi
     }
 
     solid = shape(size, cube => not holes.any(hole => hole.has(cube)))
-    limits = Limits { min: length, max: length + 1 }
+    limits = whole_limits(least, least + 1)
     expect_no_thin_web(solid, plan_for(solid, limits, :top, least, keep).solid, least)
   }
 }
@@ -434,12 +425,11 @@ test "a block is hollowed whatever step, recess or boss its top has" (
   outline: Outline,
   height: Rise,
   is_sunk: Bool,
-  least: Gauge,
+  least: Minimum,
 ) {
   set_time_limit(5m)
-  solid = terraced(seed, outline, if is_sunk { -height } else { height }, least)
-  length = Number.units(least * 1_000_000)
-  found = plan_for(solid, Limits { min: length, max: length * 2 + 1 }, :top, least)
+  solid = with_two_levels(seed, outline, if is_sunk { -height } else { height }, least)
+  found = plan_for(solid, whole_limits(least, 2 * least + 1), :top, least)
   expect_sound(solid, found, :top)
   expect_no_thin_rib(solid, found.solid, least)
   expect_no_thin_web(solid, found.solid, least)
@@ -455,7 +445,7 @@ test "a block is hollowed whatever step, recess or boss its top has" (
 }
 
 fn expect_turn_changes_no_hollow_on_slope(seed: u64, outline: Outline, tilt: Int) {
-  (flat, limits) = (terraced(seed, outline, 2 + tilt, 2), Limits { min: 3, max: 6 })
+  (flat, limits) = (with_two_levels(seed, outline, 2 + tilt, 2), Limits { min: 3, max: 6 })
   solid = shape(flat.size.plus(Point(0, 0, 12)), cube => {
     lift = (4 * cube.x + tilt * cube.y) / 16
     model.is_filled(flat, Point { ..cube, z: max(cube.z - lift, 0) })
@@ -500,9 +490,7 @@ test "a pocket loses just the cubes that are kept, or behind kept plastic" (seed
     pocket = Cutter(survey.measured, tight, side).pocket(lump.cubes, 1)
     expect trim(pocket, side, keep).cubes == pocket.filter(cube => {
       List.filled_by(12, steps => side.advance(cube, -steps)).all(outer => {
-        not (solid.has(outer)
-          and solid.at(outer)
-          and keep.any(kept => kept.nearest(outer) == outer))
+        not (model.is_filled(solid, outer) and model.is_kept(keep, outer))
       })
     })
   }

@@ -1,6 +1,6 @@
-import ./limits { Number }
+import ./limits { Minimum, whole_limits }
 import ./pockets { Cutter }
-import ./shapes { rounded, shape, stepped }
+import ./shapes { rounded, shape, with_narrow_notch }
 import ./spots
 import ./thickness { measure }
 
@@ -34,11 +34,8 @@ test "a lip is a bump only if it's one cube high all across" {
   expect thinnest(cube => cube.z < if cube.x < 2 { 8 } else if cube.x == 3 { 9 } else { 10 }) == 4
 }
 
-type Minimum = Int where 2 <= it <= 4
-
 fn lips_of_first_pocket(solid: Grid<Bool>, least: Int) -> List<Lip> {
-  length = Number.units(least * 1_000_000)
-  (measured, limits) = (measure(solid), Limits { min: length, max: length })
+  (measured, limits) = (measure(solid), whole_limits(least, least))
   lump = spots.find(:heavy, measured, limits)[0].cubes
   pocket = Set.of(Cutter(measured, limits, :top).pocket(lump, least))
   left = shape(solid.size, cube => solid.at(cube) and not pocket.has(cube))
@@ -46,7 +43,7 @@ fn lips_of_first_pocket(solid: Grid<Bool>, least: Int) -> List<Lip> {
 }
 
 test "no notch that's one cube deep leaves a thin lip" (seed: u64, least: Minimum) {
-  expect lips_of_first_pocket(stepped(seed, 1), least).is_empty()
+  expect lips_of_first_pocket(with_narrow_notch(seed, 1), least).is_empty()
 }
 
 test "the steps around a round boss on a plate leave no thin lip" (seed: u64, least: Minimum) {
@@ -57,9 +54,8 @@ test "the steps around a round boss on a plate leave no thin lip" (seed: u64, le
 
 // The thinnest rib or web in a pocket that takes all but these cubes from the top of a plate.
 fn thinnest_inside(size: Point, least: Int, is_left: fn(Point) -> Bool) -> u32? {
-  length = Number.units(least * 1_000_000)
   left = shape(size, cube => cube.z == 0 or is_left(cube))
-  thin_inner_walls(left.map(_ => u32(1)), left, :top, Limits { min: length, max: length })
+  thin_inner_walls(left.map(_ => u32(1)), left, :top, whole_limits(least, least))
     .map(lip => lip.wall)
     .min()
 }

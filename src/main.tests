@@ -2,7 +2,7 @@
 import server/scenarios {
   CommandResult, check_all_or_nothing, read_file, read_file_bytes, run_command,
 }
-import ./bodies { as_text, box, inside_out, moved, prism }
+import ./bodies { as_text, box_mesh, inside_out, moved, prism }
 import ./grid { Point }
 import ./mesh { Mesh, Triangle }
 import ./stl_file
@@ -437,10 +437,10 @@ test "a sleeve's rounded side is no rib" with scenarios {
     0 heavy lumps, 0 thin webs, 0 abrupt changes.
 
     """
-  bored = box(Point(0, 0, 0), Point(350, 710, 220))
-    + box(Point(360, 0, 0), Point(710, 710, 220))
-    + box(Point(350, 0, 0), Point(360, 350, 220))
-    + box(Point(350, 360, 0), Point(360, 710, 220))
+  bored = box_mesh(Point(0, 0, 0), Point(350, 710, 220))
+    + box_mesh(Point(360, 0, 0), Point(710, 710, 220))
+    + box_mesh(Point(350, 0, 0), Point(360, 350, 220))
+    + box_mesh(Point(350, 360, 0), Point(360, 710, 220))
   with_tool(() => {
     command = "hollow - --min 15.5 --max 21 --cube 1 --from top --slices 0"
     expect run_command(command, input: in_tenths(bored)) == CommandResult { stdout: expected }
@@ -593,7 +593,7 @@ fn in_tenths(triangles: [Triangle]) -> Text {
   as_text(moved(triangles, corner => corner.map(n => n * 100_000)))
 }
 
-const brick = box(Point(0, 0, 0), Point(63, 60, 60))
+const brick = box_mesh(Point(0, 0, 0), Point(63, 60, 60))
 
 test "measure takes a mesh, whose first row has the largest y" with scenarios {
   expected = """
@@ -610,8 +610,8 @@ test "measure takes a mesh, whose first row has the largest y" with scenarios {
 }
 
 test "a mesh's cavity stays empty" with scenarios {
-  cavity = inside_out(box(Point(-30, -30, -30), Point(30, 30, 30)))
-  cased = in_tenths(box(Point(-50, -50, -50), Point(50, 50, 50)) + cavity)
+  cavity = inside_out(box_mesh(Point(-30, -30, -30), Point(30, 30, 30)))
+  cased = in_tenths(box_mesh(Point(-50, -50, -50), Point(50, 50, 50)) + cavity)
   summary = "6,272 cubes in a grid of 20 x 20 x 20, with walls from 2 to 2.5 thick.\n"
   with_tool(() => {
     input = cased.replace("5000000e-6", "5.000000e+00")
@@ -704,8 +704,8 @@ test "check says where a spot is in a mesh of several solids" with scenarios {
       804 cubes in (0, 0, 0) to (9, 9, 9)
 
     """
-  plate = in_tenths(box(Point(100, 140, -30), Point(220, 240, -10)))
-  boss = in_tenths(box(Point(100, 195, -20), Point(145, 240, 20)))
+  plate = in_tenths(box_mesh(Point(100, 140, -30), Point(220, 240, -10)))
+  boss = in_tenths(box_mesh(Point(100, 195, -20), Point(145, 240, 20)))
   with_tool(() => {
     command = "check - --min 1.5 --max 3 --cube 0.5 --ratio 3 --slices 0"
     expect run_command(command, input: plate + boss)
@@ -723,8 +723,9 @@ test "a hinge that lies between two layers of centers is found" with scenarios {
       21 cubes in (8, 0, 0) to (10, 6, 0)
 
     """
-  leaves = box(Point(0, 0, 0), Point(40, 35, 20)) + box(Point(55, 0, 0), Point(95, 35, 20))
-  hinged = in_tenths(leaves + box(Point(30, 0, 3), Point(65, 35, 5)))
+  leaves =
+    box_mesh(Point(0, 0, 0), Point(40, 35, 20)) + box_mesh(Point(55, 0, 0), Point(95, 35, 20))
+  hinged = in_tenths(leaves + box_mesh(Point(30, 0, 3), Point(65, 35, 5)))
   with_tool(() => {
     command = "check - --min 1.5 --max 3 --cube 0.5 --ratio 9 --slices 0"
     expect run_command(command, input: hinged) == CommandResult { exit_code: 1, stdout: expected }
@@ -733,7 +734,8 @@ test "a hinge that lies between two layers of centers is found" with scenarios {
 
 test "smaller cubes don't hide a mesh's rib" with scenarios {
   cube = each("0.2", "0.1")
-  ribbed = box(Point(0, 0, 0), Point(60, 60, 16)) + box(Point(26, 0, 16), Point(34, 60, 20))
+  ribbed =
+    box_mesh(Point(0, 0, 0), Point(60, 60, 16)) + box_mesh(Point(26, 0, 16), Point(34, 60, 20))
   with_tool(() => {
     command = "check - --min 1.2 --max 2.5 --cube {cube} --ratio 9 --slices 0"
     found = run_command(command, input: in_tenths(ribbed))
@@ -763,7 +765,8 @@ test "hollow says where a lump and its pocket are in the mesh" with scenarios {
 
 test "smaller cubes don't turn a mesh's step into a reason for no hollow" with scenarios {
   set_time_limit(5m)
-  stepped = box(Point(0, 0, 0), Point(300, 200, 100)) + box(Point(0, 0, 0), Point(150, 200, 105))
+  stepped =
+    box_mesh(Point(0, 0, 0), Point(300, 200, 100)) + box_mesh(Point(0, 0, 0), Point(150, 200, 105))
   with_tool(() => {
     found = run_command(hollow_brick.replace("0.5", "0.25"), input: in_tenths(stepped))
     expect found.exit_code == 0 and not found.stdout.contains("withdrawn")
@@ -811,7 +814,7 @@ test "a typed part's mesh starts at the origin" with scenarios {
 }
 
 test "a mesh that wouldn't read back is refused, and the old file is kept" with scenarios {
-  far = as_text(box(Point(99_999_000_000, 0, 0), Point(99_999_012_000, 12_000, 12_000)))
+  far = as_text(box_mesh(Point(99_999_000_000, 0, 0), Point(99_999_012_000, 12_000, 12_000)))
   with_tool(() => {
     scenarios.write_file("cored.stl", "an earlier one")
     expect run_command(
@@ -907,7 +910,7 @@ test "the report counts and draws the plastic under a kept seat as left" with sc
 }
 
 const hollow_pad = "hollow - --min 1.5 --max 3.5 --cube 0.5 --from top --slices 0"
-const pad = box(Point(-40, -10, 100), Point(40, 50, 140))
+const pad = box_mesh(Point(-40, -10, 100), Point(40, 50, 140))
 
 test "in a mesh, a box keeps a cube that it reaches a millionth into" with scenarios {
   expected = """

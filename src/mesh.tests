@@ -1,6 +1,6 @@
-import ./bodies { box, inside_out, jumble }
+import ./bodies { box_mesh, inside_out, jumble }
 
-const block = box(Point(0, -1, 0), Point(1_500_000, 2_000_000, 3_000_000))
+const block = box_mesh(Point(0, -1, 0), Point(1_500_000, 2_000_000, 3_000_000))
 
 test "bodies are closed even if they overlap, share an edge or are flat" (seed: u64) {
   triangles = jumble(seed, 2)

@@ -53,6 +53,11 @@ pub fn all_cubes(size: Point) -> List<Point> {
 
 pub fn is_filled(solid: Grid<Bool>, cube: Point) -> Bool { solid.has(cube) and solid.at(cube) }
 
+// This doesn't call Bounds.has, since the code that it checks does.
+pub fn is_kept(keep: [Bounds], cube: Point) -> Bool {
+  keep.any(box => Axis.all.all(axis => axis.of(box.low) <= axis.of(cube) <= axis.of(box.high)))
+}
+
 // Tries every solid block, and returns the side of the largest that includes each cube.
 pub fn blocks(solid: Grid<Bool>) -> List<Int> {
   var largest = List.filled(solid.cells.size, 0)
@@ -104,8 +109,7 @@ fn is_one_wall(cube: Point, patch: List<Point>, wall: [Point]) -> Bool {
   if parts.size == 1 { return true }
   if parts.count(part => part.any(under => cube.squared_distance(under) == 1)) != 1 { return false }
   box = Bounds { low: cube.map(n => n - 2), high: cube.map(n => n + 2) }
-  pieces(wall.filter(other => box.nearest(other) == other), 1)
-    .any(part => patch.all(under => part.has(under)))
+  pieces(wall.filter(other => box.has(other)), 1).any(part => patch.all(under => part.has(under)))
 }
 
 // Tries every feature of every width, and says of each cube whether it's in a bump.

@@ -53,7 +53,7 @@ pub fn roughened(seed: u64, core: Point) -> Grid<Bool> {
     })
   }
 
-  shape(core.map(side => side + 2), cube => boxes.any(box => box.nearest(cube) == cube))
+  shape(core.map(side => side + 2), cube => boxes.any(box => box.has(cube)))
 }
 
 fn abut(a: Bounds, b: Bounds) -> Bool {
@@ -78,7 +78,7 @@ pub fn cornered(seed: u64, wall: Int, is_crowded: Bool = true) -> Grid<Bool> {
   }
 
   shape(size, cube => {
-    min(cube.x, min(cube.y, cube.z)) < wall or boxes.any(box => box.nearest(cube) == cube)
+    min(cube.x, min(cube.y, cube.z)) < wall or boxes.any(box => box.has(cube))
   })
 }
 
@@ -125,30 +125,32 @@ pub fn grooved(seed: u64, side: Int, end: Int, length: Int) -> Grid<Bool> {
   })
 }
 
-// A block with a notch or a hole in its top, which is `depth` cubes deep.
-pub fn notched(seed: u64, depth: Int) -> Grid<Bool> {
+// A block with a notch in its top, which is `depth` cubes deep. It usually runs out to the right
+// and the front, but may be a slot or a hole.
+pub fn with_wide_notch(seed: u64, depth: Int) -> Grid<Bool> {
   var rng = random.new(seed)
   size = Point(11 + rng.below(5), 10 + rng.below(4), depth + 4 + rng.below(5))
   low = Point(5 + rng.below(size.x - 5), 3 + rng.below(size.y - 3), size.z - depth)
   high = Point { ..low.map(n => n + [rng.below(3), 20, 20][rng.below(3)]), z: size.z }
-  shape(size, cube => Bounds { low, high }.nearest(cube) != cube)
+  shape(size, cube => not Bounds { low, high }.has(cube))
 }
 
-// A block with a step, a slot or a pit anywhere in its top, which is `depth` cubes deep.
-pub fn stepped(seed: u64, depth: Int) -> Grid<Bool> {
+// A block with a step, a slot or a pit anywhere in its top, which is `depth` cubes deep and at most
+// three wide.
+pub fn with_narrow_notch(seed: u64, depth: Int) -> Grid<Bool> {
   var rng = random.new(seed)
   size = Point(11 + rng.below(5), 11 + rng.below(4), depth + 6 + rng.below(4))
   low = size.map(side => [0, rng.below(4), rng.below(side)][rng.below(3)])
   high = Point(low.x + rng.below(3), low.y + [rng.below(3), rng.below(9), 20][rng.below(3)], size.z)
   notch = Bounds { low: Point { ..low, z: size.z - depth }, high }
-  shape(size, cube => notch.nearest(cube) != cube)
+  shape(size, cube => not notch.has(cube))
 }
 
 pub type Outline = straight | slanted | square | round
 
 // A block whose top is `rise` higher on one side of an outline, or lower if that's negative. Both
 // levels are wide enough for a pocket with walls of `wall`.
-pub fn terraced(seed: u64, outline: Outline, rise: Int, wall: Int) -> Grid<Bool> {
+pub fn with_two_levels(seed: u64, outline: Outline, rise: Int, wall: Int) -> Grid<Bool> {
   var rng = random.new(seed)
   (side, radius) = (11 * wall + rng.below(2), 2 * wall + rng.below(wall))
   (slope, top) = (1 + rng.below(4), 2 * wall + 2 + rise.abs())

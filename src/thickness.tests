@@ -155,14 +155,14 @@ fn expect_found(solid: Grid<Bool>, low: Point, high: Point) {
   measured = measure(solid)
   for index, ball in measured.ball.cells {
     cube = solid.point(index)
-    if cube.greatest(low).least(high) == cube { expect measured.wall.cells[index] == ball }
+    if Bounds { low, high }.has(cube) { expect measured.wall.cells[index] == ball }
   }
 }
 
 test "a rib or a pin that's two cubes proud is found, down to its foot" {
   (low, width, length) = (Point(each(0, 3), each(0, 2), 5), each(1, 2), each(1, 2, 7))
   high = low.plus(Point(width - 1, length - 1, 1))
-  solid = shape(Point(8, 7, 7), cube => cube.z < 5 or cube.greatest(low).least(high) == cube)
+  solid = shape(Point(8, 7, 7), cube => cube.z < 5 or Bounds { low, high }.has(cube))
   expect_found(solid, low, high)
 }
 
@@ -214,7 +214,7 @@ test "a hinge or a neck is found, though each of its cubes touches a block" {
   (length, width, thickness, z) = (each(1, 2), each(1, 2, 5), each(1, 2), each(0, 2))
   (low, high) = (Point(5, 0, z), Point(4 + length, width - 1, z + thickness - 1))
   solid = shape(Point(10 + length, 5, 5), cube => {
-    cube.x < low.x or cube.x > high.x or cube.greatest(low).least(high) == cube
+    cube.x < low.x or cube.x > high.x or Bounds { low, high }.has(cube)
   })
 
   expect_found(solid, low, high)

@@ -1,4 +1,4 @@
-import ./bodies { box, jumble }
+import ./bodies { box_mesh, jumble }
 
 fn Fraction.is_equal(self, over: Int, under: Int) -> Bool { @over * under == over * @under }
 
@@ -27,7 +27,7 @@ fn turns(triangles: [Triangle], y: Int, z: Int) -> List<Int> {
 }
 
 test "a line through the edge between two triangles crosses just one" {
-  expect turns(box(Point(0, 0, 0), Point(2, 2, 2)), 1, 1).sorted() == [-1, 0, 0, 1]
+  expect turns(box_mesh(Point(0, 0, 0), Point(2, 2, 2)), 1, 1).sorted() == [-1, 0, 0, 1]
 }
 
 test "a line leaves closed bodies as often as it enters them" (seed: u64) {
