@@ -60,3 +60,8 @@ pub fn as_text(triangles: [Triangle], name: Str = "part") -> Text {
 
   text + "endsolid {name}\n"
 }
+
+// A text STL, whose corners are given in tenths.
+pub fn in_tenths(triangles: [Triangle]) -> Text {
+  as_text(moved(triangles, corner => corner.map(n => n * 100_000)))
+}
