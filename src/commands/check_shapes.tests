@@ -144,6 +144,35 @@ test "a round neck under a narrow groove is a thin web" with scenarios {
   })
 }
 
+test "a round neck's heading rounds down, where the nearest figure would be the minimum"
+    with scenarios {
+  expected = """
+    6,720 cubes in a grid of 16 x 16 x 34, with walls from 5.66 to 15.23 thick.
+    0 heavy lumps, 4 thin webs, 0 abrupt changes.
+
+    thin web 1: 5.65 thick at (6, 5, 16), below the minimum of 5.66
+      4 cubes in (5, 5, 16) to (6, 6, 17)
+
+    thin web 2: 5.65 thick at (9, 5, 16), below the minimum of 5.66
+      4 cubes in (9, 5, 16) to (10, 6, 17)
+
+    thin web 3: 5.65 thick at (5, 9, 16), below the minimum of 5.66
+      4 cubes in (5, 9, 16) to (6, 10, 17)
+
+    thin web 4: 5.65 thick at (10, 9, 16), below the minimum of 5.66
+      4 cubes in (9, 9, 16) to (10, 10, 17)
+
+    """
+  with_tool(() => {
+    command = "check - --min 5.66 --max 16 --ratio 9 --slices 0"
+    found = run_on(command, Point(16, 16, 34), cube => {
+      is_in_circle(cube.x, cube.y, 16, if 16 <= cube.z < 18 { 6 } else { 16 })
+    })
+
+    expect found == CommandResult { exit_code: 1, stdout: expected }
+  })
+}
+
 test "a round neck that's 12 across fails a minimum of 16, and passes one of 8" with scenarios {
   (least, exit_code) = each((16, 1), (8, 0))
   with_tool(() => {

@@ -20,6 +20,37 @@ test "hollow reports what it withdrew and what stands, and saves the hollowed pa
   })
 }
 
+test "hollow draws a pocket from the left, after withdrawing a wider one" with scenarios {
+  expected = """
+    Before: 504 cubes in a grid of 9 x 8 x 7, with walls from 7 to 7 thick.
+    1 heavy lump, 0 thin webs, 0 abrupt changes.
+    In the slices: . air, # sound, H heavy, t thin, ! abrupt, o hollowed out.
+
+    heavy lump 1: 7 thick at (4, 3, 3), above the maximum of 4
+      withdrawn: removing 240 cubes for walls of 1 leaves a new wall 1 thick at (0, 0, 0)
+      proposed: from the left, remove 84 cubes for walls of 2, in (0, 2, 2) to (6, 5, 4)
+
+      z = 3, x from 0 to 8    y = 3, x from 0 to 8    x = 3, y from 0 to 7
+      y 012345678             z 012345678             z 01234567
+      0 #########             6 #########             6 ########
+      1 #########             5 #########             5 ########
+      2 ooooooo##             4 ooooooo##             4 ##oooo##
+      3 ooooooo##             3 ooooooo##             3 ##oooo##
+      4 ooooooo##             2 ooooooo##             2 ##oooo##
+      5 ooooooo##             1 #########             1 ########
+      6 #########             0 #########             0 ########
+      7 #########
+
+    After: 420 cubes in a grid of 9 x 8 x 7, with walls from 2 to 2 thick.
+    0 heavy lumps, 0 thin webs, 0 abrupt changes.
+
+    """
+  with_tool(() => {
+    command = "hollow - --min 2 --max 4 --wall 1 --from left"
+    expect run_on(command, Point(9, 8, 7), _ => true) == CommandResult { stdout: expected }
+  })
+}
+
 test "the wall to leave starts at the minimum, rounded up to whole cubes" with scenarios {
   with_tool(() => {
     printed = run_command("hollow bracket --cube 0.5 --min 0.8 --max 2 --from top").stdout
@@ -64,6 +95,25 @@ test "hollow says why a lump is left solid, and exits with 1" with scenarios {
     left = run_command("hollow bracket --min 4 --max 4 --from top --wall {wall}")
     expect left.exit_code == 1
     expect left.stdout.contains("  no hollow from the top: {reason}\n\nAfter: 784 cubes")
+  })
+}
+
+test "a lump can't be hollowed from the back through a wall that stands there" with scenarios {
+  expected = """
+    Before: 455 cubes in a grid of 7 x 10 x 7, with walls from 2 to 7 thick.
+    1 heavy lump, 0 thin webs, 0 abrupt changes.
+
+    heavy lump 1: 7 thick at (3, 6, 3), above the maximum of 4
+      no hollow from the back: no room, or no straight way in
+
+    After: 455 cubes in a grid of 7 x 10 x 7, with walls from 2 to 7 thick.
+    1 heavy lump, 0 thin webs, 0 abrupt changes.
+
+    """
+  with_tool(() => {
+    command = "hollow - --min 2 --max 4 --ratio 9 --from back"
+    expect run_on(command, Point(7, 10, 7), cube => cube.y != 2 or cube.z < 2)
+      == CommandResult { exit_code: 1, stdout: expected }
   })
 }
 
