@@ -74,6 +74,17 @@ pub fn Axis.moved(self, point: Point, to: Int) -> Point {
   }
 }
 
+pub fn Axis.step(self, count: Int) -> Point { @moved(Point(0, 0, 0), count) }
+
+// The two axes that lie in a layer across this one.
+pub fn Axis.others(self) -> (Axis, Axis) {
+  match self {
+    :x => (:y, :z)
+    :y => (:x, :z)
+    :z => (:x, :y)
+  }
+}
+
 // A box of points, with both corners included.
 pub data Bounds { low: Point, high: Point }
 
@@ -183,6 +194,22 @@ pub fn Grid.at<T: Plain>(self, point: Point) -> T {
   @cells[@index(point)]
 }
 
+// A cell that tells plastic from air. A part's own cells say so, and air's lengths are all 0.
+pub trait Cell { is_plastic(self) -> Bool }
+
+pub Bool is Cell {
+  fn is_plastic(self) -> Bool { self }
+}
+
+pub u32 is Cell {
+  fn is_plastic(self) -> Bool { self > 0 }
+}
+
+// All that's beyond the grid's edge is air.
+pub fn Grid.is_plastic<T: Plain + Cell>(self, cube: Point) -> Bool {
+  @has(cube) and @at(cube).is_plastic()
+}
+
 pub fn Grid.set<T: Plain>(edit self, point: Point, value: T) {
   proved require @has(point)
   claim @size == old @size and @get(point) == value
@@ -201,4 +228,11 @@ test "each cell has its own point" {
   grid = Grid { size: Point(2, 3, 4), cells: List.filled(24, false) }
   expect grid.point(23) == Point(1, 2, 3)
   for index in 0..24 { expect grid.index(grid.point(index)) == index }
+}
+
+test "a cube is plastic if it's in the grid, and is filled or has a length" {
+  lengths: Grid<u32> = Grid { size: Point(2, 1, 1), cells: [0, 4] }
+  x = each(-1..=2)
+  expect lengths.is_plastic(Point(x, 0, 0)) == (x == 1)
+  expect lengths.map(length => length > 0).is_plastic(Point(x, 0, 0)) == (x == 1)
 }

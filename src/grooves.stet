@@ -23,8 +23,6 @@ fn Layers.new(solid: Grid<Bool>, axis: Axis) -> Layers {
   Layers { solid, axis, steps, leaps }
 }
 
-fn Layers.is_plastic(self, cube: Point) -> Bool { @solid.has(cube) and @solid.at(cube) }
-
 // A groove is a stretch of air along the axis, with plastic at both ends. Its floor is any line of
 // plastic that's two cubes off and runs from end to end. Returns the floors' cubes for the grooves
 // on one line, in the layers where the air touches no plastic and so is a full two cubes deep.
@@ -37,7 +35,7 @@ fn Layers.floors_beside(self, line: Point) -> List<Point> {
     floors = @leaps.map(leap => line.plus(leap)).filter(floor => @is_unbroken(floor, start, end))
     if floors.is_empty() { continue }
     for level in start + 1..end {
-      if @steps.any(step => @is_plastic(@axis.moved(line, level).plus(step))) { continue }
+      if @steps.any(step => @solid.is_plastic(@axis.moved(line, level).plus(step))) { continue }
       for floor in floors { found.push(@axis.moved(floor, level)) }
     }
   }
@@ -47,7 +45,7 @@ fn Layers.floors_beside(self, line: Point) -> List<Point> {
 
 fn Layers.is_unbroken(self, line: Point, start: Int, end: Int) -> Bool {
   for level in start..=end {
-    if not @is_plastic(@axis.moved(line, level)) { return false }
+    if not @solid.is_plastic(@axis.moved(line, level)) { return false }
   }
 
   true
@@ -71,7 +69,7 @@ fn Layers.islands_with(self, cubes: [Point]) -> List<List<Point>> {
   for first in cubes {
     var island = List<Point>(), pending: List<Point> = [first]
     while pending.pop() is some(cube) {
-      if not @is_plastic(cube) { continue }
+      if not @solid.is_plastic(cube) { continue }
       if replace(edit seen.cells[seen.index(@axis.moved(cube, 0))], true) { continue }
       island.push(cube)
       for step in @steps { pending.push(cube.plus(step)) }
@@ -93,16 +91,15 @@ fn Layers.circle_in(self, island: [Point]) -> u32 {
   for step in @steps + [Point(0, 0, 0)] {
     sharing = @steps.filter(other => other.combine(step, (a, b) => a * b) == other.map(n => n * n))
     for cube in island {
-      if not sharing.all(other => @is_plastic(cube.plus(other))) { continue }
+      if not sharing.all(other => @solid.is_plastic(cube.plus(other))) { continue }
       point = center(cube.combine(box.low, (n, low) => n - low)).plus(step)
       field.cells[field.index(@axis.moved(point, 0))] = u32.max_value()
     }
   }
 
-  for across in Axis.all {
-    if across != @axis { distance.transform(edit field, across) }
-  }
-
+  (across, along) = @axis.others()
+  distance.transform(edit field, across)
+  distance.transform(edit field, along)
   field.cells.max() else panic("a grid has a cell")
 }
 

@@ -15,18 +15,19 @@ pub data Lip { removed: Point, cube: Point, wall: u32 }
 // `before` has the original's walls, and `left` is the hollowed part.
 type Hollowed { before: read Grid<u32>, left: read Grid<Bool>, side: Side }
 
-fn Hollowed.was_plastic(self, cube: Point) -> Bool { @before.has(cube) and @before.at(cube) > 0 }
-
-fn Hollowed.is_left(self, cube: Point) -> Bool { @left.has(cube) and @left.at(cube) }
-
-fn Hollowed.is_removed(self, cube: Point) -> Bool { @was_plastic(cube) and not @is_left(cube) }
+fn Hollowed.is_removed(self, cube: Point) -> Bool {
+  @before.is_plastic(cube) and not @left.is_plastic(cube)
+}
 
 // Whether this air is in a step, a slot or a pit, which has a floor and is open toward the side.
 fn Hollowed.is_in_notch(self, air: Point) -> Bool {
   [-1, 1].map(direction => {
     var cube = air
-    while @before.has(cube) and not @was_plastic(cube) { cube = @side.advance(cube, direction) }
-    @was_plastic(cube)
+    while @before.has(cube) and not @before.is_plastic(cube) {
+      cube = @side.advance(cube, direction)
+    }
+
+    @before.is_plastic(cube)
   }) == [false, true]
 }
 
@@ -50,8 +51,8 @@ fn between_corners(columns: Int, rows: Int) -> Int {
 // than the wall that it was shaped to leave. So any corner but a notch's may count whole cubes.
 fn Hollowed.thickness(self, quarter: Quarter, column: Int, row: Int) -> u32 {
   exact = between_corners(column, row)
-  is_notch_corner = @was_plastic(quarter.at(column - 1, row + 1))
-    and @was_plastic(quarter.at(column + 1, row - 1))
+  is_notch_corner = @before.is_plastic(quarter.at(column - 1, row + 1))
+    and @before.is_plastic(quarter.at(column + 1, row - 1))
     and @is_in_notch(quarter.at(column, row))
   whole_cubes = (column * column + row * row).isqrt() - 1
   u32(if is_notch_corner { exact } else { max(exact, whole_cubes * whole_cubes) })
@@ -63,7 +64,7 @@ fn Hollowed.tall_cube(self, quarter: Quarter, columns: Int, rows: Int) -> Point?
   for row in 0..=rows {
     for column in 0..=columns {
       cube = quarter.at(column, row)
-      if @is_left(cube) and @is_left(@side.advance(cube, -1)) { return cube }
+      if @left.is_plastic(cube) and @left.is_plastic(@side.advance(cube, -1)) { return cube }
     }
   }
 
@@ -76,7 +77,7 @@ fn Hollowed.each_facing(self, quarter: Quarter, reach: Int, visit: fn(Int, Int))
   var last_column = reach, row = 0
   while row <= reach and last_column >= 0 {
     var column = if row == 0 { 1 } else { 0 }
-    while column <= last_column and @is_left(quarter.at(column, row)) { column += 1 }
+    while column <= last_column and @left.is_plastic(quarter.at(column, row)) { column += 1 }
     if column <= last_column {
       last_column = column - 1
       visit(column, row)
@@ -88,14 +89,14 @@ fn Hollowed.each_facing(self, quarter: Quarter, reach: Int, visit: fn(Int, Int))
 
 // Visits the four quarters around each removed cube.
 fn Hollowed.each_quarter(self, visit: fn(Quarter)) {
-  across = Axis.all.filter(axis => axis != @side.axis)
+  (across, along) = @side.axis.others()
   for index, wall in @before.cells {
     if wall == 0 or @left.cells[index] { continue }
     for (first, second) in [(-1, -1), (-1, 1), (1, -1), (1, 1)] {
       visit(Quarter {
         removed: @before.point(index),
-        column: across[0].moved(Point(0, 0, 0), first),
-        row: across[1].moved(Point(0, 0, 0), second),
+        column: across.step(first),
+        row: along.step(second),
       })
     }
   }
@@ -106,7 +107,7 @@ pub fn thin(before: Grid<u32>, left: Grid<Bool>, side: Side, limits: Limits) -> 
   (part, reach) = (Hollowed { before, left, side }, limits.cubes_for(limits.min))
   var found = List<Lip>()
   part.each_quarter(quarter => part.each_facing(quarter, reach, (column, row) => {
-    if part.was_plastic(quarter.at(column, row)) { return }
+    if before.is_plastic(quarter.at(column, row)) { return }
     wall = part.thickness(quarter, column, row)
     if limits.is_thin(wall) and part.tall_cube(quarter, column, row) is some(cube) {
       found.push(Lip { removed: quarter.removed, cube, wall })
@@ -119,7 +120,7 @@ pub fn thin(before: Grid<u32>, left: Grid<Bool>, side: Side, limits: Limits) -> 
 // Whether a row has plastic all the way between the removed cube's column and this one.
 fn Hollowed.is_filled_between(self, quarter: Quarter, columns: Int, row: Int) -> Bool {
   for column in 1..columns {
-    if not @is_left(quarter.at(column, row)) { return false }
+    if not @left.is_plastic(quarter.at(column, row)) { return false }
   }
 
   true
@@ -143,7 +144,7 @@ fn Hollowed.is_parted(self, quarter: Quarter, columns: Int, rows: Int) -> Bool {
   for row in 0..=rows {
     for column in 0..=columns {
       is_next = is_reached[column] or (column > 0 and is_reached[column - 1])
-      is_reached[column] = is_next and not @is_left(quarter.at(column, row))
+      is_reached[column] = is_next and not @left.is_plastic(quarter.at(column, row))
     }
   }
 
@@ -155,7 +156,10 @@ fn Hollowed.is_parted(self, quarter: Quarter, columns: Int, rows: Int) -> Bool {
 fn Hollowed.widens(self, quarter: Quarter, columns: Int, step: Int) -> Bool {
   var row = step
   while @is_filled_between(quarter, columns, row) {
-    if @is_left(quarter.at(0, row)) or @is_left(quarter.at(columns, row)) { return true }
+    if @left.is_plastic(quarter.at(0, row)) or @left.is_plastic(quarter.at(columns, row)) {
+      return true
+    }
+
     row += step
   }
 
@@ -170,7 +174,7 @@ fn Hollowed.is_web(self, quarter: Quarter, columns: Int, rows: Int, least: Int) 
 
   // The rounded top of a thick sleeve is below the minimum for two layers too. The second has a
   // squared width of about 16 times the wall, and at least 12 times from corner to corner.
-  is_upright = @is_left(front.at(1, 0)) or (rows > 0 and @is_left(front.at(0, 1)))
+  is_upright = @left.is_plastic(front.at(1, 0)) or (rows > 0 and @left.is_plastic(front.at(0, 1)))
   if not is_upright and between_corners(columns, rows) / 12 >= least { return false }
 
   // A web widens at both ends, as a square corner or a rounded side doesn't. One on a diagonal
@@ -189,7 +193,7 @@ pub fn thin_inner_walls(
   (part, reach) = (Hollowed { before, left, side }, limits.cubes_for(limits.min))
   var found = List<Lip>()
   part.each_quarter(quarter => part.each_facing(quarter, reach, (column, row) => {
-    if column + row == 1 or not part.was_plastic(quarter.at(column, row)) { return }
+    if column + row == 1 or not before.is_plastic(quarter.at(column, row)) { return }
 
     // A wall that's square to the grid is turned to be measured along a row.
     (turned, columns, rows) = if column > 0 {
@@ -215,13 +219,13 @@ pub fn thin_inner_walls(
 // The removed cubes on either side of the plastic that runs through `cube` along an axis, if that's
 // below the minimum.
 fn Hollowed.flanks(self, cube: Point, axis: Axis, limits: Limits) -> [Point; 2]? {
-  if not @is_left(cube) { return none }
+  if not @left.is_plastic(cube) { return none }
   enough = limits.cubes_for(limits.min)
   var low = axis.of(cube) - 1, high = axis.of(cube) + 1
-  while high - low <= enough and @is_left(axis.moved(cube, low)) { low -= 1 }
-  while high - low <= enough and @is_left(axis.moved(cube, high)) { high += 1 }
+  while high - low <= enough and @left.is_plastic(axis.moved(cube, low)) { low -= 1 }
+  while high - low <= enough and @left.is_plastic(axis.moved(cube, high)) { high += 1 }
   ends = [axis.moved(cube, low), axis.moved(cube, high)]
-  if high - low <= enough and ends.all(end => @was_plastic(end)) { ends } else { none }
+  if high - low <= enough and ends.all(end => @before.is_plastic(end)) { ends } else { none }
 }
 
 // Whether a rib that's thin `across` is so for two cubes of height and two `along` its length.
@@ -250,10 +254,10 @@ pub fn thin_ribs(
   limits: Limits,
 ) -> List<Lip> {
   part = Hollowed { before, left, side }
-  axes = Axis.all.filter(axis => axis != side.axis)
+  (first, second) = side.axis.others()
   var found = List<Lip>()
   for cube in spared {
-    for (across, along) in [(axes[0], axes[1]), (axes[1], axes[0])] {
+    for (across, along) in [(first, second), (second, first)] {
       ends = part.flanks(cube, across, limits) else continue
       if not part.is_more_than_a_bump(cube, across, along, limits) { continue }
       width = across.of(ends[1]) - across.of(ends[0]) - 1

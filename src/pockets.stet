@@ -82,16 +82,10 @@ pub fn Cutter.new(measured: Measurement, limits: Limits, side: Side) -> Cutter {
 
   wall = measured.wall
   var sideways = Grid.of(wall.size.map(n => n + 2), point => {
-    cube = point.map(n => n - 1)
-    if wall.has(cube) and wall.at(cube) > 0 { u32.max_value() } else { 0 }
+    if wall.is_plastic(point.map(n => n - 1)) { u32.max_value() } else { 0 }
   })
 
-  (across, along): (Axis, Axis) = match side.axis {
-    :x => (:y, :z)
-    :y => (:x, :z)
-    :z => (:x, :y)
-  }
-
+  (across, along) = side.axis.others()
   spec costs = sideways
   distance.transform(edit sideways, across)
   spec rows = sideways
@@ -161,7 +155,7 @@ fn Cutter.way_out(self, core: Point) -> List<Point>? {
 
   depth = @measured.depth
   var way = List<Point>(), inner = core, outer = @side.advance(core, -1)
-  while depth.has(outer) and depth.at(outer) > 0 {
+  while depth.is_plastic(outer) {
     invariant @side.is_in_front(outer, core)
       and @side.is_in_front(outer, inner)
       and share_face(outer, inner)
@@ -234,9 +228,7 @@ fn Side.reach(self, cube: Point) -> Int { @axis.of(cube) * @inward }
 // The last cube of plastic on the way out from this one.
 fn Cutter.surface_over(self, cube: Point) -> Point {
   var last = cube, outer = @side.advance(cube, -1)
-  while @measured.wall.has(outer) and @measured.wall.at(outer) > 0 {
-    (last, outer) = (outer, @side.advance(outer, -1))
-  }
+  while @measured.wall.is_plastic(outer) { (last, outer) = (outer, @side.advance(outer, -1)) }
 
   last
 }

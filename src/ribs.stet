@@ -2,18 +2,18 @@
 //
 // A wide, low rib's cubes get a whole cube deeper at each step down, as those in a square edge do.
 // So they take the wall of the plate, and the rib is found by its shape instead.
-import ./grid { Axis, Grid, Point, face_steps }
+import ./grid { Axis, Grid, Point }
 import ./necks { Neck }
 
 // One of the twelve ways that a rib can stand. Each field is a step from one cube to the next.
 data Stance { across: Point, along: Point, up: Point }
 
-const stances: List<Stance> = face_steps.flat_map(up => {
-  [first, second] = Axis.all
-      .filter(axis => axis.of(up) == 0)
-      .map(axis => axis.moved(Point(0, 0, 0), 1))
-    else panic("a face has two axes")
-  [Stance { across: first, along: second, up }, Stance { across: second, along: first, up }]
+const stances: List<Stance> = Axis.all.flat_map(axis => {
+  (first, second) = axis.others()
+  [axis.step(-1), axis.step(1)].flat_map(up => [
+    Stance { across: first.step(1), along: second.step(1), up },
+    Stance { across: second.step(1), along: first.step(1), up },
+  ])
 })
 
 // The part, seen from a cube that may be at the foot of a rib's side. From there, x counts cubes
@@ -27,10 +27,7 @@ fn View.at(self, x: Int, y: Int, z: Int) -> Point {
     .plus(@stance.up.map(n => n * z))
 }
 
-fn View.is_plastic(self, x: Int, y: Int, z: Int) -> Bool {
-  cube = @at(x, y, z)
-  @solid.has(cube) and @solid.at(cube)
-}
+fn View.is_plastic(self, x: Int, y: Int, z: Int) -> Bool { @solid.is_plastic(@at(x, y, z)) }
 
 // How many of the lowest two layers' cubes are plastic, for x from `first` to `last`.
 fn View.filled(self, first: Int, last: Int, y: Int) -> Int {

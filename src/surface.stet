@@ -21,7 +21,7 @@ pub fn format(solid: Grid<Bool>, placed: Placement) -> List<u8> {
       if not filled { continue }
       cube = solid.point(index)
       for step in face_steps {
-        if not has_cube(solid, cube.plus(step)) {
+        if not solid.is_plastic(cube.plus(step)) {
           for facet in face(cube, step, placed) { add(facet) }
         }
       }
@@ -31,8 +31,6 @@ pub fn format(solid: Grid<Bool>, placed: Placement) -> List<u8> {
   if not reads_back(bytes, solid, placed) { fail WontReadBack {} }
   bytes
 }
-
-fn has_cube(solid: Grid<Bool>, cube: Point) -> Bool { solid.has(cube) and solid.at(cube) }
 
 // Faces aren't merged, since a corner in the middle of another face's edge would leave that open.
 fn face(cube: Point, step: Point, placed: Placement) -> [Facet; 2] {
@@ -76,7 +74,7 @@ fn is_within(part: Grid<Bool>, other: Grid<Bool>, shift: Point) -> Bool {
   }
 
   for index, filled in part.cells {
-    if filled and not has_cube(other, part.point(index).plus(shift)) { return false }
+    if filled and not other.is_plastic(part.point(index).plus(shift)) { return false }
   }
 
   true

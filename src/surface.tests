@@ -1,5 +1,6 @@
 import ./limits { Length }
 import ./mesh { Mesh }
+import ./model
 import ./placement { Position }
 import ./shapes { assorted, block, shape }
 
@@ -18,7 +19,7 @@ test "each facet faces outward, by its corners and by its normal" (seed: u64) {
     expect normal == [out.x, out.y, out.z].map(n => F32(n))
     for (way, is_plastic) in [(1, false), (-1, true)] {
       cube = a.plus(b).plus(c).combine(out, (sum, n) => (sum / 3 + way * n).floor_div(6))
-      expect has_cube(solid, Point { ..cube, y: solid.size.y - 1 - cube.y }) == is_plastic
+      expect model.is_filled(solid, Point { ..cube, y: solid.size.y - 1 - cube.y }) == is_plastic
     }
   }
 }

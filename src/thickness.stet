@@ -168,9 +168,7 @@ fn without(solid: Grid<Bool>, proud: Set<Point>) -> Grid<Bool> {
     if is_filled(result, cube) { is_filled(solid, cube) }
   }
 
-  if not proud.all(cube => solid.has(cube) and solid.at(cube)) {
-    panic("a bump is part of the part")
-  }
+  if not proud.all(cube => solid.is_plastic(cube)) { panic("a bump is part of the part") }
 
   var shaved = copy solid
   for cube in proud { shaved.set(cube, false) }
@@ -228,7 +226,7 @@ fn fill_bumps(take wall: Grid<u32>, proud: Set<Point>, shaved: Grid<Bool>) -> Gr
   for cube in proud {
     under = neighbor_steps
         .map(step => cube.plus(step))
-        .filter(other => shaved.has(other) and shaved.at(other))
+        .filter(other => shaved.is_plastic(other))
         .min_by(other => (cube.squared_distance(other), -Int(wall.at(other))))
       else panic("a bump lies on a wall")
     wall.set(cube, max(wall.at(cube), wall.at(under)))

@@ -112,7 +112,7 @@ fn thickest_toward(wall: Grid<u32>, cube: Point, step: Point, reach: Int) -> u32
     invariant if length_at(wall, cube) > 0 { thickest == 0 or is_nearby_wall(wall, cube, thickest) }
 
     next = last.plus(step)
-    if not wall.has(next) or wall.at(next) == 0 {
+    if not wall.is_plastic(next) {
       prove every other: Point {
         if is_nearby(wall, cube, other) and toward(cube, other) == step {
           not is_between(cube, next, other)
