@@ -1,6 +1,6 @@
 // The boxes that have to stay solid, and the cubes that each one keeps.
 import ./grid { Bounds, Grid, Point }
-import ./limits { Number }
+import ./limits { Number, millionths }
 import ./placement { Placement }
 import ./reading { Part }
 
@@ -44,8 +44,6 @@ pub Problem is Shown {
     }
   }
 }
-
-const millionths = 1_000_000
 
 // Whether a stretch reaches inside the cube that starts at `face`, which is in half millionths.
 spec fn overlaps(low: Int, high: Int, face: Int, edge: Int) -> Bool {

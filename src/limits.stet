@@ -4,7 +4,8 @@ pub type Number = Decimal(6)
 pub type Length = Number where it > 0, "has to be more than 0"
 pub type Ratio = Number where it >= 1, "has to be at least 1"
 
-const millionths = 1_000_000
+// How many of a Number's units make 1.
+pub const millionths = 1_000_000
 
 pub const default_ratio: Ratio = 2
 pub const default_cube: Length = 1

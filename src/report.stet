@@ -1,7 +1,7 @@
 // The reports' wording. Roots are taken and rounded only here, after every verdict is in.
 import ./grid { Bounds, Grid, Point }
 import ./hollows { Hollow, Proposal, Withdrawal }
-import ./limits { Length, Limits, Number }
+import ./limits { Length, Limits, Number, millionths }
 import ./placement { Placement, Position }
 import ./pockets { Side }
 import ./slices
@@ -26,7 +26,7 @@ fn number_text(number: Number) -> Text { number.text().without_trailing_zeros() 
 fn places_for(cube: Length) -> Int { 2 + (number_text(cube).cut('.').1?.size else 0) }
 
 fn thickness_of(wall: u32, cube: Length) -> F64 {
-  F64(wall).sqrt() * F64(cube.units) / F64(10.pow(Number.places))
+  F64(wall).sqrt() * F64(cube.units) / F64(millionths)
 }
 
 // Shows a squared thickness as a length.
@@ -40,30 +40,37 @@ test thickness_text {
   2, 0.005 => "0.00707"
 }
 
-// Shows a wall that breaks a limit, by being above it if `sign` is 1 or below it if that's -1.
-// Where rounding would reach or cross the limit, it rounds away from it instead.
-fn breach_text(wall: u32, limit: Length, sign: Int, cube: Length) -> Text {
-  places = places_for(cube)
+// The side of a limit that a wall has broken it on.
+table Breach | sign: Int {
+  above      | 1
+  below      | -1
+}
+
+// Shows a wall that breaks a limit. Where rounding would reach or cross the limit, it rounds away
+// from it instead.
+fn breach_text(wall: u32, breach: Breach, limit: Length, cube: Length) -> Text {
+  (places, sign) = (places_for(cube), breach.sign)
   scale = 10.pow(places)
 
-  // These count the last decimal place.
+  // The figures below count the last decimal place. The nearest is read back from its digits, so
+  // that it's just what thickness_text shows. Scaling the float would round it a second time.
   digits = thickness_of(wall, cube).to_fixed(places).replace(".", "")
   nearest = i128.parse(digits) catch _ { panic("a thickness is a number") }
-  first_beyond = (sign * i128(limit.units) * scale).floor_div(10.pow(Number.places)) + 1
+  first_beyond = (sign * i128(limit.units) * scale).floor_div(millionths) + 1
   shown = sign * max(sign * nearest, first_beyond)
   "{shown / scale}.{Int(shown % scale).zero_pad(places)}".without_trailing_zeros()
 }
 
 test breach_text {
-  3, 1.731, 1, 1                                    => "1.74"
-  3, 1.73, 1, 1                                     => "1.74"
-  3, 1.729, 1, 1                                    => "1.73"
-  5, 2.24, -1, 1                                    => "2.23"
-  5, 2.237, -1, 1                                   => "2.23"
-  5, 2.241, -1, 1                                   => "2.24"
-  4, 2.000001, -1, 1                                => "2"
-  10_001, 100, 1, 1                                 => "100.01"
-  1, 9_000_000_000_000, 1, 9_000_000_000_000.000001 => "9000000000000.00000001"
+  3, :above, 1.731, 1                                    => "1.74"
+  3, :above, 1.73, 1                                     => "1.74"
+  3, :above, 1.729, 1                                    => "1.73"
+  5, :below, 2.24, 1                                     => "2.23"
+  5, :below, 2.237, 1                                    => "2.23"
+  5, :below, 2.241, 1                                    => "2.24"
+  4, :below, 2.000001, 1                                 => "2"
+  10_001, :above, 100, 1                                 => "100.01"
+  1, :above, 9_000_000_000_000, 9_000_000_000_000.000001 => "9000000000000.00000001"
 }
 
 type Coordinate = Decimal(7)
@@ -116,12 +123,12 @@ fn heading(survey: Survey, spot: Spot, rank: Int) -> Text {
   limits = survey.limits
   wall = walls.at(spot.worst)
   own = match spot.trouble {
-    :heavy => breach_text(wall, limits.max, 1, limits.cube)
-    :thin => breach_text(wall, limits.min, -1, limits.cube)
+    :heavy => breach_text(wall, :above, limits.max, limits.cube)
+    :thin => breach_text(wall, :below, limits.min, limits.cube)
     :abrupt => thickness_text(wall, limits.cube)
   }
 
-  breach = match spot.trouble {
+  reason = match spot.trouble {
     :heavy => "above the maximum of {number_text(limits.max)}"
     :thin => "below the minimum of {number_text(limits.min)}"
     :abrupt => {
@@ -130,7 +137,7 @@ fn heading(survey: Survey, spot: Spot, rank: Int) -> Text {
     }
   }
 
-  "{noun(spot.trouble)} {rank + 1}: {own} thick at {spot.worst}, {breach}"
+  "{noun(spot.trouble)} {rank + 1}: {own} thick at {spot.worst}, {reason}"
 }
 
 table mark(trouble: Trouble) -> Char {
