@@ -3,9 +3,11 @@ import ./distance
 import ./grid { Axis, Bounds, Grid, Point, is_filled, length_at, share_face, steps_apart }
 import ./limits { Limits }
 import ./lips { Lip }
-import ./pockets { Cutter, Side, Trimmed, is_backed, is_kept, is_plastic, is_pocket, trim }
+import ./pockets { Cutter, is_backed, is_plastic, is_pocket }
+import ./sides { Side }
 import ./survey { Survey }
 import ./thickness { Measurement, measure }
+import ./trimming { Trimmed, is_kept, trim }
 
 part proofs/hollows
 

@@ -3,8 +3,8 @@ import ./grid { face_steps }
 import ./limits { LargeMinimum, Minimum, SmallMinimum, whole_limits }
 import ./model
 import ./shapes {
-  Outline, Round, Turn, block, carved, roughened, rounded, shape, turned, undermined,
-  with_narrow_notch, with_two_levels, with_wide_notch,
+  Outline, Round, Turn, block, carved, roughened, rounded, scattered_boxes, shape, turned,
+  undermined, with_narrow_notch, with_two_levels, with_wide_notch,
 }
 
 fn plan_for(
@@ -257,17 +257,6 @@ test "the kept boxes are blamed for a solid lump only if it had a first pocket" 
     == [Hollow { standing: none, is_kept_solid }]
 }
 
-// One to three boxes, which may reach beyond a grid.
-fn scattered_boxes(seed: u64, size: Point) -> List<Bounds> {
-  var rng = random.new(seed +% 1), boxes = List<Bounds>()
-  for _ in 0..=rng.below(3) {
-    corners = [size, size].map(sides => sides.map(side => rng.below(side + 2) - 1))
-    boxes.push(Bounds.around(corners))
-  }
-
-  boxes
-}
-
 test "no kept cube is removed, and the other rules still hold" (
   seed: u64,
   side: Side,
@@ -480,20 +469,6 @@ test "a rib beside a step is left whole, or else rules out the hollow" {
   found = plan_for(solid, Limits { min: 4, max: 9 }, :top, 4)
   expect cubes_in(rib).all(cube => found.solid.at(cube))
   expect (found.hollows[0].standing is not none) == (width >= 4)
-}
-
-// A slow version, which walks out to the side from each cube of a pocket.
-test "a pocket loses just the cubes that are kept, or behind kept plastic" (seed: u64, side: Side) {
-  solid = carved(seed, 12, shortest: 7)
-  (keep, survey) = (scattered_boxes(seed, solid.size), Survey(measure(solid), tight))
-  for lump in survey.spots(:heavy) {
-    pocket = Cutter(survey.measured, tight, side).pocket(lump.cubes, 1)
-    expect trim(pocket, side, keep).cubes == pocket.filter(cube => {
-      List.filled_by(12, steps => side.advance(cube, -steps)).all(outer => {
-        not (model.is_filled(solid, outer) and model.is_kept(keep, outer))
-      })
-    })
-  }
 }
 
 fn turned_box(kept: Bounds, size: Point, turn: Turn) -> Bounds {

@@ -6,7 +6,7 @@
 // that are left standing inside a pocket are measured that way too.
 import ./grid { Axis, Grid, Point }
 import ./limits { Limits }
-import ./pockets { Side }
+import ./sides { Side }
 
 // `cube` is in the lip that's beside `removed`. `wall` is the lip's squared thickness, which is 0
 // if the pocket meets the air by an edge.

@@ -7,9 +7,9 @@ import ./keep { KeptBox }
 import ./limits { Length, Limits, Ratio, default_cube, default_ratio }
 import ./part_file
 import ./placement { Placement }
-import ./pockets { Side }
 import ./reading { Part }
 import ./report
+import ./sides { Side }
 import ./surface
 import ./survey { Survey }
 import ./thickness

@@ -2,44 +2,13 @@
 // here promises that the walls around it are thick enough. That's decided by measuring again.
 import ./distance { is_transformed, no_site_is_lower }
 import ./grid {
-  Axis, Bounds, Grid, Point, length_at, neighbor_steps, share_face, square, square_grows,
-  steps_apart,
+  Axis, Grid, Point, length_at, neighbor_steps, share_face, square, square_grows, steps_apart,
 }
 import ./limits { Limits }
+import ./sides { Side }
 import ./thickness { Measurement }
 
-part proofs/pockets
-
-pub table Side | axis: Axis | inward: Int {
-  top          | :z         | -1
-  bottom       | :z         | 1
-  left         | :x         | 1
-  right        | :x         | -1
-  front        | :y         | -1
-  back         | :y         | 1
-}
-
-// Moves `count` cubes away from this side, or toward it if `count` is negative.
-pub fn Side.advance(self, cube: Point, count: Int) -> Point {
-  @axis.moved(cube, @axis.of(cube) + count * @inward)
-}
-
-// How far a cube lies from this side. Only differences matter.
-pub spec fn Side.level(self, cube: Point) -> Int {
-  match self {
-    :top => -cube.z
-    :bottom => cube.z
-    :left => cube.x
-    :right => -cube.x
-    :front => -cube.y
-    :back => cube.y
-  }
-}
-
-// `outer` is straight between the cube and this side.
-pub spec fn Side.is_in_front(self, outer: Point, cube: Point) -> Bool {
-  0 < @level(cube) - @level(outer) == steps_apart(outer, cube)
-}
+part pockets/steps, proofs/pockets
 
 pub spec fn is_plastic(measured: Measurement, cube: Point) -> Bool {
   length_at(measured.wall, cube) > 0
@@ -218,116 +187,4 @@ pub fn Cutter.pocket(self, lump: [Point], wall: Int) -> List<Point> {
   }
 
   pocket.into_list()
-}
-
-// Names the straight line that a core follows to this cube.
-fn Side.line(self, cube: Point) -> Point { @axis.moved(cube, 0) }
-
-fn Side.reach(self, cube: Point) -> Int { @axis.of(cube) * @inward }
-
-// The last cube of plastic on the way out from this one.
-fn Cutter.surface_over(self, cube: Point) -> Point {
-  var last = cube, outer = @side.advance(cube, -1)
-  while @measured.wall.is_plastic(outer) { (last, outer) = (outer, @side.advance(outer, -1)) }
-
-  last
-}
-
-// Whether this cube would be cored, but for its way out.
-fn Cutter.is_blocked(self, cube: Point, wall: Int) -> Bool {
-  proved require wall > 0
-
-  if not @is_core(cube, wall) { return false }
-  var first = cube
-  while @is_core(@side.advance(first, -1), wall) { first = @side.advance(first, -1) }
-  @way_out(first) is none
-}
-
-// The ways out that are just inside a step run up its side, as those under a rib do. If the step is
-// low, those farther in don't, and the pocket leaves a fin. Given a cube of a thin wall and the
-// removed one beside it, this returns the level of the step's top, if they're under one.
-pub fn Cutter.step_over(self, removed: Point, fin: Point, wall: Int) -> Int? {
-  proved require wall > 0
-
-  top = @surface_over(removed)
-  is_near_step = @beside(@side.advance(top, 1)).isqrt() <= wall
-  is_under_rib = @side.reach(@surface_over(fin)) < @side.reach(top)
-  if is_near_step and not is_under_rib and @is_blocked(fin, wall) { @side.reach(top) } else { none }
-}
-
-// Whether a cube has `wall` cubes of plastic all round it in its layer, from corner to corner.
-fn Cutter.has_full_wall(self, cube: Point, wall: Int) -> Bool {
-  neighbor_steps.all(step => @side.axis.of(step) != 0 or @beside(cube.plus(step)).isqrt() >= wall)
-}
-
-// Takes whole lines out of a pocket, so as to leave a full wall under the steps whose tops are at
-// these levels.
-pub fn Cutter.clear_of_steps(self, pocket: [Point], tops: Set<Int>, wall: Int) -> List<Point> {
-  proved require is_pocket(@measured, @side, pocket)
-  claim is_pocket(@measured, @side, result)
-  claim every cube: Point { result.count_of(cube) <= pocket.count_of(cube) }
-
-  var walled = Set<Point>()
-  for cube in pocket {
-    if tops.has(@side.reach(cube)) and not @has_full_wall(@side.advance(cube, 1), wall) {
-      walled.add(@side.line(cube))
-    }
-  }
-
-  pocket.filter(cube => not walled.has(@side.line(cube)))
-}
-
-pub spec fn is_kept(keep: [Bounds], cube: Point) -> Bool {
-  any box in keep {
-    box.low.x <= cube.x <= box.high.x
-      and box.low.y <= cube.y <= box.high.y
-      and box.low.z <= cube.z <= box.high.z
-  }
-}
-
-// The cube is kept, or a kept cube of the pocket is in front of it.
-pub spec fn is_shielded(pocket: [Point], side: Side, keep: [Bounds], cube: Point) -> Bool {
-  any outer in pocket {
-    is_kept(keep, outer) and (outer == cube or side.is_in_front(outer, cube))
-  }
-}
-
-// What's left of a pocket to remove, and what's taken out of it.
-pub data Trimmed { cubes: List<Point>, spared: List<Point> }
-
-// Takes the cubes that are in the boxes out of a pocket. A core can't get past one, so those behind
-// it come out too. The air in a box stops nothing, since a pocket has only plastic.
-pub fn trim(pocket: [Point], side: Side, keep: [Bounds]) -> Trimmed {
-  claim every cube: Point {
-    result.cubes.has(cube) == (pocket.has(cube) and not is_shielded(pocket, side, keep, cube))
-  }
-
-  claim every cube: Point {
-    result.cubes.count_of(cube) + result.spared.count_of(cube) == pocket.count_of(cube)
-  }
-
-  claim if keep.is_empty() { result.cubes == pocket and result.spared.is_empty() }
-
-  // How far the core gets along each line that has a kept cube.
-  var stops = Map<Point, Int>()
-  for at, cube in pocket {
-    invariant every other: Point {
-      is_past_stop(stops, side, other) == is_shielded(pocket[..at], side, keep, other)
-    }
-
-    if not keep.any(box => box.has(cube)) { continue }
-    edit stop = stops.get_or_insert(side.line(cube), side.reach(cube))
-    stop = min(stop, side.reach(cube))
-  }
-
-  Trimmed {
-    cubes: pocket.filter(cube => not is_stopped(stops, side, cube)),
-    spared: pocket.filter(cube => is_stopped(stops, side, cube)),
-  }
-}
-
-fn is_stopped(stops: Map<Point, Int>, side: Side, cube: Point) -> Bool {
-  claim result == is_past_stop(stops, side, cube)
-
-  stops.get(side.line(cube)) is some(stop) and side.reach(cube) >= stop
 }

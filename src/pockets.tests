@@ -1,8 +1,9 @@
+import ./grid { Bounds }
 import ./shapes { block, shape }
 import ./spots
 import ./thickness { measure }
 
-fn pocket_in(solid: Grid<Bool>, side: Side, wall: Int) -> List<Point> {
+pub fn pocket_in(solid: Grid<Bool>, side: Side, wall: Int) -> List<Point> {
   (measured, limits) = (measure(solid), Limits { min: 1, max: 3 })
   Cutter(measured, limits, side).pocket(spots.find(:heavy, measured, limits)[0].cubes, wall)
 }
@@ -50,19 +51,4 @@ test "a pocket opens through a sloping face" {
 test "a pocket under a boss doesn't flare out into the plate" {
   boss = shape(Point(16, 16, 9), cube => cube.z < 3 or (4 <= cube.x < 12 and 4 <= cube.y < 12))
   expect pocket_in(boss, :bottom, 2).all(cube => 4 <= cube.x < 12 and 4 <= cube.y < 12)
-}
-
-test "kept cubes shield those behind them, and not those in front" {
-  side = each(Side.all)
-  (pocket, middle) = (pocket_in(block(7, 7, 7), side, 2), Point(3, 3, 3))
-  trimmed = trim(pocket, side, [Bounds { low: middle, high: middle }])
-  expect Set.of(trimmed.spared) == Set.of([middle, side.advance(middle, 1)])
-  expect Set.of(pocket).difference(Set.of(trimmed.cubes)) == Set.of(trimmed.spared)
-}
-
-test "the air in a box shields nothing" {
-  walled = shape(Point(9, 7, 10), cube => cube.z < 7 or cube.x == 0)
-  pocket = pocket_in(walled, :top, 2)
-  expect not pocket.is_empty()
-  expect trim(pocket, :top, [Bounds { low: Point(0, 0, 7), high: Point(8, 6, 9) }]).cubes == pocket
 }

@@ -3,7 +3,7 @@ import ./grid { Bounds, Grid, Point }
 import ./hollows { Hollow, Proposal, Withdrawal }
 import ./limits { Length, Limits, Number, millionths }
 import ./placement { Placement, Position }
-import ./pockets { Side }
+import ./sides { Side }
 import ./slices
 import ./spots { Spot }
 import ./survey { Survey }

@@ -249,6 +249,17 @@ pub fn tilted(seed: u64) -> Grid<Bool> {
   })
 }
 
+// One to three boxes, which may reach beyond a grid.
+pub fn scattered_boxes(seed: u64, size: Point) -> List<Bounds> {
+  var rng = random.new(seed +% 1), boxes = List<Bounds>()
+  for _ in 0..=rng.below(3) {
+    corners = [size, size].map(sides => sides.map(side => rng.below(side + 2) - 1))
+    boxes.push(Bounds.around(corners))
+  }
+
+  boxes
+}
+
 // These two quarter turns, repeated, give all 24 ways to stand a part.
 pub type Turn = about_x | about_z
 

@@ -4,8 +4,8 @@ import ../grid { Point }
 import ../main { bracket, hollow_bracket, hollowed, leading_count, refusal, run_on, with_tool }
 import ../model
 import ../part_file
-import ../pockets { Side }
 import ../shapes { carved }
+import ../sides { Side }
 
 type Wall = Int where 1 <= it <= 4
 type Maximum = Int where 2 <= it <= 6

@@ -114,7 +114,3 @@ proof fn line_joins_pocket(
 
   claim is_pocket(measured, side, after) by { cases side }
 }
-
-spec fn is_past_stop(stops: Map<Point, Int>, side: Side, cube: Point) -> Bool {
-  stops.get(side.line(cube)) is some(stop) and side.level(cube) >= stop
-}
