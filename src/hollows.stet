@@ -1,8 +1,8 @@
 // Proposes a hollow for each heavy lump, measures the part again, and withdraws those that do harm.
-import ./distance
-import ./grid { Axis, Bounds, Grid, Point, is_filled, length_at, share_face, steps_apart }
+import ./grid { Bounds, Grid, Point, is_filled, length_at, share_face, steps_apart }
+import ./harm { Harm, is_no_thinner, thinned_cubes, worst_by_hollow }
 import ./limits { Limits }
-import ./lips { Lip }
+import ./lips
 import ./pockets { Cutter, is_backed, is_plastic, is_pocket }
 import ./sides { Side }
 import ./survey { Survey }
@@ -10,9 +10,6 @@ import ./thickness { Measurement, measure }
 import ./trimming { Trimmed, is_kept, trim }
 
 part proofs/hollows
-
-// A cube that a hollow left too thin, and its squared thickness.
-pub data Harm { cube: Point, wall: u32 }
 
 // `wall_cubes` is how many cubes of plastic the pocket was shaped to leave around it. `spared`
 // is the part of that shape that stays, for the boxes to keep.
@@ -158,7 +155,7 @@ pub fn plan(survey: Survey, side: Side, wall_cubes: Int, keep: [Bounds]) -> Plan
     solid = unowned(before, owners)
     inner_walls = lips.thin_inner_walls(before, solid, side, limits)
     var is_reshaped = false
-    for number, walls in inner_walls.group_by(lip => owner_of(lip, owners)) {
+    for number, walls in inner_walls.group_by(harm => harm.hollow(owners)) {
       invariant hollows.size == lumps.size and are_pockets(hollows, survey.measured, side, keep)
 
       if hollows[number].thicken_fins(walls, cutter, keep) { is_reshaped = true }
@@ -166,8 +163,7 @@ pub fn plan(survey: Survey, side: Side, wall_cubes: Int, keep: [Bounds]) -> Plan
 
     if is_reshaped { continue }
     measured = measure(solid)
-    harmed = newly_thin(before.cells, measured.wall.cells, limits)
-      + newly_thin(survey.measured.narrowest.cells, measured.narrowest.cells, limits)
+    harmed = thinned_cubes(survey.measured, measured, limits)
     thin_lips = lips.thin(before, solid, side, limits)
       + lips.thin_ribs(spared_by(hollows), before, solid, side, limits)
       + inner_walls
@@ -181,10 +177,8 @@ pub fn plan(survey: Survey, side: Side, wall_cubes: Int, keep: [Bounds]) -> Plan
     }
 
     // A hollow that does both kinds of harm is reported for its thin cube.
-    var harms = worst_lips(thin_lips, owners)
-    if not harmed.is_empty() {
-      for number, harm in worst_harms(harmed, measured.narrowest, owners) { harms[number] = harm }
-    }
+    var harms = worst_by_hollow(thin_lips, owners)
+    for number, harm in worst_by_hollow(harmed, owners) { harms[number] = harm }
 
     for number, harm in harms {
       invariant hollows.size == lumps.size and are_pockets(hollows, survey.measured, side, keep)
@@ -223,12 +217,12 @@ fn Hollow.withdraw(
 }
 
 // Makes a full wall of each of these thin ones that's a fin under a step. Returns false if none is.
-fn Hollow.thicken_fins(edit self, thin: [Lip], cutter: Cutter, keep: [Bounds]) -> Bool {
+fn Hollow.thicken_fins(edit self, thin: [Harm], cutter: Cutter, keep: [Bounds]) -> Bool {
   proved require is_pocket_or_none(@standing, cutter.measured, cutter.side, keep)
   claim is_pocket_or_none(@standing, cutter.measured, cutter.side, keep)
 
   edit proposal = @standing else panic("only a standing proposal owns cubes")
-  tops = thin.filter_map(lip => cutter.step_over(lip.removed, lip.cube, proposal.wall_cubes))
+  tops = thin.filter_map(harm => cutter.step_over(harm.removed, harm.cube, proposal.wall_cubes))
   cubes = cutter.clear_of_steps(proposal.cubes, Set.of(tops), proposal.wall_cubes)
   if cubes.is_empty() or cubes.size == proposal.cubes.size { return false }
   proposal.cubes = cubes
@@ -286,84 +280,4 @@ fn unowned(wall: Grid<u32>, owners: Grid<u32?>) -> Grid<Bool> {
   }
 
   Grid.of(wall.size, cube => wall.at(cube) > 0 and owners.at(cube) is none)
-}
-
-// Returns the indexes of the cubes that are below the minimum, and thinner than they were.
-fn newly_thin(before: [u32], after: [u32], limits: Limits) -> List<Int> {
-  require before.size == after.size
-  claim if result.is_empty() { is_no_thinner(before, after, limits) }
-
-  var found = List<Int>()
-  for index, wall in after {
-    if 0 < wall < before[index] and limits.is_thin(wall) { found.push(index) }
-  }
-
-  found
-}
-
-fn owner_of(lip: Lip, owners: Grid<u32?>) -> Int {
-  Int(owners.at(lip.removed) else panic("a removed cube has an owner"))
-}
-
-// Returns the thinnest lip that each hollow leaves.
-fn worst_lips(thin: [Lip], owners: Grid<u32?>) -> Map<Int, Harm> {
-  var worst = Map<Int, Harm>()
-  for lip in thin {
-    harm = Harm { cube: lip.cube, wall: lip.wall }
-    edit known = worst.get_or_insert(owner_of(lip, owners), harm)
-    if harm.wall < known.wall { known = harm }
-  }
-
-  worst
-}
-
-// Blames each harmed cube on the hollows that are nearest to it, and returns the thinnest for each.
-fn worst_harms(harmed: [Int], wall: Grid<u32>, owners: Grid<u32?>) -> Map<Int, Harm> {
-  gaps = Gaps(owners.map(owner => if owner is none { u32.max_value() } else { 0 }))
-  var worst = Map<Int, Harm>()
-  for index in harmed {
-    harm = Harm { cube: wall.point(index), wall: wall.cells[index] }
-    gaps.each_nearest(harm.cube, nearest => {
-      if owners.has(nearest) and owners.at(nearest) is some(number) {
-        edit known = worst.get_or_insert(Int(number), harm)
-        if harm.wall < known.wall { known = harm }
-      }
-    })
-  }
-
-  if worst.is_empty() { panic("a cube only gets thinner if one near it was removed") }
-  worst
-}
-
-// The squared distance to the nearest removed cube: along the grid's longest axis, in the plane of
-// its two longest, and in space. Retracing those steps never searches along the longest axis.
-type Gaps { axes: List<Axis>, in_line: Grid<u32>, in_plane: Grid<u32>, in_space: Grid<u32> }
-
-fn Gaps.new(take gaps: Grid<u32>) -> Gaps {
-  axes = Axis.all.sorted_by(axis => -axis.of(gaps.size))
-  distance.transform(edit gaps, axes[0])
-  in_line = copy gaps
-  distance.transform(edit gaps, axes[1])
-  in_plane = copy gaps
-  distance.transform(edit gaps, axes[2])
-  Gaps { axes, in_line, in_plane, in_space: gaps }
-}
-
-// Visits all the nearest removed cubes, and some other points that are just as far.
-fn Gaps.each_nearest(self, cube: Point, visit: fn(Point)) {
-  each_source(@in_plane, @in_space, @axes[2], cube, plane => {
-    each_source(@in_line, @in_plane, @axes[1], plane, line => {
-      (axis, gap) = (@axes[0], Int(@in_line.at(line)).isqrt())
-      for site in [axis.of(line) - gap, axis.of(line) + gap] { visit(axis.moved(line, site)) }
-    })
-  })
-}
-
-// Visits the points on a line that a transform along it took this point's value from.
-fn each_source(before: Grid<u32>, after: Grid<u32>, axis: Axis, point: Point, visit: fn(Point)) {
-  (at, gap) = (axis.of(point), Int(after.at(point)))
-  for site in max(0, at - gap.isqrt())..=min(at + gap.isqrt(), axis.of(after.size) - 1) {
-    source = axis.moved(point, site)
-    if Int(before.at(source)) + (site - at) * (site - at) == gap { visit(source) }
-  }
 }

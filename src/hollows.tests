@@ -1,5 +1,5 @@
 import random
-import ./grid { face_steps }
+import ./grid { Axis, face_steps }
 import ./limits { LargeMinimum, Minimum, SmallMinimum, whole_limits }
 import ./model
 import ./shapes {
@@ -34,7 +34,7 @@ test "a block is hollowed to exactly the minimum, rim and all" {
 test "a hollow that leaves a thin wall is withdrawn, and a smaller one is tried" {
   found = plan_for(block(9, 9, 9), Limits { min: 3, max: 5 }, :top, 1)
   expect found.outcomes() == [([1, 2], 3)]
-  expect found.hollows[0].withdrawn.map(tried => tried.harm.wall) == [1, 4]
+  expect found.hollows[0].withdrawn.map(tried => tried.harm.wall_squared) == [1, 4]
 }
 
 test "if every hollow is withdrawn, the part is as it was" {
@@ -63,10 +63,6 @@ test "a hollow doesn't come near a small pit that's two cubes deep, or up to its
   solid = shape(Point(16, 16, 12), cube => cube.x != at or cube.y != at or cube.z < 10)
   expect plan_for(solid, Limits { min: 3, max: 6 }, :top, 3).outcomes()
     == [(copy withdrawn, wall_cubes)]
-}
-
-test "a thin wall that gets thinner counts as new" {
-  expect newly_thin([4, 4, 9, 16, 16], [4, 1, 8, 9, 0], Limits { min: 3, max: 9 }) == [1, 2]
 }
 
 // Counts the pieces whose cubes are joined face to face.
@@ -281,7 +277,9 @@ test "a low kept rib is held to the minimum, as a lip is, until it's only a bump
   rib = box(Point(10, 0, 0), Point(9 + width, 19, 5 + height))
   found = plan_for(block(25, 20, 14), Limits { min: 6, max: 12 }, :top, 6, [rib])
   expect found.outcomes() == [(withdrawn, wall_cubes)]
-  expect found.hollows[0].withdrawn.all(tried => tried.harm.wall == 25 and rib.has(tried.harm.cube))
+  expect found.hollows[0].withdrawn.all(
+    tried => tried.harm.wall_squared == 25 and rib.has(tried.harm.cube)
+  )
 }
 
 test "a kept rib on a pocket's side is held to the minimum, until it's only a bump" {
@@ -488,37 +486,4 @@ test "a quarter turn of the part, the side and the kept boxes turns the hollows"
   turned_keep = keep.map(kept => turned_box(kept, solid.size, turn))
   expect plan_for(turned(solid, turn), tight, turned_side(turn, side), 1, turned_keep).solid
     == turned(plan_for(solid, tight, side, 1, keep).solid, turn)
-}
-
-// A few cubes of a grid that belong to one of three hollows.
-fn scattered_owners(seed: u64, size: Point) -> Grid<u32?> {
-  var rng = random.new(seed)
-  var owners: Grid<u32?> = Grid.of(size, _ => none)
-  for _ in 0..=rng.below(8) {
-    owners.cells[rng.below(owners.cells.size)] = u32(rng.below(3))
-  }
-
-  owners
-}
-
-test "a thin cube counts against the nearest hollows, and no other" (seed: u64) {
-  owners = scattered_owners(seed, Point(7, 6, 5))
-  (wall, cubes) = (owners.map(_ => u32(1)), model.all_cubes(owners.size))
-  owned = cubes.filter(cube => owners.at(cube) is not none)
-  for index, cube in cubes {
-    least = owned.map(other => cube.squared_distance(other)).min()
-    nearest = owned.filter(other => cube.squared_distance(other) == least)
-    expect Set.of(worst_harms([index], wall, owners).keys())
-      == Set.of(nearest.filter_map(other => owners.at(other).map(number => Int(number))))
-  }
-}
-
-test "finding the nearest hollows is quick, however far off they are along any axis" (
-  seed: u64,
-  axis: Axis,
-) {
-  owners = scattered_owners(seed, axis.moved(Point(1, 1, 1), 5000))
-  harmed = List.filled_by(owners.cells.size, index => index)
-  expect Set.of(worst_harms(harmed, owners.map(_ => u32(1)), owners).keys())
-    == Set.of(owners.cells.filter_map(owner => owner.map(number => Int(number))))
 }

@@ -5,12 +5,9 @@
 // as calipers would, straight across from a removed cube to one that was already empty. The walls
 // that are left standing inside a pocket are measured that way too.
 import ./grid { Axis, Grid, Point }
+import ./harm { Harm }
 import ./limits { Limits }
 import ./sides { Side }
-
-// `cube` is in the lip that's beside `removed`. `wall` is the lip's squared thickness, which is 0
-// if the pocket meets the air by an edge.
-pub data Lip { removed: Point, cube: Point, wall: u32 }
 
 // `before` has the original's walls, and `left` is the hollowed part.
 type Hollowed { before: read Grid<u32>, left: read Grid<Bool>, side: Side }
@@ -103,14 +100,14 @@ fn Hollowed.each_quarter(self, visit: fn(Quarter)) {
 }
 
 // Returns the lips that are below the minimum and more than one cube high.
-pub fn thin(before: Grid<u32>, left: Grid<Bool>, side: Side, limits: Limits) -> List<Lip> {
+pub fn thin(before: Grid<u32>, left: Grid<Bool>, side: Side, limits: Limits) -> List<Harm> {
   (part, reach) = (Hollowed { before, left, side }, limits.cubes_for(limits.min))
-  var found = List<Lip>()
+  var found = List<Harm>()
   part.each_quarter(quarter => part.each_facing(quarter, reach, (column, row) => {
     if before.is_plastic(quarter.at(column, row)) { return }
-    wall = part.thickness(quarter, column, row)
-    if limits.is_thin(wall) and part.tall_cube(quarter, column, row) is some(cube) {
-      found.push(Lip { removed: quarter.removed, cube, wall })
+    wall_squared = part.thickness(quarter, column, row)
+    if limits.is_thin(wall_squared) and part.tall_cube(quarter, column, row) is some(cube) {
+      found.push(Harm { removed: quarter.removed, cube, wall_squared })
     }
   }))
 
@@ -189,9 +186,9 @@ pub fn thin_inner_walls(
   left: Grid<Bool>,
   side: Side,
   limits: Limits,
-) -> List<Lip> {
+) -> List<Harm> {
   (part, reach) = (Hollowed { before, left, side }, limits.cubes_for(limits.min))
-  var found = List<Lip>()
+  var found = List<Harm>()
   part.each_quarter(quarter => part.each_facing(quarter, reach, (column, row) => {
     if column + row == 1 or not before.is_plastic(quarter.at(column, row)) { return }
 
@@ -202,13 +199,13 @@ pub fn thin_inner_walls(
       (quarter.transposed(), row, 0)
     }
 
-    wall = u32(between_corners(columns, rows))
-    if not limits.is_thin(wall) { return }
+    wall_squared = u32(between_corners(columns, rows))
+    if not limits.is_thin(wall_squared) { return }
     if (rows == 0 and part.is_rib(turned, columns)) or part.is_web(turned, columns, rows, reach) {
       // On a diagonal, two of its cubes are beside the removed one, and neither may be favored.
-      found.push(Lip { removed: quarter.removed, cube: turned.at(1, 0), wall })
+      found.push(Harm { removed: quarter.removed, cube: turned.at(1, 0), wall_squared })
       if rows > 0 {
-        found.push(Lip { removed: quarter.removed, cube: turned.at(0, 1), wall })
+        found.push(Harm { removed: quarter.removed, cube: turned.at(0, 1), wall_squared })
       }
     }
   }))
@@ -252,16 +249,18 @@ pub fn thin_ribs(
   left: Grid<Bool>,
   side: Side,
   limits: Limits,
-) -> List<Lip> {
+) -> List<Harm> {
   part = Hollowed { before, left, side }
   (first, second) = side.axis.others()
-  var found = List<Lip>()
+  var found = List<Harm>()
   for cube in spared {
     for (across, along) in [(first, second), (second, first)] {
       ends = part.flanks(cube, across, limits) else continue
       if not part.is_more_than_a_bump(cube, across, along, limits) { continue }
       width = across.of(ends[1]) - across.of(ends[0]) - 1
-      for removed in ends { found.push(Lip { removed, cube, wall: u32(width * width) }) }
+      for removed in ends {
+        found.push(Harm { removed, cube, wall_squared: u32(width * width) })
+      }
     }
   }
 

@@ -12,7 +12,7 @@ fn thinnest(is_filled: fn(Point) -> Bool) -> u32? {
   })
 
   thin(solid.map(is_plastic => u32(Int(is_plastic))), left, :top, Limits { min: 3, max: 9 })
-    .map(lip => lip.wall)
+    .map(harm => harm.wall_squared)
     .min()
 }
 
@@ -34,7 +34,7 @@ test "a lip is a bump only if it's one cube high all across" {
   expect thinnest(cube => cube.z < if cube.x < 2 { 8 } else if cube.x == 3 { 9 } else { 10 }) == 4
 }
 
-fn lips_of_first_pocket(solid: Grid<Bool>, least: Int) -> List<Lip> {
+fn lips_of_first_pocket(solid: Grid<Bool>, least: Int) -> List<Harm> {
   (measured, limits) = (measure(solid), whole_limits(least, least))
   lump = spots.find(:heavy, measured, limits)[0].cubes
   pocket = Set.of(Cutter(measured, limits, :top).pocket(lump, least))
@@ -56,7 +56,7 @@ test "the steps around a round boss on a plate leave no thin lip" (seed: u64, le
 fn thinnest_inside(size: Point, least: Int, is_left: fn(Point) -> Bool) -> u32? {
   left = shape(size, cube => cube.z == 0 or is_left(cube))
   thin_inner_walls(left.map(_ => u32(1)), left, :top, whole_limits(least, least))
-    .map(lip => lip.wall)
+    .map(harm => harm.wall_squared)
     .min()
 }
 

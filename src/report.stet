@@ -185,7 +185,7 @@ fn pocket_text(cube_count: Int, wall_cubes: Int, limits: Limits) -> Text {
 
 fn withdrawal_text(withdrawal: Withdrawal, limits: Limits) -> Text {
   pocket = pocket_text(withdrawal.cube_count, withdrawal.wall_cubes, limits)
-  left = thickness_text(withdrawal.harm.wall, limits.cube)
+  left = thickness_text(withdrawal.harm.wall_squared, limits.cube)
   "  withdrawn: removing {pocket} leaves a new wall {left} thick at {withdrawal.harm.cube}\n"
 }
 

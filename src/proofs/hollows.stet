@@ -21,12 +21,6 @@ spec fn are_pockets(hollows: [Hollow], before: Measurement, side: Side, keep: [B
   every hollow in hollows { is_pocket_or_none(hollow.standing, before, side, keep) }
 }
 
-spec fn is_no_thinner(before: [u32], after: [u32], limits: Limits) -> Bool {
-  before.size == after.size and every index, wall in after {
-    wall == 0 or wall >= before[index] or not limits.is_thin(wall)
-  }
-}
-
 proof fn none_is_newly_thin(
   before: Grid<u32>,
   solid: Grid<Bool>,
