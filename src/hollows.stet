@@ -1,8 +1,8 @@
 // Proposes a hollow for each heavy lump, measures the part again, and withdraws those that do harm.
 import ./grid { Bounds, Grid, Point, is_filled, length_at, share_face, steps_apart }
 import ./harm { Harm, is_no_thinner, thinned_cubes, worst_by_hollow }
+import ./hollowed { Hollowed }
 import ./limits { Limits }
-import ./lips
 import ./pockets { Cutter, is_backed, is_plastic, is_pocket }
 import ./sides { Side }
 import ./survey { Survey }
@@ -133,15 +133,16 @@ pub fn plan(survey: Survey, side: Side, wall_cubes: Int, keep: [Bounds]) -> Plan
   claim has_no_new_thin_wall(
     survey.measured.narrowest, result.solid, result.measured.narrowest, survey.limits,
   )
-  claim lips.thin(survey.measured.wall, result.solid, side, survey.limits).is_empty()
-  claim lips.thin_inner_walls(survey.measured.wall, result.solid, side, survey.limits).is_empty()
-  claim lips.thin_ribs(
-    spared_by(result.hollows),
-    survey.measured.wall,
-    result.solid,
+  spec part = Hollowed {
+    original: survey.measured.wall,
+    left: result.solid,
     side,
-    survey.limits,
-  ).is_empty()
+    limits: survey.limits,
+  }
+
+  claim part.thin_lips().is_empty()
+  claim part.thin_ribs_and_webs().is_empty()
+  claim part.thin_kept_ribs(spared_by(result.hollows)).is_empty()
   claim has_no_undercut(result.hollows, survey.measured, side, result.solid)
   claim breaks_nothing_off(survey.measured, result.solid)
 
@@ -153,7 +154,8 @@ pub fn plan(survey: Survey, side: Side, wall_cubes: Int, keep: [Bounds]) -> Plan
 
     owners = owners_of(hollows, before)
     solid = unowned(before, owners)
-    inner_walls = lips.thin_inner_walls(before, solid, side, limits)
+    cored = Hollowed { original: before, left: solid, side, limits }
+    inner_walls = cored.thin_ribs_and_webs()
     var is_reshaped = false
     for number, walls in inner_walls.group_by(harm => harm.hollow(owners)) {
       invariant hollows.size == lumps.size and are_pockets(hollows, survey.measured, side, keep)
@@ -164,9 +166,7 @@ pub fn plan(survey: Survey, side: Side, wall_cubes: Int, keep: [Bounds]) -> Plan
     if is_reshaped { continue }
     measured = measure(solid)
     harmed = thinned_cubes(survey.measured, measured, limits)
-    thin_lips = lips.thin(before, solid, side, limits)
-      + lips.thin_ribs(spared_by(hollows), before, solid, side, limits)
-      + inner_walls
+    thin_lips = cored.thin_lips() + cored.thin_kept_ribs(spared_by(hollows)) + inner_walls
     if harmed.is_empty() and thin_lips.is_empty() {
       prove is_left_by(hollows, survey.measured, solid)
       proof none_is_newly_thin(before, solid, measured.wall, limits)
