@@ -62,6 +62,8 @@ pub fn Harm.hollow(self, owners: Grid<u32?>) -> Int {
 
 // Returns the thinnest harm that each hollow does, or the first of those.
 pub fn worst_by_hollow(harms: [Harm], owners: Grid<u32?>) -> Map<Int, Harm> {
+  claim result.is_empty() == harms.is_empty()
+
   var worst = Map<Int, Harm>()
   for harm in harms {
     edit known = worst.get_or_insert(harm.hollow(owners), harm)

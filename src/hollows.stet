@@ -146,46 +146,102 @@ pub fn plan(survey: Survey, side: Side, wall_cubes: Int, keep: [Bounds]) -> Plan
   claim has_no_undercut(result.hollows, survey.measured, side, result.solid)
   claim breaks_nothing_off(survey.measured, result.solid)
 
-  (before, limits, lumps) = (survey.measured.wall, survey.limits, survey.spots(:heavy))
-  cutter = Cutter(survey.measured, limits, side)
+  (before, limits, lumps) = (survey.measured, survey.limits, survey.spots(:heavy))
+  cutter = Cutter(before, limits, side)
   var hollows = lumps.map(lump => first_hollow(cutter, lump.cubes, wall_cubes, keep))
   loop {
-    invariant hollows.size == lumps.size and are_pockets(hollows, survey.measured, side, keep)
+    invariant hollows.size == lumps.size and are_pockets(hollows, before, side, keep)
 
-    owners = owners_of(hollows, before)
-    solid = unowned(before, owners)
-    cored = Hollowed { original: before, left: solid, side, limits }
-    inner_walls = cored.thin_ribs_and_webs()
-    var is_reshaped = false
-    for number, walls in inner_walls.group_by(harm => harm.hollow(owners)) {
-      invariant hollows.size == lumps.size and are_pockets(hollows, survey.measured, side, keep)
-
-      if hollows[number].thicken_fins(walls, cutter, keep) { is_reshaped = true }
+    cut = cut_without_fins(edit hollows, cutter, keep)
+    after = measure(cut.solid)
+    harms = cut.worst_harms(hollows, cutter, after)
+    if harms.is_empty() {
+      proof none_is_newly_thin(before.wall, cut.solid, after.wall, limits)
+      proof none_is_newly_thin(before.narrowest, cut.solid, after.narrowest, limits)
+      proof pockets_are_open(hollows, before, side, keep, cut.solid)
+      proof pockets_break_nothing(hollows, before, side, keep, cut.solid)
+      return Plan { hollows, solid: take cut.solid, measured: after }
     }
-
-    if is_reshaped { continue }
-    measured = measure(solid)
-    harmed = thinned_cubes(survey.measured, measured, limits)
-    thin_lips = cored.thin_lips() + cored.thin_kept_ribs(spared_by(hollows)) + inner_walls
-    if harmed.is_empty() and thin_lips.is_empty() {
-      prove is_left_by(hollows, survey.measured, solid)
-      proof none_is_newly_thin(before, solid, measured.wall, limits)
-      proof none_is_newly_thin(survey.measured.narrowest, solid, measured.narrowest, limits)
-      proof pockets_are_open(hollows, survey.measured, side, keep, solid)
-      proof pockets_break_nothing(hollows, survey.measured, side, keep, solid)
-      return Plan { hollows, solid, measured }
-    }
-
-    // A hollow that does both kinds of harm is reported for its thin cube.
-    var harms = worst_by_hollow(thin_lips, owners)
-    for number, harm in worst_by_hollow(harmed, owners) { harms[number] = harm }
 
     for number, harm in harms {
-      invariant hollows.size == lumps.size and are_pockets(hollows, survey.measured, side, keep)
+      invariant hollows.size == lumps.size and are_pockets(hollows, before, side, keep)
 
-      hollows[number].withdraw(harm, cutter, lumps[number].cubes, limits, keep)
+      hollows[number].withdraw(harm, cutter, lumps[number].cubes, keep)
     }
   }
+}
+
+// The part, with all the standing proposals cut out of it together.
+type Cut {
+  owners: Grid<u32?>,  // for each removed cube, the number of its hollow
+  solid: Grid<Bool>,
+  ribs_and_webs: List<Harm>,  // those below the minimum, which take too long to find twice
+}
+
+fn checks_on(solid: Grid<Bool>, cutter: Cutter) -> Hollowed {
+  Hollowed { original: cutter.measured.wall, left: solid, side: cutter.side, limits: cutter.limits }
+}
+
+fn Cut.new(hollows: [Hollow], cutter: Cutter) -> Cut {
+  proved require every hollow in hollows {
+    every cube: Point {
+      if hollow.removes(cube) { cutter.measured.wall.has(cube) }
+    }
+  }
+
+  claim is_left_by(hollows, cutter.measured, result.solid)
+  claim result.ribs_and_webs == checks_on(result.solid, cutter).thin_ribs_and_webs()
+
+  owners = owners_of(hollows, cutter.measured.wall)
+  solid = unowned(cutter.measured.wall, owners)
+  ribs_and_webs = checks_on(solid, cutter).thin_ribs_and_webs()
+  Cut { owners, solid, ribs_and_webs }
+}
+
+// Cuts the proposals, and reshapes those that leave a fin under a step until none does.
+fn cut_without_fins(edit hollows: List<Hollow>, cutter: Cutter, keep: [Bounds]) -> Cut {
+  proved require are_pockets(hollows, cutter.measured, cutter.side, keep)
+  claim hollows.size == old hollows.size
+  claim are_pockets(hollows, cutter.measured, cutter.side, keep)
+  claim is_left_by(hollows, cutter.measured, result.solid)
+  claim result.ribs_and_webs == checks_on(result.solid, cutter).thin_ribs_and_webs()
+
+  loop {
+    invariant hollows.size == old hollows.size
+      and are_pockets(hollows, cutter.measured, cutter.side, keep)
+
+    cut = Cut(hollows, cutter)
+    var is_reshaped = false
+    for number, thin in cut.ribs_and_webs.group_by(harm => harm.hollow(cut.owners)) {
+      invariant hollows.size == old hollows.size
+        and are_pockets(hollows, cutter.measured, cutter.side, keep)
+      invariant is_reshaped or is_left_by(hollows, cutter.measured, cut.solid)
+
+      if hollows[number].thicken_fins(thin, cutter, keep) { is_reshaped = true }
+    }
+
+    if not is_reshaped { return cut }
+  }
+}
+
+// Makes every check, and returns the harm to report for each hollow that does any. `after` is the
+// measurement of what's left.
+fn Cut.worst_harms(self, hollows: [Hollow], cutter: Cutter, after: Measurement) -> Map<Int, Harm> {
+  claim if result.is_empty() {
+    thinned_cubes(cutter.measured, after, cutter.limits).is_empty()
+      and checks_on(@solid, cutter).thin_lips().is_empty()
+      and checks_on(@solid, cutter).thin_kept_ribs(spared_by(hollows)).is_empty()
+      and @ribs_and_webs.is_empty()
+  }
+
+  checks = checks_on(@solid, cutter)
+  thin_walls = checks.thin_lips() + checks.thin_kept_ribs(spared_by(hollows)) + @ribs_and_webs
+  thinned = thinned_cubes(cutter.measured, after, cutter.limits)
+
+  // A hollow that thins a cube is reported for that, even if it leaves a thinner lip, rib or web.
+  var worst = worst_by_hollow(thin_walls, @owners)
+  for number, harm in worst_by_hollow(thinned, @owners) { worst[number] = harm }
+  worst
 }
 
 fn first_hollow(cutter: Cutter, lump: [Point], wall_cubes: Int, keep: [Bounds]) -> Hollow {
@@ -197,20 +253,13 @@ fn first_hollow(cutter: Cutter, lump: [Point], wall_cubes: Int, keep: [Bounds]) 
   Hollow { is_kept_solid: standing is none and not pocket.is_empty(), standing }
 }
 
-fn Hollow.withdraw(
-  edit self,
-  harm: Harm,
-  cutter: Cutter,
-  lump: [Point],
-  limits: Limits,
-  keep: [Bounds],
-) {
+fn Hollow.withdraw(edit self, harm: Harm, cutter: Cutter, lump: [Point], keep: [Bounds]) {
   proved require is_pocket_or_none(@standing, cutter.measured, cutter.side, keep)
   claim is_pocket_or_none(@standing, cutter.measured, cutter.side, keep)
 
   failed = @standing.take() else panic("only a standing proposal owns cubes")
   @withdrawn.push(Withdrawal { wall_cubes: failed.wall_cubes, cube_count: failed.cubes.size, harm })
-  if not limits.is_heavy(u32(failed.wall_cubes * failed.wall_cubes)) {
+  if not cutter.limits.is_heavy(u32(failed.wall_cubes * failed.wall_cubes)) {
     thicker = failed.wall_cubes + 1
     @standing = propose(cutter.pocket(lump, thicker), thicker, cutter.side, keep)
   }
@@ -220,6 +269,7 @@ fn Hollow.withdraw(
 fn Hollow.thicken_fins(edit self, thin: [Harm], cutter: Cutter, keep: [Bounds]) -> Bool {
   proved require is_pocket_or_none(@standing, cutter.measured, cutter.side, keep)
   claim is_pocket_or_none(@standing, cutter.measured, cutter.side, keep)
+  claim result or @standing == old @standing
 
   edit proposal = @standing else panic("only a standing proposal owns cubes")
   tops = thin.filter_map(harm => cutter.step_over(harm.removed, harm.cube, proposal.wall_cubes))

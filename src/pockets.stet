@@ -38,7 +38,7 @@ pub spec fn is_pocket(measured: Measurement, side: Side, cubes: [Point]) -> Bool
 
 pub type Cutter {
   pub readonly measured: read Measurement,
-  limits: Limits,
+  pub readonly limits: Limits,
   pub readonly side: Side,
   // The squared distance between each cube and the nearest empty one in the same slice across the
   // pull. It has a border of empty cubes, so its points are one higher than the part's.
@@ -47,7 +47,7 @@ pub type Cutter {
   claim shows_edges(@measured, @side, @sideways)
 
 pub fn Cutter.new(measured: Measurement, limits: Limits, side: Side) -> Cutter {
-  claim result.measured == measured and result.side == side
+  claim result.measured == measured and result.limits == limits and result.side == side
 
   wall = measured.wall
   var sideways = Grid.of(wall.size.map(n => n + 2), point => {
