@@ -43,8 +43,8 @@ fn between_corners(columns: Int, rows: Int) -> Int {
 // Visits the four quarters around each removed cube.
 fn Hollowed.each_quarter(self, visit: fn(Quarter)) {
   (across, along) = @side.axis.others()
-  for index, wall in @original.cells {
-    if wall == 0 or @left.cells[index] { continue }
+  for index, wall_squared in @original.cells {
+    if wall_squared == 0 or @left.cells[index] { continue }
     for (first, second) in [(-1, -1), (-1, 1), (1, -1), (1, 1)] {
       visit(Quarter {
         removed: @original.point(index),

@@ -45,18 +45,18 @@ pub spec fn is_left_by(hollows: [Hollow], before: Measurement, solid: Grid<Bool>
 
 // Every cube that's left either meets the minimum, or is no thinner than it was.
 pub spec fn has_no_new_thin_wall(
-  before: Grid<u32>,
+  old_walls: Grid<u32>,
   solid: Grid<Bool>,
-  after: Grid<u32>,
+  new_walls: Grid<u32>,
   limits: Limits,
 ) -> Bool {
   opaque
 
   every cube: Point {
     if is_filled(solid, cube) {
-      wall = length_at(after, cube)
-      wall * limits.cube.units * limits.cube.units >= limits.min.units * limits.min.units
-        or wall >= length_at(before, cube)
+      wall_squared = length_at(new_walls, cube)
+      wall_squared * limits.cube.units * limits.cube.units >= limits.min.units * limits.min.units
+        or wall_squared >= length_at(old_walls, cube)
     }
   }
 }
@@ -294,25 +294,25 @@ fn spared_by(hollows: [Hollow]) -> List<Point> {
 }
 
 // For each cube, the number of the hollow that removes it.
-fn owners_of(hollows: [Hollow], wall: Grid<u32>) -> Grid<u32?> {
+fn owners_of(hollows: [Hollow], original: Grid<u32>) -> Grid<u32?> {
   proved require every hollow in hollows {
     every cube: Point {
-      if hollow.removes(cube) { wall.has(cube) }
+      if hollow.removes(cube) { original.has(cube) }
     }
   }
 
-  claim result.size == wall.size
+  claim result.size == original.size
   claim every cube: Point {
     is_owned(result, cube) == any hollow in hollows { hollow.removes(cube) }
   }
 
-  var owners: Grid<u32?> = Grid.of(wall.size, _ => none)
+  var owners: Grid<u32?> = Grid.of(original.size, _ => none)
   for number, hollow in hollows {
     proposal = hollow.standing else continue
-    spec before = owners
+    spec earlier = owners
     for at, cube in proposal.cubes {
       invariant every other: Point {
-        is_owned(owners, other) == (is_owned(before, other) or proposal.cubes[..at].has(other))
+        is_owned(owners, other) == (is_owned(earlier, other) or proposal.cubes[..at].has(other))
       }
 
       owners.set(cube, u32(number))
@@ -322,12 +322,12 @@ fn owners_of(hollows: [Hollow], wall: Grid<u32>) -> Grid<u32?> {
   owners
 }
 
-fn unowned(wall: Grid<u32>, owners: Grid<u32?>) -> Grid<Bool> {
-  proved require owners.size == wall.size
-  claim result.size == wall.size
+fn unowned(original: Grid<u32>, owners: Grid<u32?>) -> Grid<Bool> {
+  proved require owners.size == original.size
+  claim result.size == original.size
   claim every cube: Point {
-    is_filled(result, cube) == (length_at(wall, cube) > 0 and not is_owned(owners, cube))
+    is_filled(result, cube) == (length_at(original, cube) > 0 and not is_owned(owners, cube))
   }
 
-  Grid.of(wall.size, cube => wall.at(cube) > 0 and owners.at(cube) is none)
+  Grid.of(original.size, cube => original.at(cube) > 0 and owners.at(cube) is none)
 }

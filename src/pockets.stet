@@ -49,9 +49,8 @@ pub type Cutter {
 pub fn Cutter.new(measured: Measurement, limits: Limits, side: Side) -> Cutter {
   claim result.measured == measured and result.limits == limits and result.side == side
 
-  wall = measured.wall
-  var sideways = Grid.of(wall.size.map(n => n + 2), point => {
-    if wall.is_plastic(point.map(n => n - 1)) { u32.max_value() } else { 0 }
+  var sideways = Grid.of(measured.wall.size.map(n => n + 2), point => {
+    if measured.wall.is_plastic(point.map(n => n - 1)) { u32.max_value() } else { 0 }
   })
 
   (across, along) = side.axis.others()
@@ -70,19 +69,19 @@ fn Cutter.is_heavy(self, cube: Point) -> Bool {
 
 fn Cutter.beside(self, cube: Point) -> Int { Int(@sideways.at(cube.map(n => n + 1))) }
 
-// A core cube is heavy, and has `wall` cubes of plastic beside it and ahead of it.
-fn Cutter.is_core(self, cube: Point, wall: Int) -> Bool {
-  proved require wall > 0
+// A core cube is heavy, and has `wall_cubes` of plastic beside it and ahead of it.
+fn Cutter.is_core(self, cube: Point, wall_cubes: Int) -> Bool {
+  proved require wall_cubes > 0
   claim if result {
     is_plastic(@measured, cube) and is_backed(@measured, @side, cube)
   }
 
   if not @is_heavy(cube) { return false }
-  for ahead in 0..=wall {
+  for ahead in 0..=wall_cubes {
     invariant ahead <= 1 or is_backed(@measured, @side, cube)
 
     beside = @beside(@side.advance(cube, ahead))
-    if (beside + ahead * ahead).isqrt() <= wall { return false }
+    if (beside + ahead * ahead).isqrt() <= wall_cubes { return false }
     prove if ahead == 1 { is_backed(@measured, @side, cube) } by {
       prove beside > 1
       prove @sideways.has(bordered(@side.advance(cube, 1)))
@@ -92,8 +91,8 @@ fn Cutter.is_core(self, cube: Point, wall: Int) -> Bool {
   true
 }
 
-fn Cutter.core_from(self, first: Point, wall: Int) -> List<Point> {
-  proved require wall > 0
+fn Cutter.core_from(self, first: Point, wall_cubes: Int) -> List<Point> {
+  proved require wall_cubes > 0
   claim every cube in result {
     is_plastic(@measured, cube) and is_backed(@measured, @side, cube)
   }
@@ -103,7 +102,7 @@ fn Cutter.core_from(self, first: Point, wall: Int) -> List<Point> {
   }
 
   var core = List<Point>(), cube = first
-  while @is_core(cube, wall) {
+  while @is_core(cube, wall_cubes) {
     invariant @side.level(cube) - @side.level(first) == steps_apart(first, cube) == core.size
 
     core.push(cube)
@@ -163,9 +162,9 @@ fn Cutter.way_out(self, core: Point) -> List<Point>? {
   way
 }
 
-// Returns the cubes to remove from a lump so as to leave walls of `wall` cubes. There may be none.
-pub fn Cutter.pocket(self, lump: [Point], wall: Int) -> List<Point> {
-  proved require wall > 0
+// Returns the cubes to remove from a lump so as to leave walls of `wall_cubes`. There may be none.
+pub fn Cutter.pocket(self, lump: [Point], wall_cubes: Int) -> List<Point> {
+  proved require wall_cubes > 0
   claim is_pocket(@measured, @side, result)
   claim every cube in result { result.count_of(cube) == 1 }
 
@@ -174,16 +173,19 @@ pub fn Cutter.pocket(self, lump: [Point], wall: Int) -> List<Point> {
   for first in lump {
     invariant is_pocket(@measured, @side, pocket.keys())
 
-    if not @is_core(first, wall) or @is_core(@side.advance(first, -1), wall) { continue }
-    core = @core_from(first, wall)
+    if not @is_core(first, wall_cubes) or @is_core(@side.advance(first, -1), wall_cubes) {
+      continue
+    }
+
+    core = @core_from(first, wall_cubes)
 
     // Cubes that are heavy only as the lump's corners would flare the mouth into sound walls.
     if not core.any(cube => @limits.is_heavy(@measured.ball.at(cube))) { continue }
     way = @way_out(first) else continue
-    spec before = pocket.keys()
+    spec earlier = pocket.keys()
     pocket.extend(way)
     pocket.extend(core)
-    proof line_joins_pocket(@measured, @side, first, way, core, before, pocket.keys())
+    proof line_joins_pocket(@measured, @side, first, way, core, earlier, pocket.keys())
   }
 
   pocket.into_list()

@@ -3,9 +3,9 @@ import ./shapes { block, shape }
 import ./spots
 import ./thickness { measure }
 
-pub fn pocket_in(solid: Grid<Bool>, side: Side, wall: Int) -> List<Point> {
+pub fn pocket_in(solid: Grid<Bool>, side: Side, wall_cubes: Int) -> List<Point> {
   (measured, limits) = (measure(solid), Limits { min: 1, max: 3 })
-  Cutter(measured, limits, side).pocket(spots.find(:heavy, measured, limits)[0].cubes, wall)
+  Cutter(measured, limits, side).pocket(spots.find(:heavy, measured, limits)[0].cubes, wall_cubes)
 }
 
 test "a block becomes a cup that opens on the chosen side" {

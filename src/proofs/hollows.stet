@@ -22,17 +22,17 @@ spec fn are_pockets(hollows: [Hollow], before: Measurement, side: Side, keep: [B
 }
 
 proof fn none_is_newly_thin(
-  before: Grid<u32>,
+  old_walls: Grid<u32>,
   solid: Grid<Bool>,
-  after: Grid<u32>,
+  new_walls: Grid<u32>,
   limits: Limits,
 ) {
-  require before.size == after.size, is_no_thinner(before.cells, after.cells, limits)
+  require old_walls.size == new_walls.size, is_no_thinner(old_walls.cells, new_walls.cells, limits)
   require every cube: Point {
-    if is_filled(solid, cube) { length_at(after, cube) > 0 }
+    if is_filled(solid, cube) { length_at(new_walls, cube) > 0 }
   }
 
-  claim has_no_new_thin_wall(before, solid, after, limits)
+  claim has_no_new_thin_wall(old_walls, solid, new_walls, limits)
 }
 
 proof fn pockets_are_open(

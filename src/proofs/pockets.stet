@@ -94,10 +94,10 @@ proof fn line_joins_pocket(
   first: Point,
   way: [Point],
   core: [Point],
-  before: [Point],
-  after: [Point],
+  pocket: [Point],
+  joined: [Point],
 ) {
-  require is_pocket(measured, side, before)
+  require is_pocket(measured, side, pocket)
   require every cube in way { is_backed(measured, side, cube) }
   require every cube: Point {
     way.has(cube) == (side.is_in_front(cube, first) and is_plastic(measured, cube))
@@ -109,8 +109,8 @@ proof fn line_joins_pocket(
 
   require every cube: Point { core.has(cube) == is_in_run(side, first, core.size, cube) }
   require every cube: Point {
-    after.has(cube) == (before.has(cube) or way.has(cube) or core.has(cube))
+    joined.has(cube) == (pocket.has(cube) or way.has(cube) or core.has(cube))
   }
 
-  claim is_pocket(measured, side, after) by { cases side }
+  claim is_pocket(measured, side, joined) by { cases side }
 }
