@@ -5,7 +5,8 @@
 import parallel
 import ./distance { center }
 import ./grid { Axis, Bounds, Grid, Point, neighbor_steps }
-import ./necks { Neck, hides }
+import ./narrowing { Narrowing }
+import ./necks { hides }
 
 // A part, seen as the layers that are square to an axis. `steps` lead to a cube's eight neighbors
 // in its layer, and `leaps` to the sixteen cubes around those.
@@ -103,16 +104,17 @@ fn Layers.circle_in(self, island: [Point]) -> u32 {
   field.cells.max() else panic("a grid has a cell")
 }
 
-fn Layers.hidden_neck(self, island: [Point], depth: Grid<u32>, wall: Grid<u32>) -> Neck? {
+fn Layers.hidden_neck(self, island: [Point], depth: Grid<u32>, wall: Grid<u32>) -> Narrowing? {
   // The circle is at least as wide as any cube's depth, which rules out most islands cheaply.
   deepest = island.map(cube => depth.at(cube)).max() else panic("an island has a cube")
   if not hides(wall, island, deepest) { return none }
-  ball = @circle_in(island)
-  if hides(wall, island, ball) { Neck { ball, cubes: copy island } } else { none }
+  width_squared = @circle_in(island)
+  if not hides(wall, island, width_squared) { return none }
+  Narrowing { width_squared, cubes: copy island }
 }
 
 // Returns the necks that these walls hide.
-pub fn hidden_necks(solid: Grid<Bool>, depth: Grid<u32>, wall: Grid<u32>) -> List<Neck> {
+pub fn hidden_necks(solid: Grid<Bool>, depth: Grid<u32>, wall: Grid<u32>) -> List<Narrowing> {
   Axis.all.flat_map(axis => {
     layers = Layers(solid, axis)
     parallel

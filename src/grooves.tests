@@ -3,7 +3,7 @@ import ./shapes { assorted, grooved, shape }
 import ./thickness { measure }
 
 // Walls this thick hide every neck.
-fn all_necks(solid: Grid<Bool>) -> List<Neck> {
+fn all_necks(solid: Grid<Bool>) -> List<Narrowing> {
   hidden_necks(solid, measure(solid).depth, solid.map(_ => u32.max_value()))
 }
 
@@ -13,7 +13,7 @@ fn in_order(solid: Grid<Bool>, found: [(Int, List<Point>)]) -> List<(Int, List<I
 
 test "the necks under a groove are the model's" (seed: u64, is_grooved: Bool) {
   solid = if is_grooved { grooved(seed, 11, 3, 1 + Int(seed % 3)) } else { assorted(seed) }
-  expect in_order(solid, all_necks(solid).map(neck => (Int(neck.ball), neck.cubes)))
+  expect in_order(solid, all_necks(solid).map(neck => (Int(neck.width_squared), neck.cubes)))
     == in_order(solid, model.grooved_necks(solid))
 }
 

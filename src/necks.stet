@@ -1,17 +1,15 @@
-// Finds the necks, where the plastic is pinched between an inside corner and the surface opposite.
+// Finds the square necks, which are pinched between an inside corner and the surface opposite.
 //
 // A neck may be too short to have a cube of its own, as where two plates overlap. So it's found by
 // the ball that spans it along an axis, on the lattice of half cubes.
 import ./distance { center }
 import ./grid { Axis, Grid, Point, face_steps }
-
-// `ball` is the neck's squared width.
-pub data Neck { ball: u32, cubes: List<Point> } where ball > 0
+import ./narrowing { Narrowing }
 
 // Whether all of a neck's cubes read over a third thicker than it's wide. The third spares a
 // drafted wall, whose steps make necks that are a cube narrower than it is.
-pub fn hides(wall: Grid<u32>, cubes: [Point], ball: u32) -> Bool {
-  cubes.all(cube => 9 * Int(wall.at(cube)) > 16 * Int(ball))
+pub fn hides(wall: Grid<u32>, cubes: [Point], width_squared: u32) -> Bool {
+  cubes.all(cube => 9 * Int(wall.at(cube)) > 16 * Int(width_squared))
 }
 
 fn ball_at(field: Grid<u32>, point: Point) -> u32 {
@@ -48,8 +46,8 @@ fn add_touching(field: Grid<u32>, point: Point, edit cubes: List<Point>) {
 
 // `field` has the part's distances to the outside. A neck's cubes are those that touch its ball's
 // center or one of its two ends.
-pub fn find(field: Grid<u32>) -> List<Neck> {
-  var found = List<Neck>()
+pub fn find(field: Grid<u32>) -> List<Narrowing> {
+  var found = List<Narrowing>()
   for index, ball in field.cells {
     if ball == 0 { continue }
     width = Int(ball).isqrt()
@@ -64,7 +62,7 @@ pub fn find(field: Grid<u32>) -> List<Neck> {
 
       var cubes = List<Point>()
       for point in [ends[0], middle, ends[1]] { add_touching(field, point, edit cubes) }
-      found.push(Neck { ball, cubes })
+      found.push(Narrowing { width_squared: ball, cubes })
     }
   }
 

@@ -2,7 +2,7 @@ import ./distance
 import ./model
 import ./shapes { assorted, block, joined, shape }
 
-fn necks_of(solid: Grid<Bool>) -> List<Neck> { find(distance.to_outside(solid)) }
+fn necks_of(solid: Grid<Bool>) -> List<Narrowing> { find(distance.to_outside(solid)) }
 
 // For each cube, the ball of the narrowest neck that it's at.
 fn narrowest(solid: Grid<Bool>, necks: [(Int, List<Point>)]) -> List<Int?> {
@@ -12,7 +12,7 @@ fn narrowest(solid: Grid<Bool>, necks: [(Int, List<Point>)]) -> List<Int?> {
 
 test "the square necks are the model's" (seed: u64, is_joined: Bool) {
   solid = if is_joined { joined(seed, 4, 1 + Int(seed % 3)) } else { assorted(seed) }
-  found = necks_of(solid).map(neck => (Int(neck.ball), neck.cubes))
+  found = necks_of(solid).map(neck => (Int(neck.width_squared), neck.cubes))
   expected = model.necks(solid)
   expect found.size == expected.size
   expect narrowest(solid, found) == narrowest(solid, expected)
@@ -24,14 +24,14 @@ test "two plates that overlap have a neck as wide as the overlap" {
     if cube.x < 6 { cube.z < 6 } else { cube.z >= 6 - width }
   })
 
-  expect necks_of(solid).map(neck => Int(neck.ball)).min() == width * width
+  expect necks_of(solid).map(neck => Int(neck.width_squared)).min() == width * width
 }
 
 test "a plain wall has no neck" { expect necks_of(block(6, 7, each(1..=4))).is_empty() }
 
 test "the wall at a ridge's foot is a neck, but the ridge's tip isn't" {
   ridged = shape(Point(12, 9, 6), cube => cube.z < 5 or 5 <= cube.x <= 6)
-  expect necks_of(ridged).map(neck => neck.ball).min() == 25
+  expect necks_of(ridged).map(neck => neck.width_squared).min() == 25
 }
 
 test "the place where two low pads overlap is no neck" {
@@ -39,5 +39,5 @@ test "the place where two low pads overlap is no neck" {
     cube.z < 3 or (cube.x < 6 and cube.y <= 6) or (cube.x >= 6 and cube.y >= 6)
   })
 
-  expect necks_of(padded).all(neck => neck.ball >= 9)
+  expect necks_of(padded).all(neck => neck.width_squared >= 9)
 }

@@ -4,8 +4,9 @@ import ./bumps
 import ./distance { center, is_distance, is_field_of, to_cube }
 import ./grid { Grid, Point, is_filled, length_at, neighbor_steps, share_face }
 import ./grooves
-import ./necks { Neck }
-import ./ribs
+import ./low_ribs
+import ./narrowing { Narrowing }
+import ./necks
 
 // Each grid has a whole squared length for every cube, which is 0 for an empty one.
 pub type Measurement {
@@ -73,9 +74,9 @@ pub fn measure(solid: Grid<Bool>) -> Measurement {
   // This comes after the bumps, since the rim of a neck in a narrow groove can pass for a bump.
   grooved = grooves.hidden_necks(solid, depth, wall)
   wall = uncover_necks(wall, ball, grooved)
-  low_ribs = ribs.hidden(solid, depth, wall)
-  wall = uncover(wall, ball, low_ribs)
-  Measurement { depth, ball, wall, narrowest: narrowed(wall, pinches + low_ribs) }
+  ribs = low_ribs.hidden(solid, depth, wall)
+  wall = uncover(wall, ball, ribs)
+  Measurement { depth, ball, wall, narrowest: narrowed(wall, pinches + ribs) }
 }
 
 fn depths(solid: Grid<Bool>, field: Grid<u32>) -> Grid<u32> {
@@ -178,15 +179,15 @@ fn without(solid: Grid<Bool>, proud: Set<Point>) -> Grid<Bool> {
 
 // A short neck's cubes lie in the edges of what it joins, and have taken those walls. So where that
 // hides the neck, they go back to its width or their ball.
-fn uncover_necks(take wall: Grid<u32>, ball: Grid<u32>, pinches: [Neck]) -> Grid<u32> {
+fn uncover_necks(take wall: Grid<u32>, ball: Grid<u32>, pinches: [Narrowing]) -> Grid<u32> {
   proved require is_thickened(ball, wall, cube => length_at(ball, cube) > 0)
   claim is_thickened(ball, result, cube => length_at(ball, cube) > 0)
 
-  hidden = pinches.filter(neck => necks.hides(wall, neck.cubes, neck.ball))
+  hidden = pinches.filter(neck => necks.hides(wall, neck.cubes, neck.width_squared))
   uncover(wall, ball, hidden)
 }
 
-fn uncover(take wall: Grid<u32>, ball: Grid<u32>, hidden: [Neck]) -> Grid<u32> {
+fn uncover(take wall: Grid<u32>, ball: Grid<u32>, hidden: [Narrowing]) -> Grid<u32> {
   proved require is_thickened(ball, wall, cube => length_at(ball, cube) > 0)
   claim is_thickened(ball, result, cube => length_at(ball, cube) > 0)
 
@@ -195,14 +196,14 @@ fn uncover(take wall: Grid<u32>, ball: Grid<u32>, hidden: [Neck]) -> Grid<u32> {
 
     for cube in neck.cubes {
       if not wall.has(cube) { panic("a neck is part of the part") }
-      wall.set(cube, min(wall.at(cube), max(neck.ball, ball.at(cube))))
+      wall.set(cube, min(wall.at(cube), max(neck.width_squared, ball.at(cube))))
     }
   }
 
   wall
 }
 
-fn narrowed(wall: Grid<u32>, pinches: [Neck]) -> Grid<u32> {
+fn narrowed(wall: Grid<u32>, pinches: [Narrowing]) -> Grid<u32> {
   claim is_thickened(result, wall, cube => length_at(result, cube) > 0)
 
   var narrowest = copy wall
@@ -211,7 +212,7 @@ fn narrowed(wall: Grid<u32>, pinches: [Neck]) -> Grid<u32> {
 
     for cube in neck.cubes {
       if not wall.has(cube) { panic("a neck is part of the part") }
-      narrowest.set(cube, min(narrowest.at(cube), neck.ball))
+      narrowest.set(cube, min(narrowest.at(cube), neck.width_squared))
     }
   }
 

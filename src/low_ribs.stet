@@ -1,9 +1,9 @@
-// Finds the ribs that are square to the grid, and rise from one flat face with two upright sides.
+// Finds the low ribs that are square to the grid, with two upright sides on one flat face.
 //
 // A wide, low rib's cubes get a whole cube deeper at each step down, as those in a square edge do.
 // So they take the wall of the plate, and the rib is found by its shape instead.
 import ./grid { Axis, Grid, Point }
-import ./necks { Neck }
+import ./narrowing { Narrowing }
 
 // One of the twelve ways that a rib can stand. Each field is a step from one cube to the next.
 data Stance { across: Point, along: Point, up: Point }
@@ -78,23 +78,23 @@ fn View.top(self, x: Int, width: Int) -> Point? {
 }
 
 // The cubes in the middle of the rib's top that read thicker than it's wide.
-fn View.hidden_rib(self, wall: Grid<u32>) -> Neck? {
+fn View.hidden_rib(self, wall: Grid<u32>) -> Narrowing? {
   width = try @width()
   cubes = [(width - 1) / 2, width / 2]
     .filter_map(x => @top(x, width))
     .filter(cube => Int(wall.at(cube)) > width * width)
   if cubes.is_empty() or not @is_long_enough(width) { return none }
-  Neck { ball: u32(width * width), cubes }
+  Narrowing { width_squared: u32(width * width), cubes }
 }
 
-// Returns each slice of a rib that these walls hide, as a neck at the middle of its top.
-pub fn hidden(solid: Grid<Bool>, depth: Grid<u32>, wall: Grid<u32>) -> List<Neck> {
+// Returns each slice of a rib that these walls hide, by the cubes in the middle of its top.
+pub fn hidden(solid: Grid<Bool>, depth: Grid<u32>, wall: Grid<u32>) -> List<Narrowing> {
   is_foot = Grid.of(solid.size, foot => {
     depth.at(foot) == 1
       and stances.any(stance => View { solid, foot, stance }.hidden_rib(wall) is not none)
   })
 
-  var found = List<Neck>()
+  var found = List<Narrowing>()
   for index, has_rib in is_foot.cells {
     if not has_rib { continue }
     foot = solid.point(index)

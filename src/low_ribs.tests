@@ -3,13 +3,13 @@ import ./shapes { Round, assorted, ribbed, rounded, shape, tilted }
 import ./thickness { measure }
 
 // Walls this thick hide every rib.
-fn all_ribs(solid: Grid<Bool>) -> List<Neck> {
+fn all_ribs(solid: Grid<Bool>) -> List<Narrowing> {
   hidden(solid, measure(solid).depth, solid.map(_ => u32.max_value()))
 }
 
 test "the low ribs are the model's" (seed: u64, is_ribbed: Bool) {
   solid = if is_ribbed { ribbed(seed) } else { assorted(seed) }
-  found = all_ribs(solid).flat_map(rib => rib.cubes.map(cube => (Int(rib.ball), cube)))
+  found = all_ribs(solid).flat_map(rib => rib.cubes.map(cube => (Int(rib.width_squared), cube)))
   expect Set.of(found) == Set.of(model.ribs(solid))
 }
 
@@ -35,7 +35,7 @@ test "a stub that's shorter than it's wide is a rib, unless it's only one cube p
     cube.z < 3 or cube.y < 3 or (3 <= cube.x < 8 and cube.y < 3 + length and cube.z < 5)
   })
 
-  expect all_ribs(solid).any(rib => rib.ball == 25 and rib.cubes.has(Point(5, 3, 4)))
+  expect all_ribs(solid).any(rib => rib.width_squared == 25 and rib.cubes.has(Point(5, 3, 4)))
     == (length > 1)
 }
 
