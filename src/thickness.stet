@@ -14,8 +14,9 @@ pub type Measurement {
   pub readonly ball: Grid<u32>,   // the diameter of the largest ball that covers the cube, in cubes
   pub readonly wall: Grid<u32>,   // the thickness that the cube is judged by, in cubes
 
-  // The wall, or the width of a neck or a rib at the cube if that's less. Unlike the wall, it can
-  // be below the ball. A hollow is held to this too.
+  // The wall, or the width of a square neck or a low rib at the cube if that's less. Unlike the
+  // wall, it can be below the ball. A hollow is held to this too. A neck under a groove counts only
+  // by its wall, since README.md promises the true width of no neck but a square one.
   pub readonly narrowest: Grid<u32>,
 }
   claim @depth.size == @wall.size and @ball.size == @wall.size and @narrowest.size == @wall.size
@@ -55,28 +56,64 @@ pub fn measure(solid: Grid<Bool>) -> Measurement {
 
   field = distance.to_outside(solid)
   depth = depths(solid, field)
-  var pinches = necks.find(field)
+  unshaved_necks = necks.find(field)  // The balls take the field, which is too large to copy.
   ball = balls.largest_covering(solid, field)
-  var wall = fill_corners(ball, depth)
+  Smoothed { walls, square_necks } = smoothed(solid, depth, ball, unshaved_necks)
 
-  // A bump adds to the depth of the cubes below it, which can hide that they're in a square edge.
-  // It isn't a neck either, so both are judged again without the bumps.
-  proud = bumps.find(solid)
-  shaved = without(solid, proud)
-  if not proud.is_empty() {
-    shaved_field = distance.to_outside(shaved)
-    wall = fill_corners(wall, depths(shaved, shaved_field))
-    pinches = necks.find(shaved_field)
+  // Grooves come after the bumps, since the rim of a neck in a narrow groove can pass for a bump.
+  grooved_necks = grooves.hidden_necks(solid, depth, walls)
+  grooved = uncover(walls, ball, grooved_necks)
+
+  // Low ribs come last. A neck is only hidden while all its cubes read too thick, so thinning a rib
+  // that crosses it first would leave the rest of it as it was.
+  ribs = low_ribs.hidden(solid, depth, grooved)
+  wall = uncover(grooved, ball, ribs)
+  Measurement { depth, ball, wall, narrowest: narrowed(wall, square_necks + ribs) }
+}
+
+// The walls once edges, steps and bumps have taken those behind them, and the square necks that
+// were found on the way.
+type Smoothed { walls: Grid<u32>, square_necks: List<Narrowing> }
+
+// `unshaved_necks` are the square necks of the part as it is, which stand if it has no bumps.
+fn smoothed(
+  solid: Grid<Bool>,
+  depth: Grid<u32>,
+  ball: Grid<u32>,
+  take unshaved_necks: List<Narrowing>,
+) -> Smoothed {
+  proved require depth.size == solid.size, ball.size == solid.size
+  proved require every cube: Point {
+    (length_at(depth, cube) > 0) == is_filled(solid, cube)
+      and (length_at(ball, cube) > 0) == is_filled(solid, cube)
   }
 
-  wall = fill_bumps(uncover_necks(wall, ball, pinches), proud, shaved)
+  claim is_thickened(ball, result.walls, cube => length_at(ball, cube) > 0)
 
-  // This comes after the bumps, since the rim of a neck in a narrow groove can pass for a bump.
-  grooved = grooves.hidden_necks(solid, depth, wall)
-  wall = uncover_necks(wall, ball, grooved)
-  ribs = low_ribs.hidden(solid, depth, wall)
-  wall = uncover(wall, ball, ribs)
-  Measurement { depth, ball, wall, narrowest: narrowed(wall, pinches + ribs) }
+  // Edges and steps come first, since they're part of the walls that the rest is judged by.
+  filled = fill_corners(ball, depth)
+  proud = bumps.find(solid)
+  shaved = without(solid, proud)
+  Smoothed { walls, square_necks } = if proud.is_empty() {
+    Smoothed { walls: filled, square_necks: unshaved_necks }
+  } else {
+    judge_shaved(filled, shaved)
+  }
+
+  // A short neck's cubes lie in the edges of what it joins, and have just taken those walls. That's
+  // undone before the bumps take theirs, so that a bump on a neck reads as the neck does.
+  hidden = square_necks.filter(neck => necks.hides(walls, neck.cubes, neck.width_squared))
+  Smoothed { walls: fill_bumps(uncover(walls, ball, hidden), proud, shaved), square_necks }
+}
+
+// A bump adds to the depth of the cubes below it, which can hide that they're in a square edge. It
+// isn't a neck either, so both are judged again without the bumps.
+fn judge_shaved(take walls: Grid<u32>, shaved: Grid<Bool>) -> Smoothed {
+  proved require walls.size == shaved.size
+  claim is_thickened(old walls, result.walls, cube => is_filled(shaved, cube))
+
+  field = distance.to_outside(shaved)
+  Smoothed { walls: fill_corners(walls, depths(shaved, field)), square_necks: necks.find(field) }
 }
 
 fn depths(solid: Grid<Bool>, field: Grid<u32>) -> Grid<u32> {
@@ -177,42 +214,35 @@ fn without(solid: Grid<Bool>, proud: Set<Point>) -> Grid<Bool> {
   shaved
 }
 
-// A short neck's cubes lie in the edges of what it joins, and have taken those walls. So where that
-// hides the neck, they go back to its width or their ball.
-fn uncover_necks(take wall: Grid<u32>, ball: Grid<u32>, pinches: [Narrowing]) -> Grid<u32> {
-  proved require is_thickened(ball, wall, cube => length_at(ball, cube) > 0)
-  claim is_thickened(ball, result, cube => length_at(ball, cube) > 0)
-
-  hidden = pinches.filter(neck => necks.hides(wall, neck.cubes, neck.width_squared))
-  uncover(wall, ball, hidden)
-}
-
+// Takes each cube of a hidden neck or rib back to that one's width, or to its own ball if that's
+// larger.
 fn uncover(take wall: Grid<u32>, ball: Grid<u32>, hidden: [Narrowing]) -> Grid<u32> {
   proved require is_thickened(ball, wall, cube => length_at(ball, cube) > 0)
   claim is_thickened(ball, result, cube => length_at(ball, cube) > 0)
 
-  for neck in hidden {
+  for narrowing in hidden {
     invariant is_thickened(ball, wall, cube => length_at(ball, cube) > 0)
 
-    for cube in neck.cubes {
-      if not wall.has(cube) { panic("a neck is part of the part") }
-      wall.set(cube, min(wall.at(cube), max(neck.width_squared, ball.at(cube))))
+    for cube in narrowing.cubes {
+      if not wall.has(cube) { panic("a neck or a rib is part of the part") }
+      wall.set(cube, min(wall.at(cube), max(narrowing.width_squared, ball.at(cube))))
     }
   }
 
   wall
 }
 
-fn narrowed(wall: Grid<u32>, pinches: [Narrowing]) -> Grid<u32> {
+// Gives each cube of these necks and ribs their width, even if its ball is larger.
+fn narrowed(wall: Grid<u32>, narrowings: [Narrowing]) -> Grid<u32> {
   claim is_thickened(result, wall, cube => length_at(result, cube) > 0)
 
   var narrowest = copy wall
-  for neck in pinches {
+  for narrowing in narrowings {
     invariant is_thickened(narrowest, wall, cube => length_at(narrowest, cube) > 0)
 
-    for cube in neck.cubes {
-      if not wall.has(cube) { panic("a neck is part of the part") }
-      narrowest.set(cube, min(narrowest.at(cube), neck.width_squared))
+    for cube in narrowing.cubes {
+      if not wall.has(cube) { panic("a neck or a rib is part of the part") }
+      narrowest.set(cube, min(narrowest.at(cube), narrowing.width_squared))
     }
   }
 

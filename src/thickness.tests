@@ -43,7 +43,7 @@ test "the walls of a round neck that a groove would hide are the model's" {
   })
 
   measured = measure(solid)
-  expect measured.wall != ungrooved_walls(solid, measured)
+  expect measured.wall != walls_without_grooves_or_ribs(solid, measured)
   expect measured.wall.cells.map(wall => Int(wall)) == model.walls(solid)
 }
 
@@ -105,18 +105,22 @@ test "a round part is nowhere 3 cubes thinner than its smooth shape" (
 }
 
 // The walls as they'd be if nothing were known of grooves or of low ribs.
-fn ungrooved_walls(solid: Grid<Bool>, measured: Measurement) -> Grid<u32> {
+fn walls_without_grooves_or_ribs(solid: Grid<Bool>, measured: Measurement) -> Grid<u32> {
   proud = bumps.find(solid)
   shaved = without(solid, proud)
   field = distance.to_outside(shaved)
   wall = fill_corners(fill_corners(measured.ball, measured.depth), depths(shaved, field))
-  fill_bumps(uncover_necks(wall, measured.ball, necks.find(field)), proud, shaved)
+  hidden = necks.find(field).filter(neck => necks.hides(wall, neck.cubes, neck.width_squared))
+  fill_bumps(uncover(wall, measured.ball, hidden), proud, shaved)
 }
 
-test "no groove is found to thin a smooth ball, rod, boss, cup or pipe" (seed: u64, kind: Round?) {
+test "no groove or low rib is found to thin a smooth ball, rod, boss, cup or pipe" (
+  seed: u64,
+  kind: Round?,
+) {
   solid = if kind is some(round) { rounded(seed, round, 6) } else { tilted(seed) }
   measured = measure(solid)
-  expect measured.wall == ungrooved_walls(solid, measured)
+  expect measured.wall == walls_without_grooves_or_ribs(solid, measured)
 }
 
 type PlateWall = Int where 2 <= it <= 10
@@ -203,7 +207,7 @@ test "a rib of any size reads its width along the middle of its top, and nowhere
   }
 
   measured = measure(solid)
-  for index, before in ungrooved_walls(solid, measured).cells {
+  for index, before in walls_without_grooves_or_ribs(solid, measured).cells {
     (wall, ball) = (Int(measured.wall.cells[index]), Int(measured.ball.cells[index]))
     expect wall >= min(Int(before), width * width)
     expect if middle.cells[index] { wall <= max(width * width, ball) } else { wall == Int(before) }
@@ -277,7 +281,7 @@ test "finding a neck under a groove makes no cube read thinner than its circle" 
   layer = model.all_cubes(solid.size).filter(cube => cube.z == 14 and solid.at(cube))
   width = model.pieces(layer, 2).map(island => model.circle(island)).min() else return
   measured = measure(solid)
-  for index, before in ungrooved_walls(solid, measured).cells {
+  for index, before in walls_without_grooves_or_ribs(solid, measured).cells {
     expect Int(measured.wall.cells[index]) >= min(Int(before), width)
   }
 }
