@@ -51,6 +51,11 @@ pub fn all_cubes(size: Point) -> List<Point> {
   )
 }
 
+pub fn cubes_in(bounds: Bounds) -> List<Point> {
+  size = bounds.high.combine(bounds.low, (high, low) => high - low + 1)
+  all_cubes(size).map(step => bounds.low.plus(step))
+}
+
 pub fn is_filled(solid: Grid<Bool>, cube: Point) -> Bool { solid.has(cube) and solid.at(cube) }
 
 // This doesn't call Bounds.has, since the code that it checks does.

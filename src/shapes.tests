@@ -13,6 +13,8 @@ pub fn shape(size: Point, is_filled: fn(Point) -> Bool) -> Grid<Bool> {
   Grid { size, cells }
 }
 
+pub fn box(low: Point, high: Point) -> Bounds { Bounds { low, high } }
+
 pub fn block(x: Int, y: Int, z: Int) -> Grid<Bool> { shape(Point(x, y, z), _ => true) }
 
 // A block with a few boxes and slanted faces cut away, so that it's thick in places and thin in
