@@ -6,6 +6,46 @@ import ./shapes {
   shape, tilted, turned,
 }
 
+type RoundWall = Int where 6 <= it <= 11
+type PlateWall = Int where 2 <= it <= 10
+type CornerWall = Int where 2 <= it <= 6
+type RibWidth = Int where 1 <= it <= 12
+type RibHeight = Int where 2 <= it <= 7
+type NeckWidth = Int where 1 <= it <= 7
+type BlockSide = Int where 8 <= it <= 14
+type ShaftSide = Int where 10 <= it <= 18
+type GrooveLength = Int where 1 <= it <= 4
+
+fn thinnest(solid: Grid<Bool>) -> Int {
+  Int(measure(solid).wall.cells.filter(wall => wall > 0).min() else panic("a part has a cube"))
+}
+
+// The walls as they'd be if nothing were known of grooves or of low ribs.
+fn walls_without_grooves_or_ribs(solid: Grid<Bool>, measured: Measurement) -> Grid<u32> {
+  proud = bumps.find(solid)
+  shaved = without(solid, proud)
+  field = distance.to_outside(shaved)
+  wall = fill_corners(fill_corners(measured.ball, measured.depth), depths(shaved, field))
+  hidden = necks.find(field).filter(neck => necks.hides(wall, neck.cubes, neck.width_squared))
+  fill_bumps(uncover(wall, measured.ball, hidden), proud, shaved)
+}
+
+// Expects each cube of a feature, between `low` and `high`, to be judged by its own ball.
+fn expect_found(solid: Grid<Bool>, low: Point, high: Point) {
+  measured = measure(solid)
+  for index, ball in measured.ball.cells {
+    cube = solid.point(index)
+    if Bounds { low, high }.has(cube) { expect measured.wall.cells[index] == ball }
+  }
+}
+
+fn expect_turn_changes_nothing(solid: Grid<Bool>, turn: Turn) {
+  (before, after) = (measure(solid), measure(turned(solid, turn)))
+  expect after.depth == turned(before.depth, turn)
+  expect after.ball == turned(before.ball, turn)
+  expect after.wall == turned(before.wall, turn)
+}
+
 test is_a_cube_deeper {
   9, 1  => true
   8, 1  => false
@@ -13,6 +53,8 @@ test is_a_cube_deeper {
   12, 2 => true
   11, 2 => false
 }
+
+// Against the slow model, and turned
 
 test "the walls are the model's" (seed: u64, is_rough: Bool) {
   solid = if is_rough { assorted(seed) } else { carved(seed, 7) }
@@ -47,13 +89,13 @@ test "the walls of a round neck that a groove would hide are the model's" {
   expect measured.wall.cells.map(wall => Int(wall)) == model.walls(solid)
 }
 
-test "a quarter turn changes nothing under a groove" (seed: u64, turn: Turn, length: GrooveLength) {
-  expect_turn_changes_nothing(grooved(seed, 14, 12, length), turn)
-}
-
 test "a quarter turn changes no measurement" (seed: u64, turn: Turn, is_rough: Bool) {
   solid = if is_rough { assorted(seed) } else { carved(seed, 10) }
   expect_turn_changes_nothing(solid, turn)
+}
+
+test "a quarter turn changes nothing under a groove" (seed: u64, turn: Turn, length: GrooveLength) {
+  expect_turn_changes_nothing(grooved(seed, 14, 12, length), turn)
 }
 
 test "a quarter turn changes nothing in a round part or an inside corner" (
@@ -65,12 +107,7 @@ test "a quarter turn changes nothing in a round part or an inside corner" (
   expect_turn_changes_nothing(solid, turn)
 }
 
-fn expect_turn_changes_nothing(solid: Grid<Bool>, turn: Turn) {
-  (before, after) = (measure(solid), measure(turned(solid, turn)))
-  expect after.depth == turned(before.depth, turn)
-  expect after.ball == turned(before.ball, turn)
-  expect after.wall == turned(before.wall, turn)
-}
+// Edges and curves
 
 test "a plate is as thick at its edges and corners as in its middle" {
   thickness = each(1..=8)
@@ -82,18 +119,6 @@ test "the steps on a sphere aren't thin walls" {
   expect measure(sphere).wall.cells.all(wall => wall == 0 or wall >= 13 * 13)
 }
 
-test "a web between two blocks keeps its own thickness, even if it's one cube long" {
-  thickness = each(1, 2)
-  solid = shape(Point(13, 6, 6), cube => cube.x != 6 or 2 <= cube.z < 2 + thickness)
-  expect Int(measure(solid).wall.at(Point(6, 3, 2))) == thickness * thickness
-}
-
-fn thinnest(solid: Grid<Bool>) -> Int {
-  Int(measure(solid).wall.cells.filter(wall => wall > 0).min() else panic("a part has a cube"))
-}
-
-type RoundWall = Int where 6 <= it <= 11
-
 // A ball in the smooth shape loses up to 1.74 to the cubes' corners, and 0.87 by moving its center
 // to a half cube.
 test "a round part is nowhere 3 cubes thinner than its smooth shape" (
@@ -102,16 +127,6 @@ test "a round part is nowhere 3 cubes thinner than its smooth shape" (
   wall: RoundWall,
 ) {
   expect thinnest(rounded(seed, kind, wall)) > (wall - 3) * (wall - 3)
-}
-
-// The walls as they'd be if nothing were known of grooves or of low ribs.
-fn walls_without_grooves_or_ribs(solid: Grid<Bool>, measured: Measurement) -> Grid<u32> {
-  proud = bumps.find(solid)
-  shaved = without(solid, proud)
-  field = distance.to_outside(shaved)
-  wall = fill_corners(fill_corners(measured.ball, measured.depth), depths(shaved, field))
-  hidden = necks.find(field).filter(neck => necks.hides(wall, neck.cubes, neck.width_squared))
-  fill_bumps(uncover(wall, measured.ball, hidden), proud, shaved)
 }
 
 test "no groove or low rib is found to thin a smooth ball, rod, boss, cup or pipe" (
@@ -123,13 +138,11 @@ test "no groove or low rib is found to thin a smooth ball, rod, boss, cup or pip
   expect measured.wall == walls_without_grooves_or_ribs(solid, measured)
 }
 
-type PlateWall = Int where 2 <= it <= 10
+// Bumps
 
 test "nothing that's one cube proud makes a plate read thinner" (seed: u64, wall: PlateWall) {
   expect thinnest(roughened(seed, Point(11, 12, wall))) >= wall * wall
 }
-
-type CornerWall = Int where 2 <= it <= 6
 
 test "nothing that's one cube proud thins an inside corner, unless it shuts in some air" (
   seed: u64,
@@ -154,14 +167,7 @@ test "a bump that plugs the gap between two pads is found" {
   expect thinnest(solid) == 1
 }
 
-// Expects each cube of a feature, between `low` and `high`, to be judged by its own ball.
-fn expect_found(solid: Grid<Bool>, low: Point, high: Point) {
-  measured = measure(solid)
-  for index, ball in measured.ball.cells {
-    cube = solid.point(index)
-    if Bounds { low, high }.has(cube) { expect measured.wall.cells[index] == ball }
-  }
-}
+// Ribs
 
 test "a rib or a pin that's two cubes proud is found, down to its foot" {
   (low, width, length) = (Point(each(0, 3), each(0, 2), 5), each(1, 2), each(1, 2, 7))
@@ -174,9 +180,6 @@ test "a rib that's two cubes proud of a slope is found" {
   solid = shape(Point(14, 7, 14), cube => cube.z <= cube.x + if cube.y == 3 { 2 } else { 0 })
   for x in 5..9 { expect_found(solid, Point(x, 3, x + 1), Point(x, 3, x + 2)) }
 }
-
-type RibWidth = Int where 1 <= it <= 12
-type RibHeight = Int where 2 <= it <= 7
 
 // The rib may be a stub or cross the whole plate, and may have a chamfer on its top.
 test "a rib of any size reads its width along the middle of its top, and nowhere less" (
@@ -214,6 +217,14 @@ test "a rib of any size reads its width along the middle of its top, and nowhere
   }
 }
 
+// Webs, necks and floors
+
+test "a web between two blocks keeps its own thickness, even if it's one cube long" {
+  thickness = each(1, 2)
+  solid = shape(Point(13, 6, 6), cube => cube.x != 6 or 2 <= cube.z < 2 + thickness)
+  expect Int(measure(solid).wall.at(Point(6, 3, 2))) == thickness * thickness
+}
+
 test "a hinge or a neck is found, though each of its cubes touches a block" {
   (length, width, thickness, z) = (each(1, 2), each(1, 2, 5), each(1, 2), each(0, 2))
   (low, high) = (Point(5, 0, z), Point(4 + length, width - 1, z + thickness - 1))
@@ -233,9 +244,6 @@ test "a neck is found where two blocks meet at an edge" {
   expect_found(solid, Point(5, 0, 4), Point(5, 4, 4))
 }
 
-type NeckWidth = Int where 1 <= it <= 7
-type BlockSide = Int where 8 <= it <= 14
-
 // A ball of 3 reaches the very edge of a block, so the narrowest necks can read that much.
 test "a neck of any length reads at most a third too thick, however thick its blocks are" (
   seed: u64,
@@ -248,9 +256,6 @@ test "a neck of any length reads at most a third too thick, however thick its bl
   expect found >= width * width
   expect found <= 9 or 9 * found <= 16 * width * width
 }
-
-type ShaftSide = Int where 10 <= it <= 18
-type GrooveLength = Int where 1 <= it <= 4
 
 test "a neck of any shape under a groove reads at most a third thicker than its circle" (
   seed: u64,
