@@ -29,8 +29,8 @@ For a mesh, rules 1 to 8 are about the cubes that it's turned into. For rule 6, 
 - **A pocket** leaves alone any line of cubes that has another wall in front of it, that would run up a rib or a side wall on its way out, or in which no cube to be cored has a ball above the maximum.
 - **A wall is new** if it's below the minimum after hollowing, and thinner than it was. So a web that was already too thin doesn't block a hollow, unless the hollow makes it worse. The same goes for a square neck or a low rib, by its true width.
 - **All the hollows are cut and measured together,** so that the order of the lumps decides nothing. Each new thin cube counts against the nearest hollow, or against all that tie for nearest. A thin lip, rib or web counts against the hollow that it's beside.
-- **A lip** is the plastic between a removed cube and any that was already empty, so it's measured beside a side wall or a curved face too. It's one cube high if none of its cubes has plastic in front of it. Where a pocket's corner faces a notch's, the lip is the straight line between them, so 2.83 fails `--min 3`, and one that meets the notch only by an edge is reported as 0 thick. Other corners may count whole cubes along that line.
-- **A rib in a pocket** is the plastic between two opposite faces of 2 x 2 removed cubes, whatever left it. If `--keep` spared some of it, its sides needn't be flat, and it's the plastic between any two removed cubes in a row or a column. Such a kept rib is a bump where it's below `--min` for less than two cubes of height or of length.
+- **A lip** is the plastic between a removed cube and any that was already empty, so it's measured beside a side wall or a curved face too. It's one cube high if none of its cubes has plastic in front of it. Where a pocket's corner faces a notch's, the lip is the straight line between them, so 2.83 fails `--min 3`. Other corners may count whole cubes along that line.
+- **A rib in a pocket** is the plastic between two opposite faces of 2 x 2 removed cubes, whatever left it. If `--keep` spared some of it, its sides needn't be flat, and it's the plastic between any two removed cubes in a row or a column.
 - **A web in a pocket** is the plastic between two removed cubes. On a diagonal, it fills the rest of the rectangle that they span. Along a row, it gets wider at both ends. It's two cubes high if plastic still parts the two in the layer in front. One that slopes back at both sides is taken for a sleeve's rounded top, if its squared width in cubes is at least 12 times `--min` in whole cubes.
 - **A fin** is a rib or a web below `--min`, in lines that were left alone because they'd run up the side of a step. A pocket that would leave one isn't reported. It loses each line that reaches the level of that step's top and is nearer than its wall to any air one layer down, from corner to corner. What's left is then tried, with the same wall.
 - **A `--keep` box** keeps only plastic, so the air in it doesn't stand in a pocket's way. It may be flat, or just a point. In a mesh it then keeps the cubes that it's inside, and none if it lies along their faces. Its numbers are written as the limits are, so `2.0` and `1e3` are whole, and one that's written out in digits may be of any size.

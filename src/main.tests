@@ -5,6 +5,8 @@ import ./grid { Point }
 import ./shapes { shape }
 
 pub const bracket: Str = embed "../samples/bracket.txt"
+const mount: Str = embed "../samples/mount.stl"
+const readme: Str = embed "../README.md"
 pub const hollow_bracket = "hollow bracket --min 2 --max 4 --from bottom"
 pub const hollowed: Str = embed "../test/golden/hollow.txt"
 pub const no_trouble = "0 heavy lumps, 0 thin webs, 0 abrupt changes.\n"
@@ -54,5 +56,25 @@ test "limits that make no sense are refused" with scenarios {
   with_tool(() => {
     refused = run_command("check bracket {options}")
     expect refused.exit_code == 2 and refused.stdout == "" and refused.stderr.contains(message)
+  })
+}
+
+test "every command in README.md runs, and the mesh's prints what's shown there" with scenarios {
+  commands = readme.lines().filter_map(line => line.strip_prefix("    tmp/walls "))
+  expect not commands.is_empty()
+  files: List<(Str, [u8])> = [
+    ("samples/bracket.txt", bracket),
+    ("samples/mount.stl", mount),
+    ("tmp/walls", ""),
+  ]
+  scenarios.run(main, autostart: false, files: files, () => {
+    for command in commands {
+      found = run_command(command)
+      expect found.stderr == ""
+      expect found.exit_code == if command.starts_with("check") { 1 } else { 0 }
+      if not command.contains("mount.stl") { continue }
+      lump = found.stdout.lines()[4..8]
+      expect readme.contains(lump.map(line => "    {line}\n").join(""))
+    }
   })
 }
