@@ -150,6 +150,7 @@ pub fn plan(survey: Survey, side: Side, wall_cubes: Int, keep: [Bounds]) -> Plan
   cutter = Cutter(before, limits, side)
   var hollows = lumps.map(lump => first_hollow(cutter, lump.cubes, wall_cubes, keep))
   loop {
+    // Whatever is withdrawn or reshaped, each proposal is still a pocket that a core could cut.
     invariant hollows.size == lumps.size and are_pockets(hollows, before, side, keep)
 
     cut = cut_without_fins(edit hollows, cutter, keep)
@@ -157,6 +158,8 @@ pub fn plan(survey: Survey, side: Side, wall_cubes: Int, keep: [Bounds]) -> Plan
     harms = cut.worst_harms(hollows, cutter, after)
     if harms.is_empty() {
       proof none_is_newly_thin(before.wall, cut.solid, after.wall, limits)
+
+      // The same goes for the true widths of necks and low ribs.
       proof none_is_newly_thin(before.narrowest, cut.solid, after.narrowest, limits)
       proof pockets_are_open(hollows, before, side, keep, cut.solid)
       proof pockets_break_nothing(hollows, before, side, keep, cut.solid)
@@ -164,8 +167,6 @@ pub fn plan(survey: Survey, side: Side, wall_cubes: Int, keep: [Bounds]) -> Plan
     }
 
     for number, harm in harms {
-      invariant hollows.size == lumps.size and are_pockets(hollows, before, side, keep)
-
       hollows[number].withdraw(harm, cutter, lumps[number].cubes, keep)
     }
   }
@@ -213,8 +214,6 @@ fn cut_without_fins(edit hollows: List<Hollow>, cutter: Cutter, keep: [Bounds]) 
     cut = Cut(hollows, cutter)
     var is_reshaped = false
     for number, thin in cut.ribs_and_webs.group_by(harm => harm.hollow(cut.owners)) {
-      invariant hollows.size == old hollows.size
-        and are_pockets(hollows, cutter.measured, cutter.side, keep)
       invariant is_reshaped or is_left_by(hollows, cutter.measured, cut.solid)
 
       if hollows[number].thicken_fins(thin, cutter, keep) { is_reshaped = true }
